@@ -1,0 +1,62 @@
+// Exact fractions of any size. A few generations of thirds and sevenths outgrow an Int.
+import big { Nat }
+
+pub data Fraction { numerator: Nat, denominator: Nat } where not denominator.is_zero()
+
+pub fn Fraction.new(numerator: u64, denominator: u64) -> Fraction {
+  require denominator > 0
+
+  Fraction { numerator: Nat.from_u64(numerator), denominator: Nat.from_u64(denominator) }
+}
+
+pub fn Fraction.is_zero(self) -> Bool { @numerator.is_zero() }
+
+pub fn Fraction.is_one(self) -> Bool { @numerator == @denominator }
+
+pub fn Fraction.in_lowest_terms(self) -> Fraction {
+  claim result.numerator.value() * @denominator.value()
+    == @numerator.value() * result.denominator.value()
+
+  divisor = @numerator.gcd(@denominator)
+  Fraction {
+    numerator: divide_exactly(@numerator, divisor),
+    denominator: divide_exactly(@denominator, divisor),
+  }
+}
+
+fn divide_exactly(number: Nat, divisor: Nat) -> Nat {
+  claim result.value() * divisor.value() == number.value()
+
+  division = number.div_rem(divisor) else panic("a denominator's divisor is never zero")
+  if not division.remainder.is_zero() { panic("a common divisor leaves no remainder") }
+  division.quotient
+}
+
+Fraction is Shown {
+  fn text(self) -> Text {
+    lowest = @in_lowest_terms()
+    if lowest.denominator == Nat.from_u64(1) { return "{lowest.numerator}" }
+    "{lowest.numerator}/{lowest.denominator}"
+  }
+}
+
+// Reads "3/8" or "37.5%".
+pub fn Fraction.parse(text: Str) -> Fraction? {
+  if text.strip_suffix("%") is some(percentage) { return parse_percentage(percentage) }
+  (above, below) = text.cut('/')
+  numerator = try parse_digits(above)
+  denominator = try parse_digits(try below)
+  if denominator.is_zero() { return none }
+  Fraction { numerator, denominator }
+}
+
+fn parse_percentage(text: Str) -> Fraction? {
+  (whole, after_point) = text.cut('.')
+  decimals = after_point else ""
+  Fraction {
+    numerator: try parse_digits("{whole}{decimals}"),
+    denominator: Nat.from_u64(10).pow(decimals.size + 2),
+  }
+}
+
+fn parse_digits(text: Str) -> Nat? { Nat.parse_decimal(text, max_digits: text.size) }
