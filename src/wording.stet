@@ -1,0 +1,184 @@
+// Reads what's written in a label or between a name's brackets. Both are lists of parts, with
+// commas between them. A part is understood whole or not at all, so that "reserving 1/4 of whole"
+// can't pass for a transfer of 1/4.
+import unicode
+import ./fraction { Fraction }
+import ./ledger { Basis, Share }
+import ./mistake { Mistake }
+import ./page { Phrase }
+import ./period { Period }
+
+// A share as it's written. `of` is none if it doesn't say what it's a fraction of.
+pub data Amount { fraction: Fraction, of: Basis?, is_each: Bool = false }
+
+pub fn Amount.share(self) -> Share? { Share { fraction: @fraction, of: try @of } }
+
+pub data Terms { date: Period? = none, amount: Amount? = none, notes: List<Text> = [] }
+
+pub fn read_label(label: Phrase) -> Terms {
+  var terms = Terms {}
+  for part in split_parts(label) {
+    var words = part.words[..]
+    if words.first() is some(first) and Period.parse(first) is some(date) {
+      if terms.date is not none { fail Mistake(label.place, "this label has two dates") }
+      terms.date = date
+      words = words[1..]
+    }
+
+    var note = words.join(" ")
+    if read_amount(words) is some(amount) {
+      if terms.amount is not none { fail Mistake(label.place, "this label has two shares") }
+      terms.amount = amount
+      note = ""
+    } else if has_digit(note) {
+      fail Mistake(
+        label.place,
+        "\"{note}\" isn't a date such as 1921-03-04 or a share such as 1/2 of share: "
+          + "put commas between the parts of a label, and any other number in parentheses",
+      )
+    }
+
+    note = "{note} {part.aside}".trim()
+    if not note.is_empty() { terms.notes.push(note) }
+  }
+
+  terms
+}
+
+pub data Caption { name: Text, holds: Fraction? = none, has_died: Bool = false }
+
+pub fn read_caption(phrase: Phrase) -> Caption {
+  parts = split_parts(phrase)
+  var caption = Caption { name: parts[0].text }
+  if caption.name.is_empty() {
+    fail Mistake(phrase.place, "write a name here, or ? if it's unknown")
+  }
+
+  for part in parts[1..] {
+    match unicode.lower(part.words.first() else "") {
+      "holds" => {
+        if caption.holds is not none { fail Mistake(phrase.place, "this says \"holds\" twice") }
+        caption.holds = read_holding(part.words[1..])
+          else fail Mistake(phrase.place, "\"holds\" needs a fraction of the whole, such as 1/2")
+      }
+      "died" | "deceased" => caption.has_died = true
+      else => {
+        if part.words.any(word => has_digit(word)) {
+          fail Mistake(
+            phrase.place,
+            "\"{part.text}\" isn't like \"holds 1/2\" or \"died 1921\": "
+              + "if it's part of the name, put it in parentheses",
+          )
+        }
+
+        caption.name += ", {part.text}"
+      }
+    }
+  }
+
+  // Left in a name, one of these would silently make a living owner of someone who has died.
+  for word in caption.name.split_in(ascii_set(" (),")) {
+    if word is "holds" | "died" | "deceased" {
+      fail Mistake(phrase.place, "put a comma between a name and \"{word}\"")
+    }
+  }
+
+  caption
+}
+
+fn read_holding(words: [Text]) -> Fraction? {
+  if words.size == 1 and unicode.lower(words[0]) == "all" { return Fraction(1, 1) }
+  amount = try read_amount(words)
+  if amount.of == :holding or amount.is_each { none } else { amount.fraction }
+}
+
+// `words` are those outside parentheses, and `aside` is the rest.
+data Part { text: Text, words: List<Text>, aside: Text }
+
+fn split_parts(phrase: Phrase) -> List<Part> {
+  var parts = List<Part>(), written = "", outside = "", aside = "", is_aside = false
+  for character in "{phrase.text},".chars {
+    if character == ',' and not is_aside {
+      parts.push(Part {
+        text: written.trim(),
+        words: outside.words().map(word => Text(word)),
+        aside,
+      })
+
+      written = ""
+      outside = ""
+      aside = ""
+      continue
+    }
+
+    written.push_char(character)
+    if character == '(' { is_aside = true }
+    if is_aside { aside.push_char(character) } else { outside.push_char(character) }
+    if character == ')' { is_aside = false }
+  }
+
+  if is_aside { fail Mistake(phrase.place, "this has a ( that isn't closed") }
+  parts
+}
+
+fn has_digit(text: Str) -> Bool { text.bytes.any(byte => byte.is_digit()) }
+
+const filler_words: List<Text> = [
+  "the", "his", "her", "their", "its", "seller's", "giver's", "grantor's", "undivided",
+]
+
+fn read_amount(written: [Text]) -> Amount? {
+  var words = written
+    .map(word => unicode.lower(word).replace("\u{2019}", "'"))
+    .filter(word => not filler_words.has(word))
+  is_each = words.last() == "each"
+  if is_each { _ = words.pop() }
+  text = words.join(" ")
+  if text == "all" {
+    return Amount { fraction: Fraction(1, 1), of: :holding, is_each }
+  }
+
+  if read_basis(text) == :whole {
+    return Amount { fraction: Fraction(1, 1), of: :whole, is_each }
+  }
+
+  (quantity, basis) = text.cut_text(" of ")
+  fraction = try read_quantity(quantity)
+  if fraction.is_zero() { return none }
+  Amount { fraction, of: if basis is some(named) { try read_basis(named) } else { none }, is_each }
+}
+
+table read_basis(text: Str) -> Basis? {
+  "share" or "holding" or "interest" => :holding
+  "whole" or "whole property"        => :whole
+  else                               => none
+}
+
+const counts: List<Text> = ["one", "two", "three", "four", "five", "six", "seven", "eight", "nine"]
+
+table denominator_named(word: Str) -> u64? {
+  "half"                => 2
+  "third"               => 3
+  "quarter" or "fourth" => 4
+  "fifth"               => 5
+  "sixth"               => 6
+  "seventh"             => 7
+  "eighth"              => 8
+  "ninth"               => 9
+  "tenth"               => 10
+  else                  => none
+}
+
+// Reads "3/8", "25%", "all", "half", "a quarter" or "two-thirds".
+fn read_quantity(text: Str) -> Fraction? {
+  if text == "all" { return Fraction(1, 1) }
+  match text.split_in(ascii_set(" -")).list() {
+    [word] | ["a" | "an", word] => {
+      Fraction.parse(word) else denominator_named(word).map(below => Fraction(1, below))
+    }
+    [count, word] => {
+      Fraction(u64(try counts.find(count) + 1), try denominator_named(word.trim_suffix("s")))
+    }
+    else => none
+  }
+}

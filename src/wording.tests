@@ -1,0 +1,64 @@
+import ./mistake { Place }
+
+fn phrase(text: Str) -> Phrase { Phrase { text, place: Place { line: 1, column: 1 }, end: 1 } }
+
+// Describes a label's date, share and notes, or gives the start of the message that refuses it.
+fn label(text: Str) -> Text {
+  terms = read_label(phrase(text)) catch mistake { return mistake.message.cut_text(" such as").0 }
+  date = terms.date.map(period => "{period}") else "-"
+  amount = terms.amount.map(amount => {
+    "{amount.fraction} {amount.of?.name else "?"}{if amount.is_each { " each" } else { "" }}"
+  })
+
+  "{date}; {amount else "-"}; {terms.notes.join("+")}"
+}
+
+test label {
+  "1921-03-04, 1/2 of share"            => "1921-03-04; 1/2 holding; "
+  "1921 deed, 1/2 of whole"             => "1921; 1/2 whole; deed"
+  "half of the seller's share"          => "-; 1/2 holding; "
+  "A quarter of the whole property"     => "-; 1/4 whole; "
+  "two-thirds of her interest"          => "-; 2/3 holding; "
+  "an undivided 12.5% of the whole"     => "-; 1/8 whole; "
+  "1921-03 all"                         => "1921-03; 1 holding; "
+  "all of his share"                    => "-; 1 holding; "
+  "all of the whole"                    => "-; 1 whole; "
+  "the whole property"                  => "-; 1 whole; "
+  "1/3 of share each"                   => "-; 1/3 holding each; "
+  "1/2"                                 => "-; 1/2 ?; "
+  "deed (Book 1234, p. 5), 1930"        => "1930; -; deed (Book 1234, p. 5)"
+  "1930 (recorded 1931), all (by will)" => "1930; 1 holding; (recorded 1931)+(by will)"
+  "all of the north field"              => "-; -; all of the north field"
+  "all but half of share"               => "-; -; all but half of share"
+  "half of Ben's share"                 => "-; -; half of Ben's share"
+  "1921, 1922"                          => "this label has two dates"
+  "all, half of share"                  => "this label has two shares"
+  "reserving 1/4 of whole"              => "\"reserving 1/4 of whole\" isn't a date"
+  "Book 1234"                           => "\"Book 1234\" isn't a date"
+  "before 1921"                         => "\"before 1921\" isn't a date"
+  "1921-02-30"                          => "\"1921-02-30\" isn't a date"
+  "1/0 of share"                        => "\"1/0 of share\" isn't a date"
+  "0/2 of share"                        => "\"0/2 of share\" isn't a date"
+  "1 1/2 of share"                      => "\"1 1/2 of share\" isn't a date"
+}
+
+fn caption(text: Str) -> Text {
+  found = read_caption(phrase(text)) catch mistake { return mistake.message.cut(':').0 }
+  "{found.name}; {found.holds.map(fraction => "{fraction}") else "-"}; {found.has_died}"
+}
+
+test caption {
+  "Ada Miller"                    => "Ada Miller; -; false"
+  "Acme, Inc., holds 1/2"         => "Acme, Inc.; 1/2; false"
+  "Ada, died 1921, holds all"     => "Ada; 1; true"
+  "Ada, holds half of the whole"  => "Ada; 1/2; false"
+  "Ada (b. 1850, Ohio), Deceased" => "Ada (b. 1850, Ohio); -; true"
+  ""                              => "write a name here, or ? if it's unknown"
+  "Ada (b. 1850, died"            => "this has a ( that isn't closed"
+  "Ada, holds 1/2 of share"       => "\"holds\" needs a fraction of the whole, such as 1/2"
+  "Ada, holds 1/2, holds 1/4"     => "this says \"holds\" twice"
+  "Ada, d. 1921"                  => "\"d. 1921\" isn't like \"holds 1/2\" or \"died 1921\""
+  "Ada died 1921"                 => "put a comma between a name and \"died\""
+  "Ada (died 1921)"               => "put a comma between a name and \"died\""
+  "Ada holds 1/2"                 => "put a comma between a name and \"holds\""
+}
