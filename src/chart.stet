@@ -1,0 +1,187 @@
+// What a drawing says: who is in it, what they start with, and what each line transfers.
+import unicode
+import ./fraction { Fraction }
+import ./ledger { Basis, Share }
+import ./mistake { Mistake, Place }
+import ./period { Period }
+import ./tracing { Drawing, Route }
+import ./wording { Amount, Caption, Terms }
+
+pub type Standing = living | dead | unnamed | nobody
+
+pub data Person { name: Text, standing: Standing, place: Place }
+
+// The person who holds whatever the first owners don't.
+pub const nobody: Size = 0
+
+// One place where a person's name is drawn. `leads_to` has the mentions that its lines reach.
+pub data Mention { person: Size, place: Place, leads_to: List<Size> = [] }
+
+pub data Opening { person: Size, fraction: Fraction, place: Place }
+
+// A drawn line. `from` and `to` are mentions, and `giver` and `recipient` are their people.
+pub data Link { from: Size, to: Size, giver: Size, recipient: Size, place: Place }
+
+pub data Transfer { link: Link, date: Period, share: Share, notes: List<Text> }
+
+pub type Lack = date | share | basis | division
+
+// A line that can't be applied without a guess.
+pub data Incomplete { link: Link, lacks: List<Lack> }
+
+pub data Chart {
+  people: List<Person>,
+  mentions: List<Mention> = [],
+  openings: List<Opening> = [],
+  transfers: List<Transfer> = [],
+  incomplete: List<Incomplete> = [],
+}
+
+pub fn read_chart(text: Str) -> Chart {
+  drawing = tracing.trace_lines(text)
+  if drawing.names.is_empty() {
+    fail Mistake(Place { line: 1, column: 1 }, "there's no name here, such as [Ada Miller]")
+  }
+
+  captions = drawing.names.map(name => wording.read_caption(name))
+  top = drawing.names[0].place
+  var chart = Chart { people: [Person { name: "", standing: :nobody, place: top }] }
+  chart.add_people(drawing, captions)
+  chart.add_openings(drawing, captions)
+  chart.add_lines(drawing)
+  chart
+}
+
+// A name is the same person wherever it's drawn, but each ? is someone else.
+fn Chart.add_people(edit self, drawing: Drawing, captions: [Caption]) {
+  var known = Map<Text, Size>()
+  for at, caption in captions {
+    place = drawing.names[at].place
+    is_unnamed = caption.name.starts_with("?")
+    name = if is_unnamed { "{caption.name} (at {place})" } else { caption.name }
+    person = known.get_or_insert(unicode.name_key(name), @people.size)
+    if person == @people.size {
+      @people.push(Person { name, standing: if is_unnamed { :unnamed } else { :living }, place })
+    }
+
+    if caption.has_died and not is_unnamed { @people[person].standing = :dead }
+    @mentions.push(Mention { person, place })
+  }
+
+  for route in drawing.routes { @mentions[route.from].leads_to.push(route.to) }
+}
+
+fn Chart.add_openings(edit self, drawing: Drawing, captions: [Caption]) {
+  reached = Set.of(drawing.routes.map(route => route.to))
+  var first_owners = Set<Size>()
+  for at, mention in @mentions {
+    fraction = captions[at].holds else continue
+    if reached.has(at) or not first_owners.add(mention.person) {
+      fail Mistake(mention.place, "\"holds\" goes once on a first owner, whom no line leads to")
+    }
+
+    @openings.push(Opening { person: mention.person, fraction, place: mention.place })
+  }
+
+  if not @openings.is_empty() { return }
+  head = @mentions[0]
+  if @mentions.get(1)?.place.line == head.place.line {
+    fail Mistake(head.place, "several names head the chart, so say what each has: [Ada, holds 1/2]")
+  }
+
+  @openings.push(Opening { person: head.person, fraction: Fraction(1, 1), place: head.place })
+}
+
+// What the labels along one route say between them. `amount_label` is the one with the amount.
+data Reading { link: Link, terms: Terms, amount_label: Size? }
+
+fn Chart.add_lines(edit self, drawing: Drawing) {
+  labels = drawing.labels.map(label => wording.read_label(label))
+  readings = drawing.routes.map(route => @read_route(route, drawing, labels))
+  var reaches = Map<Size, Reach>()
+  for reading in readings {
+    if reading.amount_label is some(label) {
+      reaches.get_or_insert(label, Reach {}).add(reading.link)
+    }
+  }
+
+  for reading in readings {
+    link = reading.link
+    terms = reading.terms
+    var is_divided = true
+    if reading.amount_label is some(label) and terms.amount is some(amount) {
+      is_divided = reaches[label].is_clear(amount)
+    }
+
+    // A line to the giver's own name only carries the name down the page, unless it has a share.
+    is_own_share = reading.amount_label is some(label)
+      and (reaches[label].lines == 1 or terms.amount?.is_each == true)
+    if link.giver == link.recipient and not is_own_share { continue }
+
+    if is_divided and terms.date is some(date) and terms.amount?.share() is some(share) {
+      @transfers.push(Transfer { link, date, share, notes: terms.notes })
+    } else {
+      @incomplete.push(Incomplete { link, lacks: lacks_of(terms, is_divided) })
+    }
+  }
+}
+
+fn Chart.read_route(self, route: Route, drawing: Drawing, labels: [Terms]) -> Reading {
+  var terms = Terms {}, amount_label: Size? = none
+  for label in route.labels {
+    place = drawing.labels[label].place
+    if labels[label].date is some(date) {
+      if terms.date is some(earlier) and earlier != date {
+        fail Mistake(place, "this line is already dated {earlier}")
+      }
+
+      terms.date = date
+    }
+
+    if labels[label].amount is some(amount) {
+      if terms.amount is not none { fail Mistake(place, "this line already has a share") }
+      terms.amount = amount
+      amount_label = label
+    }
+
+    terms.notes.extend(labels[label].notes)
+  }
+
+  label = amount_label else route.labels.last()
+  link = Link {
+    from: route.from,
+    to: route.to,
+    giver: @mentions[route.from].person,
+    recipient: @mentions[route.to].person,
+    place: label.map(at => drawing.labels[at].place) else @mentions[route.to].place,
+  }
+
+  Reading { link, terms, amount_label }
+}
+
+// The lines that pass one label. A label above a fork or below a join is on several.
+data Reach { lines: Int = 0, lines_to_others: Int = 0, sources: Set<Size> = Set() }
+
+fn Reach.add(edit self, link: Link) {
+  @lines += 1
+  if link.giver != link.recipient { @lines_to_others += 1 }
+  _ = @sources.add(link.from)
+}
+
+// One share on several lines could be for each of them, or for them all together. Those come to
+// the same thing only where several givers give all that they have to one recipient.
+fn Reach.is_clear(self, amount: Amount) -> Bool {
+  if amount.is_each { return true }
+  is_forked = @sources.size < @lines
+  is_all = amount.fraction.is_one() and amount.of == Basis.holding
+  not is_forked and (@lines_to_others <= 1 or is_all)
+}
+
+fn lacks_of(terms: Terms, is_divided: Bool) -> List<Lack> {
+  var lacks = List<Lack>()
+  if terms.date is none { lacks.push(:date) }
+  if terms.amount is none { lacks.push(:share) }
+  if terms.amount is some(amount) and amount.of is none { lacks.push(:basis) }
+  if not is_divided { lacks.push(:division) }
+  lacks
+}

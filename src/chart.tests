@@ -1,0 +1,79 @@
+// Describes a chart's openings, transfers and incomplete lines, or the mistake that refuses it.
+fn summary(rows: [Str]) -> Text {
+  chart = read_chart(rows.join("\n")) catch mistake { return "{mistake.place}: {mistake.message}" }
+  openings = chart.openings.map(opening => "{chart.people[opening.person].name} {opening.fraction}")
+  transfers = chart.transfers.map(transfer => {
+    "{chart.ends(transfer.link)} {transfer.date} {transfer.share.fraction} {transfer.share.of.name}"
+  })
+
+  incomplete = chart.incomplete.map(line => {
+    "{chart.ends(line.link)} lacks {line.lacks.map(lack => lack.name).join(" ")}"
+  })
+
+  (openings + transfers + incomplete).join("; ")
+}
+
+fn Chart.ends(self, link: Link) -> Text {
+  "{@people[link.giver].name}>{@people[link.recipient].name}"
+}
+
+fn one_line(label: Str) -> Text { summary(["[A]", " | {label}", "[B]"]) }
+
+test one_line {
+  "1921, 1/2 of share" => "A 1; A>B 1921 1/2 holding"
+  "1921, 1/2 of whole" => "A 1; A>B 1921 1/2 whole"
+  "1921, 1/2"          => "A 1; A>B lacks basis"
+  "1921, only son"     => "A 1; A>B lacks share"
+  "all"                => "A 1; A>B lacks date"
+  ""                   => "A 1; A>B lacks date share"
+}
+
+fn fork(trunk: Str, left: Str, right: Str) -> Text {
+  summary(["[A]", " | {trunk}", " +---+", " |   | {right}", " |  [C]", " | {left}", "[B]"])
+}
+
+test fork {
+  "1921", "1/3 of share", "all"     => "A 1; A>B 1921 1/3 holding; A>C 1921 1 holding"
+  "1921, 1/3 of share each", "", "" => "A 1; A>B 1921 1/3 holding; A>C 1921 1/3 holding"
+  "1921, all", "", ""               => "A 1; A>B lacks division; A>C lacks division"
+  "1921", "", "1/2 of share"        => "A 1; A>C 1921 1/2 holding; A>B lacks share"
+  "1921", "1921, all", "1922"       => "4:8: this line is already dated 1921"
+  "1921, all", "1/2 of share", ""   => "6:4: this line already has a share"
+}
+
+fn join(trunk: Str, recipient: Str) -> Text {
+  summary(["[A, holds 1/2] [B, holds 1/2]", " +--------------+", " | {trunk}", "[{recipient}]"])
+    .trim_prefix("A 1/2; B 1/2; ")
+}
+
+test join {
+  "1921, all", "C"               => "A>C 1921 1 holding; B>C 1921 1 holding"
+  "1921, 1/4 of whole", "C"      => "A>C lacks division; B>C lacks division"
+  "1921, 1/4 of whole each", "C" => "A>C 1921 1/4 whole; B>C 1921 1/4 whole"
+  "1921, 1/4 of whole", "A"      => "B>A 1921 1/4 whole"
+}
+
+test "a line to the giver's own name is a transfer only if it has a share" {
+  expect summary(["[Ada  Hale]", " | keeps the rest", "[ada hale]"]) == "Ada Hale 1"
+  expect summary(["[A]", " | 1921, all", "[A]"]) == "A 1; A>A 1921 1 holding"
+}
+
+test "each ? is someone else" {
+  expect summary(["[?]", " | 1921, all", "[?]"])
+    == "? (at 1:1) 1; ? (at 1:1)>? (at 3:1) 1921 1 holding"
+}
+
+test "a death counts wherever it's written" {
+  chart = read_chart("[A]\n |\n[A, died 1921]\n |\n[A]")
+  expect chart.people.map(person => person.standing) == [Standing.nobody, :dead]
+}
+
+test "the first owners have to be clear" {
+  expect summary(["[A, holds 1/3] [B]"]) == "A 1/3"
+  expect summary(["# nothing"]) == "1:1: there's no name here, such as [Ada Miller]"
+  expect summary(["[A] [B]"])
+    == "1:1: several names head the chart, so say what each has: [Ada, holds 1/2]"
+  misplaced = "3:1: \"holds\" goes once on a first owner, whom no line leads to"
+  expect summary(["[A]", " |", "[B, holds 1/2]"]) == misplaced
+  expect summary(["[A, holds 1/2]", "", "[A, holds 1/2]"]) == misplaced
+}
