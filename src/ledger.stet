@@ -71,7 +71,7 @@ pub fn Ledger.holding(self, holder: Size) -> Fraction { @fraction(@units[holder]
 
 // Makes all of the gifts at once, or none of them.
 pub fn Ledger.give(edit self, giver: Size, gifts: [Gift]) -> Outcome {
-  require giver < @units.size, every gift in gifts { gift.to < @units.size }
+  require giver < @units.size
 
   // Each gift is measured exactly, against the whole or against what the giver had before any.
   claim measures(result.measure, gifts, (old @units)[giver].value(), (old @whole).value())
@@ -170,7 +170,7 @@ proof fn stays_exact(amount: Int, share: Share, held: Int, whole: Int, pieces: I
 }
 
 fn hand_out(edit units: List<Nat>, gifts: [Gift], amounts: [Nat]) {
-  require amounts.size == gifts.size, every gift in gifts { gift.to < units.size }
+  require amounts.size == gifts.size
   claim units.size == (old units).size and total(units) == total(old units) + total(amounts)
   claim every holder in 0..units.size {
     units[holder].value()
