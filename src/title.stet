@@ -64,6 +64,8 @@ fn apply(edit book: Ledger, take act: Act) -> Step {
   }
 }
 
+pub fn Title.name(self, person: Size) -> Str { @chart.people[person].name }
+
 // `units` is out of the ledger's whole.
 pub data Holding { person: Size, units: Nat }
 

@@ -1,0 +1,59 @@
+import time { Date }
+import ./chart
+
+fn gaps_in(rows: [Str]) -> List<Text> {
+  found = title.examine(chart.read_chart(rows.join("\n")), Date { year: 2027, month: 1, day: 8 })
+  find_gaps(found).map(gap => "{gap.place} {gap.kind.name}: {gap.detail}")
+}
+
+test "a complete chart has no gaps" {
+  expect gaps_in(["[A, died 1920]", " | 1921, all", "[B]"]).is_empty()
+  expect gaps_in(["[A]"]).is_empty()
+}
+
+test "a transfer of too much is flagged, and so is what depends on it" {
+  expect gaps_in([
+    "[A]",
+    " | 1921, 1/2 of share",
+    "[B]",
+    " | 1930, 3/4 of whole",
+    "[C]",
+    " | 1940, all",
+    "[D]",
+  ])
+    == [
+      "4:4 overdrawn: 1930: B gives 3/4 of the whole to C, but holds only 1/2. Not applied.",
+      "6:4 no_title: 1940: C gives to D, but holds nothing then. Not applied.",
+    ]
+}
+
+test "a fork that gives too much is flagged as a whole" {
+  expect gaps_in(["[A]", " | 1921, 2/3 of share each", " +--+", "[B][C]"]) == [
+    "2:4 overdrawn: 1921: A gives 2/3 of the whole to B and 2/3 of the whole to C, "
+      + "which is 4/3 in all, but holds only 1. Not applied.",
+  ]
+}
+
+test "a line that can't be applied says why" {
+  expect gaps_in(["[A]", " | 1/2", "[B]", " | 2921, all", "[C]"]) == [
+    "2:4 incomplete: A to B has no date, and doesn't say whether its fraction is \"of share\" or "
+      + "\"of whole\". Not applied.",
+    "4:4 future: B to C is dated 2921. Not applied.",
+  ]
+}
+
+test "an order that the chart doesn't settle is flagged" {
+  expect gaps_in(["[A]", " | 1921, all", "[B]", "[B]", " | 1921, all", "[C]"]) == [
+    "5:4 doubtful: What B has to give may depend on whether this (1921) came after the transfer "
+      + "at 2:4 (1921). Taken as after.",
+  ]
+}
+
+test "each unexplained share and unconnected name is a gap" {
+  expect gaps_in(["[A, holds 1/2, died]", " | 1921, 1/3 of share", "[?]  [B]"]) == [
+    "1:1 unexplained: No first owner is shown for 1/2 of the whole.",
+    "1:1 unexplained: A has died, and nothing applied passes on 1/3 of the whole. No heir is assumed.",
+    "3:1 unexplained: Someone who isn't named is left with 1/6 of the whole.",
+    "3:6 unconnected: No line leads to or from B.",
+  ]
+}
