@@ -1,0 +1,37 @@
+#!/bin/sh
+# Runs charts far larger than anyone would draw through the built program, $PROGRAM.
+set -eu
+
+expect_row() {
+  grep -qE -- "^  $1 +$2\$" out || { echo "expected $1 to have $2, but got: $(head out)"; exit 1; }
+}
+
+# The whole passes through 100,000 hands, a hundred of them each year.
+awk 'BEGIN {
+  for (i = 0; i < 100000; i++) printf "[P%d]\n | %d, all\n", i, 1000 + i / 100
+  print "[Last]"
+}' > chart
+"$PROGRAM" chart > out
+expect_row Last 1
+test "$(grep -c -- ' -> ' out)" = 100000
+
+# One fork has 10,000 branches.
+awk 'BEGIN {
+  printf "[Ada]\n| 1900, 1/10000 of share each\n+"
+  for (i = 1; i < 10000; i++) printf "-------+"
+  print ""
+  for (i = 0; i < 10000; i++) printf "[P%04d] ", i
+  print ""
+}' > chart
+"$PROGRAM" chart > out
+expect_row P9999 1/10000
+expect_row '\(total\)' 1
+
+# Each of 300 owners keeps a tenth of what they got, so the last has 9^300 / 10^300.
+awk 'BEGIN {
+  for (i = 0; i < 300; i++) printf "[P%d]\n | %d, 9/10 of share\n", i, 1600 + i
+  print "[Last]"
+}' > chart
+"$PROGRAM" chart > out
+expect_row Last '[0-9]{287}/10{300}'
+expect_row '\(total\)' 1
