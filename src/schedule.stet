@@ -62,7 +62,7 @@ pub fn find_doubts(drawn: Chart, acts: [Act]) -> List<Doubt> {
   var doubts = List<Doubt>()
   for (earlier, later), person in pairs {
     if acts[earlier].date.overlaps(acts[later].date)
-        and not leads_down_to(drawn, acts[earlier].mention, acts[later].mention) {
+        and not leads_down_to(drawn, acts[earlier], acts[later].mention) {
       doubts.push(Doubt { person, earlier, later })
     }
   }
@@ -70,13 +70,15 @@ pub fn find_doubts(drawn: Chart, acts: [Act]) -> List<Doubt> {
   doubts
 }
 
-fn leads_down_to(drawn: Chart, start: Size, goal: Size) -> Bool {
-  var pending: List<Size> = [start], seen = Set<Size>()
+// Whether `goal` is drawn below the act, by way of one of its own lines or one that carries its
+// giver's name down. The giver's other lines may be of any date, so they show nothing.
+fn leads_down_to(drawn: Chart, act: Act, goal: Size) -> Bool {
+  carried =
+    drawn.mentions[act.mention].leads_to.filter(next => drawn.mentions[next].person == act.giver)
+  var pending = act.transfers.map(transfer => transfer.link.to) + carried, seen = Set<Size>()
   while pending.pop() is some(mention) {
-    for next in drawn.mentions[mention].leads_to {
-      if next == goal { return true }
-      if next < goal and seen.add(next) { pending.push(next) }
-    }
+    if mention == goal { return true }
+    if mention < goal and seen.add(mention) { pending.extend(drawn.mentions[mention].leads_to) }
   }
 
   false

@@ -51,3 +51,21 @@ test "a share that goes round and back in one day is in no doubt" {
   line = " | 1921-06-01, all"
   expect order(["[A]", line, "[B]", line, "[C]", line, "[A]", line, "[D]"]) == "A>B B>C C>A A>D"
 }
+
+test "an older line between two givers doesn't settle their order" {
+  expect order([
+    "[A]",
+    " +---+",
+    " |   | 1921, all",
+    " |  [C]",
+    " | 1900, half of share",
+    "[B]",
+    " | 1921, all",
+    "[A]",
+  ]) == "A>B A>C B>A A?"
+}
+
+test "a line that carries a name down settles the order of what they give" {
+  expect order(["[A]", " +---+", " |   | 1921, half of share", "[A] [B]", " | 1921, all", "[C]"])
+    == "A>B A>C"
+}
