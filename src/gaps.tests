@@ -57,3 +57,9 @@ test "each unexplained share and unconnected name is a gap" {
     "3:6 unconnected: No line leads to or from B.",
   ]
 }
+
+test "a share above a fork is never split evenly" {
+  complaint = "has one share for several lines, without \"each\". Not applied."
+  expect gaps_in(["[A]", " | 1921, all", " +--+", "[B][C]"])
+    == ["2:4 incomplete: A to B {complaint}", "2:4 incomplete: A to C {complaint}"]
+}

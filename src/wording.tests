@@ -62,3 +62,16 @@ test caption {
   "Ada (died 1921)"               => "put a comma between a name and \"died\""
   "Ada holds 1/2"                 => "put a comma between a name and \"holds\""
 }
+
+test "a fraction can be written in words, down to tenths" {
+  (word, below) = each(
+    ("fourths", 4),
+    ("fifths", 5),
+    ("sixths", 6),
+    ("sevenths", 7),
+    ("eighths", 8),
+    ("ninths", 9),
+    ("tenths", 10),
+  )
+  expect label("three {word} of whole") == label("3/{below} of whole")
+}
