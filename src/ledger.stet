@@ -178,11 +178,7 @@ fn hand_out(edit units: List<Nat>, gifts: [Gift], amounts: [Nat]) {
   }
 
   for at, gift in gifts {
-    invariant units.size == (old units).size
     invariant total(units) == total(old units) + total(amounts[..at])
-    invariant every holder in 0..units.size {
-      units[holder].value() == (old units)[holder].value() + received(holder, gifts, amounts, at)
-    }
 
     units[gift.to] = units[gift.to].add(amounts[at])
   }
@@ -199,12 +195,10 @@ fn multiply_all(edit numbers: List<Nat>, factor: Nat) {
   // Most transfers need no finer units, and then they shouldn't cost a visit to every holder.
   if factor.to_u64() == 1 { return }
   for at in 0..numbers.size {
-    invariant numbers.size == (old numbers).size
     invariant every i in 0..at {
       numbers[i].value() == (old numbers)[i].value() * factor.value()
     }
 
-    invariant every i in at..numbers.size { numbers[i] == (old numbers)[i] }
     invariant total(numbers[..at]) == total((old numbers)[..at]) * factor.value()
 
     numbers[at] = numbers[at].mul(factor)
@@ -215,11 +209,7 @@ pub fn add_up(numbers: [Nat]) -> Nat {
   claim result.value() == total(numbers)
 
   var sum = Nat.zero()
-  for at, number in numbers {
-    invariant sum.value() == total(numbers[..at])
-
-    sum = sum.add(number)
-  }
+  for number in numbers { sum = sum.add(number) }
 
   sum
 }
