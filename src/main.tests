@@ -49,6 +49,44 @@ test "a chart that can't be read gets no report, and exits with 2" with scenario
   })
 }
 
+test "a death or a holding that's left in a name is refused" with scenarios {
+  with_tool(() => {
+    for drawing in [
+      "[Ada]\n | 1900 deed, all\n[Ben Miller (Deceased)]\n",
+      "[Ada Holds 1/2]\n | 1921, all\n[Ben]\n",
+    ] {
+      ran = run_command("", input: drawing)
+      expect ran.exit_code == 2 and ran.stdout == "" and ran.stderr.contains("comma")
+    }
+  })
+}
+
+test "a death counts with a capital and a full stop" with scenarios {
+  with_tool(() => {
+    drawing = "[Ada Holdsworth]\n | 1900 deed, 1/3 of share\n[Ben Miller, Deceased.]\n"
+    stdout = """
+      Present owners
+        Ada Holdsworth  2/3
+        (unexplained)   1/3
+        (total)         1
+
+      Gaps
+        Unexplained share, at 3:1
+          Ben Miller has died, and nothing applied passes on 1/3 of the whole. No heir is assumed.
+
+      Chain behind the 2/3 of Ada Holdsworth
+        start  Ada Holdsworth                1    first owner            at 1:1
+        1900   Ada Holdsworth -> Ben Miller  1/3  1/3 of a holding of 1  at 2:4, deed
+
+      Chain behind the unexplained 1/3 left with Ben Miller
+        start  Ada Holdsworth                1    first owner            at 1:1
+        1900   Ada Holdsworth -> Ben Miller  1/3  1/3 of a holding of 1  at 2:4, deed
+
+      """
+    expect run_command("", input: drawing) == CommandResult { exit_code: 1, stdout }
+  })
+}
+
 test "a chart's control characters don't reach the terminal" with scenarios {
   with_tool(() => {
     ran = run_command("", input: "[A\u{1b}[31m]")

@@ -61,6 +61,17 @@ test caption {
   "Ada died 1921"                 => "put a comma between a name and \"died\""
   "Ada (died 1921)"               => "put a comma between a name and \"died\""
   "Ada holds 1/2"                 => "put a comma between a name and \"holds\""
+  "Ben (Deceased)"                => "put a comma between a name and \"deceased\""
+  "Ben (Died 1920)"               => "put a comma between a name and \"died\""
+  "Ada Holds 1/2"                 => "put a comma between a name and \"holds\""
+  "Ada, holds 1/2 (deceased)"     => "put a comma between a name and \"deceased\""
+  "Ada, died 1920 holds 1/2"      => "put a comma between a name and \"holds\""
+  "Ada, died 1920 (deceased)"     => "Ada; -; true"
+  "Ben, deceased."                => "Ben; -; true"
+  "Ben, DIED. 1920"               => "Ben; -; true"
+  "Ada Holdsworth"                => "Ada Holdsworth; -; false"
+  "Ben, dec'd"                    => "Ben, dec'd; -; false"
+  "the late Ben"                  => "the late Ben; -; false"
 }
 
 test "a fraction can be written in words, down to tenths" {
