@@ -74,6 +74,47 @@ test caption {
   "the late Ben"                  => "the late Ben; -; false"
 }
 
+type Keyword = died | deceased | holds
+
+// Puts a letter in upper case where `capitals` has its bit set.
+fn Keyword.spelled(self, capitals: u8) -> Text {
+  var word = ""
+  for at, letter in @name.char_list() {
+    word.push_char(if (Int(capitals) >> at) % 2 == 1 { unicode.upper_char(letter) } else { letter })
+  }
+
+  word
+}
+
+test "a death or a holding is recorded or refused, wherever it's written" (
+  keyword: Keyword,
+  capitals: u8,
+) {
+  for lead in ["", "Ada", "Ada, Jr", "Ada, holds 1/2", "Ada, died 1920"] {
+    for before in [" ", ", ", " (", ", (", "-", "/", ".", "; ", "\"", "2", "\u{2014}", "\u{2020}"] {
+      for after in ["", ".", "...", "?", ":", " 1/2", "1920", "'", "\u{201d}"] {
+        closing = if before.contains("(") { ")" } else { "" }
+        text = "{lead}{before}{keyword.spelled(capitals)}{after}{closing}"
+        found = read_caption(phrase(text)) catch _ { continue }
+        expect if keyword is :holds { found.holds is not none } else { found.has_died }
+        expect not found.name.lower_ascii().contains(keyword.name)
+      }
+    }
+  }
+}
+
+test "after a comma, case and a death's full stop make no difference" (capitals: u8) {
+  death = each(Keyword.died, Keyword.deceased).spelled(capitals) + each("", ".") + each("", " 1920")
+  expect caption("Ada, {death}, {Keyword.holds.spelled(capitals)} 1/2") == "Ada; 1/2; true"
+}
+
+test "a longer word is just a name" (keyword: Keyword, capitals: u8) {
+  word = keyword.spelled(capitals)
+  letter = each("a", "Z", "\u{e9}", "\u{416}")
+  name = each("Ada {letter}{word}", "Ada, {word}{letter}")
+  expect caption(name) == "{name}; -; false"
+}
+
 test "a fraction can be written in words, down to tenths" {
   (word, below) = each(
     ("fourths", 4),
