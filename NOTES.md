@@ -15,11 +15,13 @@ SPEC.md is silent on these. Each has the answer that the program gives today.
 4. Nobody gains or loses a share except by a line that's drawn. No heir, equal split, date or fraction is ever assumed.
 5. Transfers are applied in date order, wherever they are on the page.
 6. No transfer is silently dropped. It's applied, or listed as a gap, or the chart is refused with the place to mend.
+7. Nobody whose name says "died" or "deceased" is listed as a present owner.
 
 ## Other rules
 - Where dates tie or overlap, a transfer follows those that lead into its giver's name. Otherwise a year or a month counts as its first day, and ties go by the giver's place on the page, top to bottom and then left to right.
 - "Today" is the machine's local date. A year or a month that has begun isn't in the future.
 - The date after `died` is only for the reader. Lines to or from someone who has died are applied whatever their dates, since estates are settled later.
+- A `died`, `deceased` or `holds` that would be passed over in another part of the brackets is refused, as in `[Ada, holds 1/2 (deceased)]` or `[Ada, died 1920 holds 1/2]`.
 - `holds` is refused on a name that a line leads to, or twice for one person. So is a chart whose first owners hold more than the whole, or that has several names on top and no `holds`.
 - A share of zero is refused. A label in words that isn't understood, such as "the rest", is a note, and leaves its line with no share.
 - One line can't have two shares, or two different dates. One bar can't both join and fork, but a join can lead down to a fork, which draws a line from each giver to each recipient.

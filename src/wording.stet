@@ -61,7 +61,7 @@ pub fn read_caption(phrase: Phrase) -> Caption {
         caption.holds = read_holding(part.words[1..])
           else fail Mistake(phrase.place, "\"holds\" needs a fraction of the whole, such as 1/2")
       }
-      "died" | "deceased" => caption.has_died = true
+      "died" | "died." | "deceased" | "deceased." => caption.has_died = true
       else => {
         if part.words.any(word => has_digit(word)) {
           fail Mistake(
@@ -76,14 +76,29 @@ pub fn read_caption(phrase: Phrase) -> Caption {
     }
   }
 
-  // Left in a name, one of these would silently make a living owner of someone who has died.
-  for word in caption.name.split_in(ascii_set(" (),")) {
-    if word is "holds" | "died" | "deceased" {
+  // Left in the name, or passed over in another part, one of these would silently make a living
+  // owner of someone who has died, or start a first owner with the wrong share.
+  in_name = letter_runs(caption.name)
+  for word in letter_runs(phrase.text) {
+    is_recorded = match word {
+      "holds" => caption.holds is not none
+      "died" | "deceased" => caption.has_died
+      else => continue
+    }
+
+    if in_name.has(word) or not is_recorded {
       fail Mistake(phrase.place, "put a comma between a name and \"{word}\"")
     }
   }
 
   caption
+}
+
+// Returns them in lower case. Accents are joined to their letters first, so that none ends a run.
+fn letter_runs(text: Str) -> List<Text> {
+  unicode
+    .split_where(unicode.nfc(text), character => not unicode.is_letter(character))
+    .map(run => unicode.lower(run))
 }
 
 fn read_holding(words: [Text]) -> Fraction? {

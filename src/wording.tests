@@ -110,7 +110,7 @@ test "after a comma, case and a death's full stop make no difference" (capitals:
 
 test "a longer word is just a name" (keyword: Keyword, capitals: u8) {
   word = keyword.spelled(capitals)
-  letter = each("a", "Z", "\u{e9}", "\u{416}")
+  letter = each("a", "Z", "\u{e9}", "e\u{301}", "\u{416}")
   name = each("Ada {letter}{word}", "Ada, {word}{letter}")
   expect caption(name) == "{name}; -; false"
 }
