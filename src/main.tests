@@ -87,6 +87,65 @@ test "a death counts with a capital and a full stop" with scenarios {
   })
 }
 
+test "half of her whole property isn't applied" with scenarios {
+  with_tool(() => {
+    drawing = """
+      [Ada, holds 1/2]  [Ben, holds 1/2]
+       | 1921 will, half of her whole property
+      [Cora]
+      """
+    stdout = """
+      Present owners
+        Ada      1/2
+        Ben      1/2
+        (total)  1
+
+      Gaps
+        Incomplete line, at 2:4
+          Ada to Cora doesn't say whether its fraction is "of share" or "of whole". Not applied.
+
+      Chain behind the 1/2 of Ada
+        start  Ada  1/2  first owner  at 1:1
+
+      Chain behind the 1/2 of Ben
+        start  Ben  1/2  first owner  at 1:19
+
+      """
+    expect run_command("", input: drawing) == CommandResult { exit_code: 1, stdout }
+  })
+}
+
+test "her half of the whole is applied, but the seller's whole isn't" with scenarios {
+  with_tool(() => {
+    drawing = """
+      [Ada, holds 1/2]  [Ben, holds 1/2]
+       | 1921 deed, her half of the whole
+      [Cora]
+       | 1930 deed, the seller's whole property
+      [Dan]
+      """
+    stdout = """
+      Present owners
+        Ben      1/2
+        Cora     1/2
+        (total)  1
+
+      Gaps
+        Incomplete line, at 4:4
+          Cora to Dan doesn't say whether its fraction is "of share" or "of whole". Not applied.
+
+      Chain behind the 1/2 of Ben
+        start  Ben  1/2  first owner  at 1:19
+
+      Chain behind the 1/2 of Cora
+        start  Ada          1/2  first owner       at 1:1
+        1921   Ada -> Cora  1/2  1/2 of the whole  at 2:4, deed
+
+      """
+    expect run_command("", input: drawing) == CommandResult { exit_code: 1, stdout }
+  })
+}
+
 test "a chart's control characters don't reach the terminal" with scenarios {
   with_tool(() => {
     ran = run_command("", input: "[A\u{1b}[31m]")

@@ -26,6 +26,9 @@ test label {
   "the whole property"                  => "-; 1 whole; "
   "1/3 of share each"                   => "-; 1/3 holding each; "
   "1/2"                                 => "-; 1/2 ?; "
+  "half of her whole property"          => "-; 1/2 ?; "
+  "her whole"                           => "-; 1 ?; "
+  "her half of the whole"               => "-; 1/2 whole; "
   "deed (Book 1234, p. 5), 1930"        => "1930; -; deed (Book 1234, p. 5)"
   "1930 (recorded 1931), all (by will)" => "1930; 1 holding; (recorded 1931)+(by will)"
   "all of the north field"              => "-; -; all of the north field"
