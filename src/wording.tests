@@ -45,6 +45,37 @@ test label {
   "1 1/2 of share"                      => "\"1 1/2 of share\" isn't a date"
 }
 
+test "a share is of the whole only where that whole is nobody's own" (
+  is_upper: Bool,
+  is_each: Bool,
+) {
+  possessive = each("his", "her", "their", "its", "seller's", "the giver's", "the grantor\u{2019}s")
+  suffix = if is_each { " each" } else { "" }
+  for (quantity, fraction) in [
+    ("half of ", "1/2"),
+    ("25% of ", "1/4"),
+    ("all of ", "1"),
+    ("", "1"),
+  ] {
+    for (wording, basis) in [
+      ("{quantity}{possessive} whole", "?"),
+      ("{quantity}{possessive} whole property", "?"),
+      ("{quantity}{possessive} undivided whole", "?"),
+      ("{quantity}the whole {possessive} property", "?"),
+      ("{possessive} {quantity}{possessive} whole", "?"),
+      ("{quantity}the whole", "whole"),
+      ("{quantity}the undivided whole property", "whole"),
+      ("{possessive} {quantity}the whole", if quantity == "" { "?" } else { "whole" }),
+    ] {
+      text = "{wording}{suffix}"
+      expect label(if is_upper { text.upper_ascii() } else { text })
+        == "-; {fraction} {basis}{suffix}; "
+    }
+  }
+
+  expect label("half of {possessive} share{suffix}") == "-; 1/2 holding{suffix}; "
+}
+
 fn caption(text: Str) -> Text {
   found = read_caption(phrase(text)) catch mistake { return mistake.message.cut(':').0 }
   "{found.name}; {found.holds.map(fraction => "{fraction}") else "-"}; {found.has_died}"
