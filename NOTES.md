@@ -16,6 +16,7 @@ SPEC.md is silent on these. Each has the answer that the program gives today.
 5. Transfers are applied in date order, wherever they are on the page.
 6. No transfer is silently dropped. It's applied, or listed as a gap, or the chart is refused with the place to mend.
 7. Nobody whose name says "died" or "deceased" is listed as a present owner.
+8. A fraction that may be of the giver's holding is never applied to the whole property.
 
 ## Other rules
 - Where dates tie or overlap, a transfer follows those that lead into its giver's name. Otherwise a year or a month counts as its first day, and ties go by the giver's place on the page, top to bottom and then left to right.
@@ -23,6 +24,7 @@ SPEC.md is silent on these. Each has the answer that the program gives today.
 - The date after `died` is only for the reader. Lines to or from someone who has died are applied whatever their dates, since estates are settled later.
 - A `died`, `deceased` or `holds` that would be passed over in another part of the brackets is refused, as in `[Ada, holds 1/2 (deceased)]` or `[Ada, died 1920 holds 1/2]`.
 - `holds` is refused on a name that a line leads to, or twice for one person. So is a chart whose first owners hold more than the whole, or that has several names on top and no `holds`.
+- `holds` has no giver, so its fraction is of the whole even if it's bare, or of "her whole property".
 - A share of zero is refused. A label in words that isn't understood, such as "the rest", is a note, and leaves its line with no share.
 - One line can't have two shares, or two different dates. One bar can't both join and fork, but a join can lead down to a fork, which draws a line from each giver to each recipient.
 - Shares merge in a holder's hands. So a chain has all that each giver had received since last holding nothing, and also what its owner has given out of the present holding.

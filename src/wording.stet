@@ -138,29 +138,32 @@ fn split_parts(phrase: Phrase) -> List<Part> {
 
 fn has_digit(text: Str) -> Bool { text.bytes.any(byte => byte.is_digit()) }
 
-const filler_words: List<Text> = [
-  "the", "his", "her", "their", "its", "seller's", "giver's", "grantor's", "undivided",
-]
+const possessives: List<Text> = ["his", "her", "their", "its", "seller's", "giver's", "grantor's"]
+const filler_words: List<Text> = ["the", "undivided"] + possessives
 
 fn read_amount(written: [Text]) -> Amount? {
-  var words = written
-    .map(word => unicode.lower(word).replace("\u{2019}", "'"))
-    .filter(word => not filler_words.has(word))
+  lowered = written.map(word => unicode.lower(word).replace("\u{2019}", "'"))
+  var words = lowered.filter(word => not filler_words.has(word))
   is_each = words.last() == "each"
   if is_each { _ = words.pop() }
-  text = words.join(" ")
-  if text == "all" {
-    return Amount { fraction: Fraction(1, 1), of: :holding, is_each }
-  }
+  var amount = try read_bare_amount(words.join(" "))
+  amount.is_each = is_each
 
-  if read_basis(text) == :whole {
-    return Amount { fraction: Fraction(1, 1), of: :whole, is_each }
-  }
+  // "Her whole property" may be just what she holds, though "her half of the whole" is clear.
+  basis_words = lowered[(lowered.find("of") else 0)..]
+  if amount.of == :whole and basis_words.any(word => possessives.has(word)) { amount.of = none }
+  amount
+}
+
+// Reads a share that has no filler words, and no "each".
+fn read_bare_amount(text: Str) -> Amount? {
+  if text == "all" { return Amount { fraction: Fraction(1, 1), of: :holding } }
+  if read_basis(text) == :whole { return Amount { fraction: Fraction(1, 1), of: :whole } }
 
   (quantity, basis) = text.cut_text(" of ")
   fraction = try read_quantity(quantity)
   if fraction.is_zero() { return none }
-  Amount { fraction, of: if basis is some(named) { try read_basis(named) } else { none }, is_each }
+  Amount { fraction, of: if basis is some(named) { try read_basis(named) } else { none } }
 }
 
 table read_basis(text: Str) -> Basis? {

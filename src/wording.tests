@@ -86,6 +86,7 @@ test caption {
   "Acme, Inc., holds 1/2"         => "Acme, Inc.; 1/2; false"
   "Ada, died 1921, holds all"     => "Ada; 1; true"
   "Ada, holds half of the whole"  => "Ada; 1/2; false"
+  "Ada, holds half of its whole"  => "Ada; 1/2; false"
   "Ada (b. 1850, Ohio), Deceased" => "Ada (b. 1850, Ohio); -; true"
   ""                              => "write a name here, or ? if it's unknown"
   "Ada (b. 1850, died"            => "this has a ( that isn't closed"
