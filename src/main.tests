@@ -146,6 +146,101 @@ test "her half of the whole is applied, but the seller's whole isn't" with scena
   })
 }
 
+test "a carried name gives after what led into it" with scenarios {
+  with_tool(() => {
+    drawing = """
+      [Ada]
+       | 1921-06-01 deed, all
+      [Ben]
+       |
+      [Ben]
+       | 1921 deed, all
+      [Cora]
+      """
+    stdout = """
+      Present owners
+        Cora     1
+        (total)  1
+
+      No gaps
+
+      Chain behind the 1 of Cora
+        start       Ada          1  first owner            at 1:1
+        1921-06-01  Ada -> Ben   1  all of a holding of 1  at 2:4, deed
+        1921        Ben -> Cora  1  all of a holding of 1  at 6:4, deed
+
+      """
+    expect run_command("", input: drawing) == CommandResult { stdout }
+  })
+}
+
+test "a name that's carried twice gives after what left it" with scenarios {
+  with_tool(() => {
+    drawing = """
+      [Ada]
+       | 1921-06-01 deed, all
+      [Ben]
+       +-----------+
+       |           | 1921-08-01, 1/4 of share
+       |         [Dan]
+      [Ben]
+       |
+      [Ben]
+       | 1921 deed, all
+      [Cora]
+      """
+    stdout = """
+      Present owners
+        Cora     3/4
+        Dan      1/4
+        (total)  1
+
+      No gaps
+
+      Chain behind the 1/4 of Dan
+        start       Ada         1    first owner            at 1:1
+        1921-06-01  Ada -> Ben  1    all of a holding of 1  at 2:4, deed
+        1921-08-01  Ben -> Dan  1/4  1/4 of a holding of 1  at 5:16
+
+      Chain behind the 3/4 of Cora
+        start       Ada          1    first owner              at 1:1
+        1921-06-01  Ada -> Ben   1    all of a holding of 1    at 2:4, deed
+        1921        Ben -> Cora  3/4  all of a holding of 3/4  at 10:4, deed
+
+      """
+    expect run_command("", input: drawing) == CommandResult { stdout }
+  })
+}
+
+test "dates that don't overlap decide, though a name is carried" with scenarios {
+  with_tool(() => {
+    drawing = """
+      [Ada]
+       | 1921-06-01 deed, all
+      [Ben]
+       |
+      [Ben]
+       | 1921-05 deed, all
+      [Cora]
+      """
+    stdout = """
+      Present owners
+        Ben      1
+        (total)  1
+
+      Gaps
+        Break in the chain, at 6:4
+          1921-05: Ben gives to Cora, but holds nothing then. Not applied.
+
+      Chain behind the 1 of Ben
+        start       Ada         1  first owner            at 1:1
+        1921-06-01  Ada -> Ben  1  all of a holding of 1  at 2:4, deed
+
+      """
+    expect run_command("", input: drawing) == CommandResult { exit_code: 1, stdout }
+  })
+}
+
 test "a chart's control characters don't reach the terminal" with scenarios {
   with_tool(() => {
     ran = run_command("", input: "[A\u{1b}[31m]")
