@@ -1,3 +1,10 @@
+import random
+import ./chart { Link, Mention, Opening, Person }
+import ./fraction { Fraction }
+import ./ledger { Share }
+import ./mistake { Place }
+import ./title
+
 // Lists each act's giver and recipients in order, and then the people whose order is in doubt.
 fn order(rows: [Str]) -> Text {
   drawn = chart.read_chart(rows.join("\n"))
@@ -68,4 +75,81 @@ test "an older line between two givers doesn't settle their order" {
 test "a line that carries a name down settles the order of what they give" {
   expect order(["[A]", " +---+", " |   | 1921, half of share", "[A] [B]", " | 1921, all", "[C]"])
     == "A>B A>C"
+}
+
+const dates: List<Text> = ["1921", "1921", "1921", "1921-03", "1921-03-05", "1921-08", "1922"]
+
+// Three people are drawn seven times between them, and one or two lines lead to each lower name.
+fn tangled_chart(edit rng: random.Rng) -> Chart {
+  place = Place { line: 1, column: 1 }
+  var drawn = Chart {
+    people: List.filled(4, Person { name: "", standing: :living, place }),
+    mentions: List.filled_by(7, _ => Mention { person: rng.between(1, 3), place }),
+    openings: [Opening { person: 1, fraction: Fraction(1, 1), place }],
+  }
+
+  for to in 1..7 {
+    for _ in 0..rng.between(1, 2) { _ = drawn.mentions[rng.below(to)].leads_to.push_unique(to) }
+  }
+
+  share = Share { fraction: Fraction(1, 2), of: :holding }
+  for from, mention in drawn.mentions {
+    for to in mention.leads_to {
+      link = Link { from, to, giver: mention.person, recipient: drawn.mentions[to].person, place }
+      if link.giver == link.recipient and rng.chance(0.8) { continue }
+      date = Period.parse(dates[rng.below(dates.size)]) else panic("not a date")
+      drawn.transfers.push(Transfer { link, date, share, notes: [] })
+    }
+  }
+
+  drawn
+}
+
+// Whether `lower` is that mention itself, or the same name carried down from it.
+fn Chart.continues(self, upper: Size, lower: Size) -> Bool {
+  upper == lower or @mentions[upper].leads_to.any(next => {
+    @mentions[next].person == @mentions[upper].person and @continues(next, lower)
+  })
+}
+
+fn Chart.leads_into(self, a: Act, b: Act) -> Bool {
+  a.date.overlaps(b.date) and a.transfers.any(transfer => @continues(transfer.link.to, b.mention))
+}
+
+fn Chart.leaves_above(self, a: Act, b: Act) -> Bool {
+  a.date.overlaps(b.date) and a.mention != b.mention and @continues(a.mention, b.mention)
+}
+
+// Whether any order of the acts keeps to both their dates and `precedes`.
+fn dates_allow(acts: [Act], precedes: fn(Act, Act) -> Bool) -> Bool {
+  var left = copy acts
+  while left.find_where(b => not left.any(a => a.date.last < b.date.first or precedes(a, b)))
+      is some(next) {
+    _ = left.remove(next)
+  }
+
+  left.is_empty()
+}
+
+test "transfers follow the lines wherever their dates allow it" (seed: u64) {
+  var rng = random.new(seed)
+  for _ in 0..50 {
+    drawn = tangled_chart(edit rng)
+    found = title.examine(drawn, Date { year: 2027, month: 1, day: 8 })
+    acts = found.steps.map(step => step.act)
+    expect acts.sum(act => act.transfers.size) == drawn.transfers.size
+
+    allows_arrivals = dates_allow(acts, (a, b) => drawn.leads_into(a, b))
+    allows_all = dates_allow(acts, (a, b) => drawn.leads_into(a, b) or drawn.leaves_above(a, b))
+    for i, a in acts {
+      for j, b in acts {
+        is_settled =
+          (allows_arrivals and drawn.leads_into(a, b)) or (allows_all and drawn.leaves_above(a, b))
+        if is_settled or a.date.last < b.date.first {
+          expect i < j
+          expect not found.doubts.any(doubt => doubt.earlier == i and doubt.later == j)
+        }
+      }
+    }
+  }
 }
