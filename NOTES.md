@@ -7,6 +7,7 @@ SPEC.md is silent on these. Each has the answer that the program gives today.
 - **What becomes of a transfer of more than its giver holds?** None of it is applied, and the giver keeps the share. In many places such a deed passes whatever the giver had, but that would be reducing it.
 - **What if the branches of one fork together give too much?** All of them are flagged, since the chart doesn't say which comes first.
 - **What is "unexplained"?** Whatever the first owners aren't shown to hold, and whatever is left with someone who has died or isn't named.
+- **What if the dates won't let every transfer follow the lines?** Say Ben gives to Dan in 1921-08, his name is carried down and gives to Cora in 1921, and Cora gives to Eve in 1921-03. Cora's gift follows Ben's to her (rule 9), so that goes before the one to Dan, and their order is listed as uncertain. In any other such clash, a transfer follows the one above it, and the one below goes by its date.
 
 ## Rules that must always hold
 1. The shares, with the unexplained remainder, add up to exactly one. Nothing is ever rounded.
@@ -17,9 +18,11 @@ SPEC.md is silent on these. Each has the answer that the program gives today.
 6. No transfer is silently dropped. It's applied, or listed as a gap, or the chart is refused with the place to mend.
 7. Nobody whose name says "died" or "deceased" is listed as a present owner.
 8. A fraction that may be of the giver's holding is never applied to the whole property.
+9. Where the dates allow it, what a person gives follows what's drawn as leading to them, whether or not their name was carried down.
 
 ## Other rules
-- Where dates tie or overlap, a transfer follows those that lead into its giver's name. Otherwise a year or a month counts as its first day, and ties go by the giver's place on the page, top to bottom and then left to right.
+- Where neither dates nor lines settle the order, a year or a month counts as its first day, and ties go by the giver's place on the page, top to bottom and then left to right.
+- Any line to the giver's own name carries it down, even one with a share on it.
 - "Today" is the machine's local date. A year or a month that has begun isn't in the future.
 - The date after `died` is only for the reader. Lines to or from someone who has died are applied whatever their dates, since estates are settled later.
 - A `died`, `deceased` or `holds` that would be passed over in another part of the brackets is refused, as in `[Ada, holds 1/2 (deceased)]` or `[Ada, died 1920 holds 1/2]`.

@@ -37,6 +37,11 @@ pub data Chart {
   incomplete: List<Incomplete> = [],
 }
 
+// Returns the mentions of the same person that this one's lines reach.
+pub fn Chart.carried_to(self, mention: Size) -> List<Size> {
+  @mentions[mention].leads_to.filter(next => @mentions[next].person == @mentions[mention].person)
+}
+
 pub fn read_chart(text: Str) -> Chart {
   drawing = tracing.trace_lines(text)
   if drawing.names.is_empty() {

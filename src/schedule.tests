@@ -8,7 +8,7 @@ import ./title
 // Lists each act's giver and recipients in order, and then the people whose order is in doubt.
 fn order(rows: [Str]) -> Text {
   drawn = chart.read_chart(rows.join("\n"))
-  acts = acts_in_order(drawn.transfers)
+  acts = acts_in_order(drawn, drawn.transfers)
   steps = acts.map(act => {
     recipients = act.transfers.map(transfer => drawn.people[transfer.link.recipient].name)
     "{drawn.people[act.giver].name}>{recipients.join("")}"
@@ -75,6 +75,43 @@ test "an older line between two givers doesn't settle their order" {
 test "a line that carries a name down settles the order of what they give" {
   expect order(["[A]", " +---+", " |   | 1921, half of share", "[A] [B]", " | 1921, all", "[C]"])
     == "A>B A>C"
+}
+
+// A gives to B, and then from further down to C, who gives to D.
+fn carried_and_resold(to_b: Str, to_d: Str) -> Text {
+  order([
+    "[A]",
+    " +---+",
+    " |   | {to_b}, half of share",
+    "[A] [B]",
+    " | 1921, half of share",
+    "[C]",
+    " | {to_d}, all",
+    "[D]",
+  ])
+}
+
+test carried_and_resold {
+  "1921-08", "1921"       => "A>B A>C C>D"
+  "1921-08", "1921-08-01" => "A>B A>C C>D"
+  "1921-08", "1920"       => "C>D A>B A>C"
+  "1922", "1921"          => "A>C C>D A>B"
+  "1921-08", "1921-03"    => "A>C C>D A>B A?"
+}
+
+test "a resale that's too early in any order doesn't hurry a carried name" {
+  expect order([
+    "[Z]",
+    " | 1921-06, all",
+    "[A]",
+    " +---+",
+    " |   | 1921-08, half of share",
+    "[A] [B]",
+    " | 1921, all",
+    "[C]",
+    " | 1921-03, all",
+    "[D]",
+  ]) == "C>D Z>A A>B A>C C?"
 }
 
 const dates: List<Text> = ["1921", "1921", "1921", "1921-03", "1921-03-05", "1921-08", "1922"]

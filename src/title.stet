@@ -28,7 +28,8 @@ pub data Title {
 }
 
 pub fn examine(take drawn: Chart, today: Date) -> Title {
-  acts = schedule.acts_in_order(drawn.transfers.filter(transfer => transfer.date.first <= today))
+  past = drawn.transfers.filter(transfer => transfer.date.first <= today)
+  acts = schedule.acts_in_order(drawn, past)
   future = drawn.transfers.filter(transfer => transfer.date.first > today)
   doubts = schedule.find_doubts(drawn, acts)
   var book = open_ledger(drawn), steps = List<Step>()
