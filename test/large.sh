@@ -35,3 +35,17 @@ awk 'BEGIN {
 "$PROGRAM" chart > out
 expect_row Last '[0-9]{287}/10{300}'
 expect_row '\(total\)' 1
+
+# Ben's name is carried down 50,000 times, and he gives on a different day at each of them. His
+# last gift is dated only by its year, and has to follow all the others.
+awk 'BEGIN {
+  print "[Ben]"
+  for (i = 0; i < 50000; i++) {
+    date = sprintf("%d-%02d-%02d", 1800 + i / 336, 1 + i / 28 % 12, 1 + i % 28)
+    printf " |\n +----+\n |    | %s, 1/100000 of whole\n[Ben][Dan]\n", date
+  }
+  print " | 1948, all\n[Cora]"
+}' > chart
+"$PROGRAM" chart > out
+expect_row Cora 1/2
+expect_row Dan 1/2
