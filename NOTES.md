@@ -1,12 +1,8 @@
 # Notes
 
 ## Open questions
-SPEC.md is silent on these. Each has the answer that the program gives today.
+SPEC.md is silent on this. It has the answer that the program gives today.
 
-- **What is a drawing?** A plain text file, with names in brackets and lines made of characters. Scans and pictures aren't read.
-- **What becomes of a transfer of more than its giver holds?** None of it is applied, and the giver keeps the share. In many places such a deed passes whatever the giver had, but that would be reducing it.
-- **What if the branches of one fork together give too much?** All of them are flagged, since the chart doesn't say which comes first.
-- **What is "unexplained"?** Whatever the first owners aren't shown to hold, and whatever is left with someone who has died or isn't named.
 - **What if the dates won't let every transfer follow the lines?** Say Ben gives to Dan in 1921-08, his name is carried down and gives to Cora in 1921, and Cora gives to Eve in 1921-03. Cora's gift follows Ben's to her (rule 9), so that goes before the one to Dan, and their order is listed as uncertain. In any other such clash, a transfer follows the one above it, and the one below goes by its date.
 
 ## Rules that must always hold
@@ -21,6 +17,10 @@ SPEC.md is silent on these. Each has the answer that the program gives today.
 9. Where the dates allow it, what a person gives follows what's drawn as leading to them, whether or not their name was carried down.
 
 ## Other rules
+- A drawing is a plain text file, with names in brackets and lines made of characters. Scans and pictures aren't read.
+- None of a transfer of more than its giver holds is applied, and the giver keeps the share. In many places such a deed passes whatever the giver had, but that would be reducing it.
+- If the branches of one fork together give too much, all of them are flagged, since the chart doesn't say which comes first.
+- "Unexplained" is whatever the first owners aren't shown to hold, and whatever is left with someone who has died or isn't named.
 - Where neither dates nor lines settle the order, a year or a month counts as its first day, and ties go by the giver's place on the page, top to bottom and then left to right.
 - Any line to the giver's own name carries it down, even one with a share on it.
 - "Today" is the machine's local date. A year or a month that has begun isn't in the future.
