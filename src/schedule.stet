@@ -150,10 +150,11 @@ pub fn find_doubts(drawn: Chart, acts: [Act]) -> List<Doubt> {
     }
   }
 
+  junctions = junctions_of(drawn, acts)
   var doubts = List<Doubt>()
   for (earlier, later), person in pairs {
     if acts[earlier].date.overlaps(acts[later].date)
-        and not leads_down_to(drawn, acts[earlier], acts[later].mention) {
+        and not lines_settle(acts, junctions, earlier, later) {
       doubts.push(Doubt { person, earlier, later })
     }
   }
@@ -161,14 +162,25 @@ pub fn find_doubts(drawn: Chart, acts: [Act]) -> List<Doubt> {
   doubts
 }
 
-// Whether `goal` is drawn below the act, by way of one of its own lines or one that carries its
-// giver's name down. The giver's other lines may be of any date, so they show nothing.
-fn leads_down_to(drawn: Chart, act: Act, goal: Size) -> Bool {
-  carried = drawn.carried_to(act.mention)
-  var pending = act.transfers.map(transfer => transfer.link.to) + carried, seen = Set<Size>()
-  while pending.pop() is some(mention) {
+// Whether a run of acts leads from `earlier` to `later`, each of which is both drawn and scheduled
+// after the one before. A line that's applied at some other time, or never, settles nothing.
+fn lines_settle(acts: [Act], junctions: [Junction], earlier: Size, later: Size) -> Bool {
+  goal = acts[later].mention
+
+  // Each of these has a mention, and the last act on the way to it.
+  var pending = junctions[acts[earlier].mention].carried_to.map(lower => (lower, earlier))
+  var soonest = Map<Size, Size>()
+  for transfer in acts[earlier].transfers { pending.push((transfer.link.to, earlier)) }
+  while pending.pop() is some((mention, last)) {
     if mention == goal { return true }
-    if mention < goal and seen.add(mention) { pending.extend(drawn.mentions[mention].leads_to) }
+    if mention > goal or (soonest.get(mention) is some(known) and known <= last) { continue }
+    soonest[mention] = last
+    for next in junctions[mention].leaving {
+      if not (last < next < later) { continue }
+      for transfer in acts[next].transfers { pending.push((transfer.link.to, next)) }
+    }
+
+    for lower in junctions[mention].carried_to { pending.push((lower, last)) }
   }
 
   false

@@ -77,6 +77,20 @@ test "a line that carries a name down settles the order of what they give" {
     == "A>B A>C"
 }
 
+// A gives to B in 1921, a line goes on to C, and C gives to A in 1921.
+fn round_by(label: Str) -> Text {
+  order(["[A]", " | 1921, half of share", "[B]", " | {label}", "[C]", " | 1921, all", "[A]"])
+}
+
+// The middle line settles the order of the other two only if it comes between them.
+test round_by {
+  "1921, all"       => "A>B B>C C>A"
+  "1921-06-01, all" => "A>B B>C C>A"
+  "1900, all"       => "B>C A>B C>A A?"
+  "1950, all"       => "A>B C>A B>C A?"
+  "all"             => "A>B C>A A?"
+}
+
 // A gives to B, and then from further down to C, who gives to D.
 fn carried_and_resold(to_b: Str, to_d: Str) -> Text {
   order([
@@ -122,7 +136,11 @@ fn tangled_chart(edit rng: random.Rng) -> Chart {
   var drawn = Chart {
     people: List.filled(4, Person { name: "", standing: :living, place }),
     mentions: List.filled_by(7, _ => Mention { person: rng.between(1, 3), place }),
-    openings: [Opening { person: 1, fraction: Fraction(1, 1), place }],
+    openings: [1, 2, 3].map(person => Opening {
+      person,
+      fraction: Fraction(u64(person), 6),
+      place,
+    }),
   }
 
   for to in 1..7 {
@@ -186,6 +204,68 @@ test "transfers follow the lines wherever their dates allow it" (seed: u64) {
           expect i < j
           expect not found.doubts.any(doubt => doubt.earlier == i and doubt.later == j)
         }
+      }
+    }
+  }
+}
+
+// Every holding is a whole number of these, since there are at most twelve halvings of a sixth.
+const whole = 6 * 2.pow(12)
+
+type Held = [Int; 4]
+
+fn after_halves(take held: Held, act: Act) -> Held {
+  half = held[act.giver] / 2
+  if act.transfers.size > 2 { return held }
+  for transfer in act.transfers {
+    held[act.giver] -= half
+    held[transfer.link.recipient] += half
+  }
+
+  held
+}
+
+// Returns who holds what at the end of each order that keeps to both the dates and `precedes`.
+fn every_outcome(acts: [Act], precedes: fn(Act, Act) -> Bool) -> Set<Held> {
+  waits_for = acts.map(b => {
+    List.filled_by(acts.size, at => acts[at].date.last < b.date.first or precedes(acts[at], b))
+  })
+
+  start: Held = [0, whole / 6, whole / 3, whole / 2]
+  var states = Set.of([(List.filled(acts.size, false), start)])
+  for _ in acts {
+    var next = Set<(List<Bool>, Held)>()
+    for (done, held) in states {
+      for at, act in acts {
+        if done[at] or any other in 0..acts.size { waits_for[at][other] and not done[other] } {
+          continue
+        }
+
+        var now_done = copy done
+        now_done[at] = true
+        _ = next.add((now_done, after_halves(held, act)))
+      }
+    }
+
+    states = next
+  }
+
+  Set.of(states.map(state => state.1))
+}
+
+test "where no order is uncertain, every order that's allowed gives the same owners" (seed: u64) {
+  var rng = random.new(seed)
+  for _ in 0..200 {
+    drawn = tangled_chart(edit rng)
+    found = title.examine(drawn, Date { year: 2027, month: 1, day: 8 })
+    if not found.doubts.is_empty() { continue }
+
+    acts = found.steps.map(step => step.act)
+    outcomes = every_outcome(acts, (a, b) => drawn.leads_into(a, b) or drawn.leaves_above(a, b))
+    expect outcomes.size <= 1
+    for held in outcomes {
+      for person, units in held {
+        expect "{found.ledger.holding(person)}" == "{Fraction(u64(units), u64(whole))}"
       }
     }
   }
