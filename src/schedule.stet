@@ -1,5 +1,5 @@
 // The order in which transfers are applied.
-import sorted { SortedSet }
+import sorted { SortedMap, SortedSet }
 import time { Date }
 import ./chart { Chart, Transfer }
 import ./period { Period }
@@ -68,7 +68,7 @@ fn junctions_of(drawn: Chart, acts: [Act]) -> List<Junction> {
 // was carried down, it also follows what left that name further up, unless it would then miss its
 // deadline.
 fn choose_days(edit acts: [Act], junctions: [Junction], deadlines: [Date]) {
-  var arrivals = CarriedDays {}, departures = CarriedDays {}
+  var arrivals = Carried<Date> {}, departures = Carried<Date> {}
   for mention, junction in junctions {
     var arrived = arrivals.collect(mention), departed = departures.collect(mention)
     for index in junction.arriving { _ = arrived.add(acts[index].day) }
@@ -89,7 +89,7 @@ fn choose_days(edit acts: [Act], junctions: [Junction], deadlines: [Date]) {
 // Returns the last day on which each act still comes before what its recipients go on to give,
 // leaving out whatever its `day` is already too late for.
 fn find_deadlines(acts: [Act], junctions: [Junction]) -> List<Date> {
-  var deadlines = acts.map(act => act.date.last), below = CarriedDays {}
+  var deadlines = acts.map(act => act.date.last), below = Carried<Date> {}
   for mention, junction in reverse junctions {
     var due = below.collect(mention)
     for index in junction.leaving { _ = due.add(deadlines[index]) }
@@ -109,24 +109,25 @@ fn latest_between(days: SortedSet<Date>, first: Date, last: Date) -> Date {
   days.iter().at_least(first).at_most(last).descending().first() else first
 }
 
-// The days that have been carried along with a name, to mentions that are still to be visited.
-data CarriedDays { by_mention: Map<Size, SortedSet<Date>> = Map() }
+// The days or acts that have been carried along with a name, to mentions that are still to be
+// visited.
+data Carried<T: Key + Ordered + Copy + Owned> { by_mention: Map<Size, SortedSet<T>> = Map() }
 
-fn CarriedDays.collect(edit self, mention: Size) -> SortedSet<Date> {
+fn Carried.collect(edit self, mention: Size) -> SortedSet<T> {
   @by_mention.swap_remove(mention) else SortedSet.new()
 }
 
 // The last mention gets the set itself, so a name that's carried a long way costs no copies.
-fn CarriedDays.carry(edit self, take days: SortedSet<Date>, mentions: [Size]) {
+fn Carried.carry(edit self, take items: SortedSet<T>, mentions: [Size]) {
   last = mentions.last() else return
-  for mention in mentions[..mentions.size - 1] { @merge(mention, days) }
-  @merge(last, days)
+  for mention in mentions[..mentions.size - 1] { @merge(mention, items) }
+  @merge(last, items)
 }
 
-fn CarriedDays.merge(edit self, mention: Size, take days: SortedSet<Date>) {
+fn Carried.merge(edit self, mention: Size, take items: SortedSet<T>) {
   edit known = @by_mention.get_or_insert(mention, SortedSet.new())
-  if known.size() < days.size() { swap(edit known, edit days) }
-  known.add_all(days)
+  if known.size() < items.size() { swap(edit known, edit items) }
+  known.add_all(items)
 }
 
 // Two acts whose order can change what `person` has to give, though neither their dates nor the
@@ -151,6 +152,10 @@ pub fn find_doubts(drawn: Chart, acts: [Act]) -> List<Doubt> {
   }
 
   junctions = junctions_of(drawn, acts)
+  for (earlier, later) in find_clashes(acts, junctions) {
+    _ = pairs.get_or_insert((earlier, later), acts[earlier].giver)
+  }
+
   var doubts = List<Doubt>()
   for (earlier, later), person in pairs {
     if acts[earlier].date.overlaps(acts[later].date)
@@ -160,6 +165,52 @@ pub fn find_doubts(drawn: Chart, acts: [Act]) -> List<Doubt> {
   }
 
   doubts
+}
+
+// Where the dates won't let every act follow the lines, an act goes ahead of one that's drawn as
+// coming first, though their dates overlap. Returns each such act, with the first that it passed.
+fn find_clashes(acts: [Act], junctions: [Junction]) -> List<(Size, Size)> {
+  is_suspect = follows_lower_act(acts)
+  var clashes = List<(Size, Size)>(), carried = Carried<Size> {}
+  for mention, junction in junctions {
+    var above = carried.collect(mention)
+    for index in junction.arriving {
+      if is_suspect[index] { _ = above.add(index) }
+    }
+
+    for earlier in junction.leaving {
+      date = acts[earlier].date
+      for later in above.iter().greater_than(earlier) {
+        if acts[later].day.year > date.last.year { break }  // No date spans two years.
+        if acts[later].date.overlaps(date) {
+          clashes.push((earlier, later))
+          break
+        }
+      }
+    }
+
+    for index in junction.leaving {
+      if is_suspect[index] { _ = above.add(index) }
+    }
+
+    carried.carry(above, junction.carried_to)
+  }
+
+  clashes
+}
+
+// Whether each act comes after one that's drawn lower, and whose date overlaps its own. No other
+// can have been passed, so most charts have no act to carry down in search of a clash.
+fn follows_lower_act(acts: [Act]) -> List<Bool> {
+  var lowest_by_last_day = SortedMap<Date, Size>.new(), follows = List<Bool>()
+  for act in acts {
+    overlapping = lowest_by_last_day.iter().at_least(act.date.first)
+    follows.push(overlapping.any((_, mention) => mention > act.mention))
+    edit lowest = lowest_by_last_day.get_or_insert(act.date.last, 0)
+    lowest = max(lowest, act.mention)
+  }
+
+  follows
 }
 
 // Whether a run of acts leads from `earlier` to `later`, each of which is both drawn and scheduled

@@ -128,6 +128,29 @@ test "a resale that's too early in any order doesn't hurry a carried name" {
   ]) == "C>D Z>A A>B A>C C?"
 }
 
+// A gives to B, C and D in turn, and is carried down after each.
+fn carried_twice(to_b: Str, to_c: Str, to_d: Str) -> Text {
+  order([
+    "[A]",
+    " +---+",
+    " |   | {to_b}, half of share",
+    "[A] [B]",
+    " |",
+    " +---+",
+    " |   | {to_c}, half of share",
+    "[A] [C]",
+    " | {to_d}, half of share",
+    "[D]",
+  ])
+}
+
+test carried_twice {
+  "1921-03", "1921", "1921-08"    => "A>B A>C A>D"
+  "1921-08", "1921", "1921-03"    => "A>D A>B A>C A?"
+  "1921-08", "1921-05", "1921-03" => "A>D A>C A>B"
+  "1922", "1921", "1920"          => "A>D A>C A>B"
+}
+
 const dates: List<Text> = ["1921", "1921", "1921", "1921-03", "1921-03-05", "1921-08", "1922"]
 
 // Three people are drawn seven times between them, and one or two lines lead to each lower name.
@@ -253,6 +276,7 @@ fn every_outcome(acts: [Act], precedes: fn(Act, Act) -> Bool) -> Set<Held> {
   Set.of(states.map(state => state.1))
 }
 
+// It expects an outcome too, so a chart whose dates and lines allow no order has to list a doubt.
 test "where no order is uncertain, every order that's allowed gives the same owners" (seed: u64) {
   var rng = random.new(seed)
   for _ in 0..200 {
@@ -262,7 +286,7 @@ test "where no order is uncertain, every order that's allowed gives the same own
 
     acts = found.steps.map(step => step.act)
     outcomes = every_outcome(acts, (a, b) => drawn.leads_into(a, b) or drawn.leaves_above(a, b))
-    expect outcomes.size <= 1
+    expect outcomes.size == 1
     for held in outcomes {
       for person, units in held {
         expect "{found.ledger.holding(person)}" == "{Fraction(u64(units), u64(whole))}"
