@@ -294,3 +294,34 @@ test "where no order is uncertain, every order that's allowed gives the same own
     }
   }
 }
+
+// Whether a run of acts, each drawn as following the one before, leads from `first` to `last`.
+fn Chart.runs_through(self, acts: [Act], first: Size, last: Size) -> Bool {
+  a = acts[first]
+  first == last or any next in first + 1..=last {
+    b = acts[next]
+    (a.transfers.any(transfer => @continues(transfer.link.to, b.mention))
+        or (a.mention != b.mention and @continues(a.mention, b.mention)))
+      and @runs_through(acts, next, last)
+  }
+}
+
+test "an order is uncertain only if it could matter, and no dates or run of lines settle it" (
+  seed: u64,
+) {
+  var rng = random.new(seed)
+  for _ in 0..50 {
+    drawn = tangled_chart(edit rng)
+    acts = acts_in_order(drawn, drawn.transfers)
+    for doubt in find_doubts(drawn, acts) {
+      both = [acts[doubt.earlier], acts[doubt.later]]
+      expect doubt.earlier < doubt.later and both[1].date.first <= both[0].date.last
+      expect not drawn.runs_through(acts, doubt.earlier, doubt.later)
+      expect both.any(act => act.giver == doubt.person)
+      expect both.all(act => {
+        act.giver == doubt.person
+          or act.transfers.any(transfer => transfer.link.recipient == doubt.person)
+      })
+    }
+  }
+}
