@@ -1,3 +1,6 @@
+import random
+import ./sketch { Label, Sketch }
+
 // Describes each route, or the mistake that stops the tracing.
 fn traced(rows: [Str]) -> Text {
   drawing = trace_lines(rows.join("\n")) catch mistake {
@@ -124,4 +127,19 @@ test "every small drawing is refused, or has each of its labels on a route down"
   for label in 0..drawing.labels.size {
     expect drawing.routes.any(route => route.labels.has(label))
   }
+}
+
+test "the routes of a drawing are just the lines that were drawn, with their labels" (seed: u64) {
+  var rng = random.new(seed)
+  sketch = Sketch(edit rng)
+  drawing = trace_lines(sketch.draw())
+  var drawn = List<(Size, Size, List<Place>)>()
+  for at, line in sketch.lines {
+    written = sketch.labels_on(at).filter(((label, _)) => label != Label {})
+    drawn.push((line.from, line.to, written.map(((_, place)) => place)))
+  }
+
+  expect drawing.routes.map(route => {
+    (route.from, route.to, route.labels.map(label => drawing.labels[label].place))
+  }) == drawn.sorted_by(line => line.0)
 }

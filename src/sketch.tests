@@ -1,0 +1,207 @@
+// Makes up small charts for tests, and draws them with forks, joins, crossings and carried names.
+import random
+import ./mistake { Place }
+
+// What a fraction says that it's of. A bare one doesn't say.
+pub table Base | words: Str {
+  holding      | " of share"
+  whole        | " of whole"
+  bare         | ""
+}
+
+pub data Portion { sixths: Int, of: Base, is_each: Bool = false }
+
+pub data Label { date: Text? = none, portion: Portion? = none }
+
+// A drawn name. `above` is on all the lines that join into it, and `below` on all that fork from
+// it.
+pub data Name {
+  text: Text,
+  has_died: Bool = false,
+  holds_sixths: Int? = none,
+  above: Label = Label {},
+  below: Label = Label {},
+}
+
+pub data Line { from: Size, to: Size, label: Label = Label {} }
+
+pub data Sketch { names: List<Name>, lines: List<Line>, is_boxed: Bool }
+
+const people: List<Text> = ["Ada", "Ada", "Ada", "ADA", "Ben", "Ben", "Ben", "Cora", "Cora", "?"]
+
+const dates: List<Text> = [
+  "1920", "1921", "1921", "1921", "1921-03", "1921-03-05", "1921-08", "1922", "1923", "1924",
+  "2999",
+]
+
+pub fn Sketch.new(edit rng: random.Rng) -> Sketch {
+  names = List.filled_by(rng.between(2, 7), _ => {
+    Name { text: people[rng.below(people.size)], has_died: rng.chance(0.08) }
+  })
+
+  var lines = List<Line>()
+  for to in 1..names.size {
+    for _ in 0..[0, 1, 1, 1, 2, 2][rng.below(6)] {
+      _ = lines.push_unique(Line { from: rng.below(to), to })
+    }
+  }
+
+  // A line's position is also its lane, so this decides which ones cross.
+  rng.shuffle(edit lines)
+  var sketch = Sketch { names, lines, is_boxed: rng.chance(0.5) }
+  sketch.add_first_owners(edit rng)
+  sketch.add_labels(edit rng)
+  sketch
+}
+
+fn Sketch.add_first_owners(edit self, edit rng: random.Rng) {
+  var left = 6, owners = Set<Text>()
+  for at, edit name in @names {
+    if left == 0 or @lines.any(line => line.to == at) or rng.chance(0.3) { continue }
+    if not owners.add(name.text.lower_ascii()) { continue }
+    sixths = rng.between(1, left)
+    name.holds_sixths = sixths
+    left -= sixths
+  }
+}
+
+// No line gets two dates or two shares, but a few get none.
+fn Sketch.add_labels(edit self, edit rng: random.Rng) {
+  for at in 0..@names.size {
+    if @lines.any(line => line.from == at) {
+      @names[at].below = fill_in(edit rng, [], date_chance: 0.3, portion_chance: 0.15)
+    }
+
+    forks = @lines.filter(line => line.to == at).map(line => @names[line.from].below)
+    if not forks.is_empty() {
+      @names[at].above = fill_in(edit rng, forks, date_chance: 0.2, portion_chance: 0.2)
+    }
+  }
+
+  for edit line in @lines {
+    is_carry = @names[line.from].text == @names[line.to].text
+    chance = if is_carry { 0.2 } else { 0.96 }
+    shared = [@names[line.from].below, @names[line.to].above]
+    line.label = fill_in(edit rng, shared, date_chance: chance, portion_chance: chance)
+  }
+}
+
+// Returns a label that says only what the others leave unsaid.
+fn fill_in(edit rng: random.Rng, others: [Label], date_chance: F64, portion_chance: F64) -> Label {
+  var label = Label {}
+  if others.all(other => other.date is none) and rng.chance(date_chance) {
+    label.date = dates[rng.below(dates.size)]
+  }
+
+  if others.all(other => other.portion is none) and rng.chance(portion_chance) {
+    of = if rng.chance(0.04) { Base.bare } else if rng.chance(0.3) { :whole } else { :holding }
+    sixths = if of is :whole { rng.between(1, 3) } else { [1, 2, 3, 3, 6, 6, 7][rng.below(7)] }
+    label.portion = Portion { sixths, of, is_each: rng.chance(0.5) }
+  }
+
+  label
+}
+
+fn Label.text(self) -> Text {
+  var parts = List<Text>()
+  if @date is some(date) { parts.push(date) }
+  if @portion is some(portion) {
+    is_all = portion.sixths == 6 and portion.of is :holding
+    share = if is_all { "all" } else { "{portion.sixths}/6{portion.of.words}" }
+    parts.push(if portion.is_each { "{share} each" } else { share })
+  }
+
+  parts.join(", ")
+}
+
+fn Name.caption(self) -> Text {
+  holds = @holds_sixths.map(sixths => ", holds {sixths}/6") else ""
+  "[{@text}{holds}{if @has_died { ", died 1920" } else { "" }}]"
+}
+
+// Names go down the left, and each line runs down a lane of its own on their right. Every name has
+// these six rows, whether or not it needs them all.
+type Row = join | above | name | below | fork | lanes
+
+const trunk = 2
+
+fn lane(line: Int) -> Int { 36 * (line + 1) }
+
+fn place(name: Int, row: Row, column: Int) -> Place {
+  Place { line: 6 * name + Int(row) + 1, column }
+}
+
+pub fn name_place(name: Int) -> Place { place(name, :name, 1) }
+
+// Returns the three labels that a line passes, from the top down, and where each is written.
+pub fn Sketch.labels_on(self, at: Size) -> List<(Label, Place)> {
+  line = @lines[at]
+  [
+    (@names[line.from].below, place(line.from, :below, trunk + 2)),
+    (line.label, place(line.from, :lanes, lane(at) + 2)),
+    (@names[line.to].above, place(line.to, :above, trunk + 2)),
+  ]
+}
+
+data Canvas { rows: List<List<Char>> }
+
+fn Canvas.write(edit self, start: Place, text: Str) {
+  edit row = @rows[start.line - 1]
+  for offset, character in text.char_list() {
+    row.grow_to(start.column + offset, ' ')
+    row[start.column + offset - 1] = character
+  }
+}
+
+// Draws a bar from the trunk to the lanes. `corners` has its left end, its tee and its right end.
+fn Canvas.bar(edit self, name: Int, row: Row, lanes: [Int], corners: [Str]) {
+  last = lanes.last() else return
+  @write(place(name, row, trunk), corners[0] + "─".repeat(last - trunk))
+  for column in lanes {
+    @write(place(name, row, column), corners[if column < last { 1 } else { 2 }])
+  }
+}
+
+pub fn Sketch.draw(self) -> Text {
+  var canvas = Canvas { rows: List.filled(6 * @names.size, List<Char>()) }
+  for at, name in @names {
+    canvas.write(name_place(at), name.caption())
+    var arriving = List<Int>(), leaving = List<Int>()
+    for index, line in @lines {
+      if line.to == at { arriving.push(lane(index)) }
+      if line.from == at { leaving.push(lane(index)) }
+    }
+
+    canvas.bar(at, :join, arriving, ["┌", "┴", "┘"])
+    canvas.bar(at, :fork, leaving, ["└", "┬", "┐"])
+    if not arriving.is_empty() { canvas.write(place(at, :above, trunk), "│") }
+    if not leaving.is_empty() { canvas.write(place(at, :below, trunk), "│") }
+  }
+
+  // The lanes go over the bars, which leaves a crossing wherever they don't meet.
+  for index, line in @lines {
+    for row in place(line.from, :lanes, 1).line..place(line.to, :join, 1).line {
+      canvas.write(Place { line: row, column: lane(index) }, "│")
+    }
+
+    for (label, start) in @labels_on(index) { canvas.write(start, label.text()) }
+  }
+
+  var text = ""
+  for row in canvas.rows {
+    for character in row {
+      text.push_char(if @is_boxed { character } else { plain(character) })
+    }
+
+    text.push('\n')
+  }
+
+  text
+}
+
+table plain(character: Char) -> Char {
+  '│'                                    => '|'
+  '─'                                    => '-'
+  '┌' or '┴' or '┘' or '└' or '┬' or '┐' => '+'
+  else                                   => character
+}
