@@ -30,18 +30,24 @@ pub data Sketch { names: List<Name>, lines: List<Line>, is_boxed: Bool }
 const people: List<Text> = ["Ada", "Ada", "Ada", "ADA", "Ben", "Ben", "Ben", "Cora", "Cora", "?"]
 
 const dates: List<Text> = [
-  "1920", "1921", "1921", "1921", "1921-03", "1921-03-05", "1921-08", "1922", "1923", "1924",
-  "2999",
+  "1919", "1920", "1921", "1921-03", "1921-03-05", "1921", "1921-08", "1922",
 ]
 
+// Dates mostly rise down the page, or few givers would have anything to give yet.
+fn date_near(edit rng: random.Rng, name: Int) -> Text {
+  if rng.chance(0.03) { return "2999" }
+  at = if rng.chance(0.2) { rng.below(dates.size) } else { name + rng.below(3) }
+  dates[min(at, dates.size - 1)]
+}
+
 pub fn Sketch.new(edit rng: random.Rng) -> Sketch {
-  names = List.filled_by(rng.between(2, 7), _ => {
+  names = List.filled_by(rng.between(3, 7), _ => {
     Name { text: people[rng.below(people.size)], has_died: rng.chance(0.08) }
   })
 
   var lines = List<Line>()
   for to in 1..names.size {
-    for _ in 0..[0, 1, 1, 1, 2, 2][rng.below(6)] {
+    for _ in 0..[0, 1, 1, 1, 2, 2, 2][rng.below(7)] {
       _ = lines.push_unique(Line { from: rng.below(to), to })
     }
   }
@@ -69,12 +75,12 @@ fn Sketch.add_first_owners(edit self, edit rng: random.Rng) {
 fn Sketch.add_labels(edit self, edit rng: random.Rng) {
   for at in 0..@names.size {
     if @lines.any(line => line.from == at) {
-      @names[at].below = fill_in(edit rng, [], date_chance: 0.3, portion_chance: 0.15)
+      @names[at].below = fill_in(edit rng, at, [], date_chance: 0.3, portion_chance: 0.15)
     }
 
     forks = @lines.filter(line => line.to == at).map(line => @names[line.from].below)
     if not forks.is_empty() {
-      @names[at].above = fill_in(edit rng, forks, date_chance: 0.2, portion_chance: 0.2)
+      @names[at].above = fill_in(edit rng, at - 1, forks, date_chance: 0.2, portion_chance: 0.2)
     }
   }
 
@@ -82,20 +88,31 @@ fn Sketch.add_labels(edit self, edit rng: random.Rng) {
     is_carry = @names[line.from].text == @names[line.to].text
     chance = if is_carry { 0.2 } else { 0.96 }
     shared = [@names[line.from].below, @names[line.to].above]
-    line.label = fill_in(edit rng, shared, date_chance: chance, portion_chance: chance)
+    line.label = fill_in(edit rng, line.from, shared, date_chance: chance, portion_chance: chance)
   }
 }
 
 // Returns a label that says only what the others leave unsaid.
-fn fill_in(edit rng: random.Rng, others: [Label], date_chance: F64, portion_chance: F64) -> Label {
+fn fill_in(
+  edit rng: random.Rng,
+  name: Int,
+  others: [Label],
+  date_chance: F64,
+  portion_chance: F64,
+) -> Label {
   var label = Label {}
   if others.all(other => other.date is none) and rng.chance(date_chance) {
-    label.date = dates[rng.below(dates.size)]
+    label.date = date_near(edit rng, name)
   }
 
   if others.all(other => other.portion is none) and rng.chance(portion_chance) {
     of = if rng.chance(0.04) { Base.bare } else if rng.chance(0.3) { :whole } else { :holding }
-    sixths = if of is :whole { rng.between(1, 3) } else { [1, 2, 3, 3, 6, 6, 7][rng.below(7)] }
+    sixths = if of is :whole {
+      rng.between(1, 2)
+    } else {
+      [1, 2, 2, 3, 3, 3, 6, 6, 6, 7][rng.below(10)]
+    }
+
     label.portion = Portion { sixths, of, is_each: rng.chance(0.5) }
   }
 

@@ -1,0 +1,219 @@
+// Compares the printed report with a plain model of README.md and NOTES.md. The model reads a
+// sketch and not its drawing, and uses none of the program's code.
+import random
+import time { Date }
+import ./mistake { Place }
+import ./sketch { Line, Portion, Sketch }
+
+// Returns the report's sections, each as a list of its rows.
+fn report_on(drawing: Str) -> List<List<Text>> {
+  found = title.examine(chart.read_chart(drawing), Date { year: 2027, month: 1, day: 8 })
+  var bytes = List<u8>()
+  write(found, gaps.find_gaps(found), piece => bytes.extend(piece))
+  bytes.utf8_lossy().split_text("\n\n").map(section => section.lines().map(row => Text(row)))
+}
+
+fn cells(row: Str) -> List<Text> {
+  row.split_text("  ").filter(cell => not cell.is_blank()).map(cell => Text(cell.trim()))
+}
+
+// A sketch has at most twelve lines, all in sixths, so no unit is ever split.
+const whole = 6.pow(13)
+
+fn fraction(units: Int) -> Text {
+  divisor = units.gcd(whole)
+  if divisor == whole { "{units / whole}" } else { "{units / divisor}/{whole / divisor}" }
+}
+
+// A person goes by the position of the first name that's drawn for them.
+fn Sketch.person(self, name: Int) -> Int {
+  text = @names[name].text.lower_ascii()
+  if text == "?" { return name }
+  @names.find_where(other => other.text.lower_ascii() == text) else panic("it matches itself")
+}
+
+fn Sketch.is_owner(self, person: Int) -> Bool {
+  @names[person].text != "?"
+    and not any at, name in @names { name.has_died and @person(at) == person }
+}
+
+// Whether `lower` is that name itself, or is carried down from it.
+fn Sketch.continues(self, upper: Int, lower: Int) -> Bool {
+  upper == lower or @lines.any(line => {
+    line.from == upper and @person(line.to) == @person(upper) and @continues(line.to, lower)
+  })
+}
+
+fn gap(heading: Str, place: Place) -> Text { "{heading}, at {place}" }
+
+data Gift { to: Int, portion: Portion, place: Place }
+
+// The gifts that leave one drawn name on one date.
+data Deed { from: Int, date: Text, gifts: List<Gift> }
+
+// What the lines say, before any is applied.
+data Reading { deeds: List<Deed> = [], gaps: List<Text> = [] }
+
+fn Sketch.read_lines(self) -> Reading {
+  var reading = Reading {}
+  for at, line in @lines {
+    var date: Text? = none, portion: Portion? = none, place = sketch.name_place(line.to)
+    var sharing: List<Line> = [line]
+    for level, (label, start) in @labels_on(at) {
+      if label.date is not none { date = label.date }
+      if portion is none and (label.date is not none or label.portion is not none) { place = start }
+      if label.portion is none { continue }
+      portion = label.portion
+      if level == 0 { sharing = @lines.filter(other => other.from == line.from) }
+      if level == 2 { sharing = @lines.filter(other => other.to == line.to) }
+    }
+
+    is_its_own = portion is some(stated) and (stated.is_each or sharing.size == 1)
+    if @person(line.from) == @person(line.to) and not is_its_own { continue }
+
+    // Below a join, "all" is clear, and so is a share that only one other person could be giving.
+    is_clear_join = sharing.all(other => other.to == line.to)
+      and ((portion?.sixths == 6 and portion?.of == :holding)
+        or sharing.count(other => @person(other.from) != @person(other.to)) == 1)
+    (some(day), some(share)) = (date, portion) else {
+      reading.gaps.push(gap("Incomplete line", place))
+      continue
+    }
+
+    if share.of is :bare or not (is_its_own or is_clear_join) {
+      reading.gaps.push(gap("Incomplete line", place))
+    } else if day > "2027" {
+      reading.gaps.push(gap("Dated after today", place))
+    } else {
+      reading.add(line.from, day, Gift { to: line.to, portion: share, place })
+    }
+  }
+
+  reading
+}
+
+fn Reading.add(edit self, from: Int, date: Str, gift: Gift) {
+  if edit @deeds.first_where(deed => deed.from == from and deed.date == date) is some(deed) {
+    deed.gifts.push(gift)
+  } else {
+    @deeds.push(Deed { from, date, gifts: [gift] })
+  }
+}
+
+fn Sketch.first_holdings(self) -> List<Int> {
+  var held = List.filled(@names.size, 0)
+  for at, name in @names { held[@person(at)] += whole / 6 * (name.holds_sixths else 0) }
+  if held.sum() == 0 { held[0] = whole }
+  held
+}
+
+// `held` has each person's units, and `refused` has a gap for each deed that couldn't be applied.
+data State { is_done: List<Bool>, held: List<Int>, refused: List<Text> = [] }
+
+fn Sketch.apply(self, edit state: State, deed: Deed) {
+  giver = @person(deed.from)
+  had = state.held[giver]
+  amounts = deed.gifts.map(gift => {
+    (if gift.portion.of is :whole { whole } else { had }) / 6 * gift.portion.sixths
+  })
+
+  if had == 0 or amounts.sum() > had {
+    heading = if had == 0 { "Break in the chain" } else { "More than the giver holds" }
+    state.refused.push(gap(heading, deed.gifts[0].place))
+    state.refused.sort()
+    return
+  }
+
+  for at, gift in deed.gifts {
+    state.held[giver] -= amounts[at]
+    state.held[@person(gift.to)] += amounts[at]
+  }
+}
+
+// Two dates overlap just when one starts with the other.
+fn Sketch.must_precede(self, a: Deed, b: Deed, by_lines: Bool) -> Bool {
+  if not a.date.starts_with(b.date) and not b.date.starts_with(a.date) { return a.date < b.date }
+  by_lines
+    and (a.gifts.any(gift => @continues(gift.to, b.from))
+      or (a.from != b.from and @continues(a.from, b.from)))
+}
+
+// Returns how each order that keeps to the dates would end, and to the lines too if `by_lines`.
+fn Sketch.endings(self, deeds: [Deed], by_lines: Bool) -> Set<State> {
+  var states = Set.of([State { is_done: deeds.map(_ => false), held: @first_holdings() }])
+  for _ in deeds {
+    var next = Set<State>()
+    for state in states {
+      for at, deed in deeds {
+        is_waiting = any other, earlier in deeds {
+          not state.is_done[other] and @must_precede(earlier, deed, by_lines)
+        }
+
+        if state.is_done[at] or is_waiting { continue }
+        var after = copy state
+        after.is_done[at] = true
+        @apply(edit after, deed)
+        _ = next.add(after)
+      }
+    }
+
+    states = next
+  }
+
+  states
+}
+
+// The cells of the owners' rows, and the sorted headings of all gaps but an uncertain order.
+data Summary { owners: List<List<Text>>, gaps: List<Text> }
+
+fn Sketch.summary(self, reading: Reading, ending: State) -> Summary {
+  held = ending.held
+  var owners = List<Int>(), all_gaps = reading.gaps + ending.refused
+  if held.sum() < whole {
+    all_gaps.push(gap("Unexplained share", sketch.name_place(0)))
+  }
+
+  for at, units in held {
+    person = @person(at)
+    has_line = @lines.any(line => @person(line.from) == person or @person(line.to) == person)
+    if not has_line and @first_holdings()[person] == 0 {
+      all_gaps.push(gap("Unconnected name", sketch.name_place(at)))
+    }
+
+    if units == 0 { continue }
+    if @is_owner(at) {
+      owners.push(at)
+    } else {
+      all_gaps.push(gap("Unexplained share", sketch.name_place(at)))
+    }
+  }
+
+  owners.sort_by(person => -held[person])
+  var rows = owners.map(person => row_of(@names[person].text, held[person]))
+  remainder = whole - owners.sum(person => held[person])
+  if remainder > 0 { rows.push(row_of("(unexplained)", remainder)) }
+  Summary { owners: rows + [row_of("(total)", whole)], gaps: all_gaps.sorted() }
+}
+
+fn row_of(name: Str, units: Int) -> List<Text> { [name, fraction(units)] }
+
+fn expect_model_agrees(sketch: Sketch) {
+  sections = report_on(sketch.draw())
+  headings = sections[1][1..].chunks(2).map(rows => Text(rows[0].trim()))
+  certain = headings.filter(heading => not heading.starts_with("Uncertain order"))
+  printed = Summary { owners: sections[0][1..].map(row => cells(row)), gaps: certain.sorted() }
+
+  reading = sketch.read_lines()
+  var endings = sketch.endings(reading.deeds, by_lines: true)
+  if certain.size == headings.size {
+    expect Set.of(endings.map(ending => sketch.summary(reading, ending))).keys() == [printed]
+  } else {
+    if endings.is_empty() { endings = sketch.endings(reading.deeds, by_lines: false) }
+    expect endings.map(ending => sketch.summary(reading, ending)).has(printed)
+  }
+}
+
+test "the owners and gaps that are printed for a drawn chart are a plain model's" (seed: u64) {
+  var rng = random.new(seed)
+  for _ in 0..30 { expect_model_agrees(Sketch(edit rng)) }
+}
