@@ -1,9 +1,10 @@
 # Notes
 
 ## Open questions
-SPEC.md is silent on this. It has the answer that the program gives today.
+SPEC.md is silent on these. Each has the answer that the program gives today.
 
 - **What if the dates won't let every transfer follow the lines?** Say Ben gives to Dan in 1921-08, his name is carried down and gives to Cora in 1921, and Cora gives to Eve in 1921-03. Cora's gift follows Ben's to her (rule 9), so that goes before the one to Dan, and their order is listed as uncertain. In any other such clash, a transfer follows the one above it, and the one below goes by its date. Whichever transfer then goes against the lines is listed as uncertain.
+- **Should a chain show all of an owner's earlier sales, if they sold out and bought back?** Say Ben gets 1/2, sells 1/4 to Cora and the rest to Dan, and buys Dan's back. His chain leaves out the sale to Cora, which isn't behind the 1/4 that he has now. So it's only the rows since he sold out that add up to his share.
 
 ## Rules that must always hold
 1. The shares, with the unexplained remainder, add up to exactly one. Nothing is ever rounded.

@@ -13,7 +13,9 @@ fn report_on(drawing: Str) -> List<List<Text>> {
   bytes.utf8_lossy().split_text("\n\n").map(section => section.lines().map(row => Text(row)))
 }
 
-fn cells(row: Str) -> List<Text> {
+type Cells = List<Text>
+
+fn cells(row: Str) -> Cells {
   row.split_text("  ").filter(cell => not cell.is_blank()).map(cell => Text(cell.trim()))
 }
 
@@ -107,8 +109,41 @@ fn Sketch.first_holdings(self) -> List<Int> {
   held
 }
 
+fn Sketch.printed_name(self, name: Int) -> Text {
+  text = @names[@person(name)].text
+  if text == "?" { "? (at {sketch.name_place(name)})" } else { text }
+}
+
+// Lines that share a label can print the same cells, so a row also has the names at its line's
+// ends.
+type ChainRow = (Cells, Int, Int)
+
+// The rows that lie behind what someone holds, and those that they've given out of it.
+data History { behind: List<ChainRow> = [], given: List<ChainRow> = [] }
+
+fn union(a: [ChainRow], b: [ChainRow]) -> List<ChainRow> { Set.of(a + b).keys().sorted() }
+
 // `held` has each person's units, and `refused` has a gap for each deed that couldn't be applied.
-data State { is_done: List<Bool>, held: List<Int>, refused: List<Text> = [] }
+data State {
+  is_done: List<Bool>,
+  held: List<Int>,
+  histories: List<History>,
+  refused: List<Text> = [],
+}
+
+fn Sketch.start(self, deeds: [Deed]) -> State {
+  held = @first_holdings()
+  var histories = held.map(_ => History {})
+  for at, name in @names {
+    has_whole = at == 0 and @names.all(other => other.holds_sixths is none)
+    if name.holds_sixths is none and not has_whole { continue }
+    share = fraction(held[@person(at)])
+    row: Cells = ["start", @printed_name(at), share, "first owner", "at {sketch.name_place(at)}"]
+    histories[@person(at)].behind.push((row, at, at))
+  }
+
+  State { is_done: deeds.map(_ => false), held, histories }
+}
 
 fn Sketch.apply(self, edit state: State, deed: Deed) {
   giver = @person(deed.from)
@@ -124,10 +159,33 @@ fn Sketch.apply(self, edit state: State, deed: Deed) {
     return
   }
 
+  behind = copy state.histories[giver].behind
   for at, gift in deed.gifts {
+    recipient = @person(gift.to)
     state.held[giver] -= amounts[at]
-    state.held[@person(gift.to)] += amounts[at]
+    state.held[recipient] += amounts[at]
+
+    portion = if gift.portion.sixths == 6 {
+      "all"
+    } else {
+      fraction(whole / 6 * gift.portion.sixths)
+    }
+
+    base = if gift.portion.of is :whole { "the whole" } else { "a holding of {fraction(had)}" }
+    parties = "{@printed_name(giver)} -> {@printed_name(recipient)}"
+    row: Cells = [
+      deed.date,
+      parties,
+      fraction(amounts[at]),
+      "{portion} of {base}",
+      "at {gift.place}",
+    ]
+    state.histories[recipient].behind =
+      union(state.histories[recipient].behind, behind + [(row, deed.from, gift.to)])
+    state.histories[giver].given = union(state.histories[giver].given, [(row, deed.from, gift.to)])
   }
+
+  if state.held[giver] == 0 { state.histories[giver] = History {} }
 }
 
 // Two dates overlap just when one starts with the other.
@@ -140,7 +198,7 @@ fn Sketch.must_precede(self, a: Deed, b: Deed, by_lines: Bool) -> Bool {
 
 // Returns how each order that keeps to the dates would end, and to the lines too if `by_lines`.
 fn Sketch.endings(self, deeds: [Deed], by_lines: Bool) -> Set<State> {
-  var states = Set.of([State { is_done: deeds.map(_ => false), held: @first_holdings() }])
+  var states = Set.of([@start(deeds)])
   for _ in deeds {
     var next = Set<State>()
     for state in states {
@@ -163,12 +221,14 @@ fn Sketch.endings(self, deeds: [Deed], by_lines: Bool) -> Set<State> {
   states
 }
 
-// The cells of the owners' rows, and the sorted headings of all gaps but an uncertain order.
-data Summary { owners: List<List<Text>>, gaps: List<Text> }
+// The owners' rows, the headings of all gaps but an uncertain order, and each chain's heading and
+// rows. The gaps and the chains are sorted.
+data Summary { owners: List<Cells>, gaps: List<Text>, chains: List<(Text, List<Cells>)> }
 
 fn Sketch.summary(self, reading: Reading, ending: State) -> Summary {
   held = ending.held
   var owners = List<Int>(), all_gaps = reading.gaps + ending.refused
+  var chains = List<(Text, List<Cells>)>()
   if held.sum() < whole {
     all_gaps.push(gap("Unexplained share", sketch.name_place(0)))
   }
@@ -181,10 +241,14 @@ fn Sketch.summary(self, reading: Reading, ending: State) -> Summary {
     }
 
     if units == 0 { continue }
+    chain = union(ending.histories[at].behind, ending.histories[at].given).map(row => row.0)
     if @is_owner(at) {
       owners.push(at)
+      chains.push(("Chain behind the {fraction(units)} of {@printed_name(at)}", chain))
     } else {
       all_gaps.push(gap("Unexplained share", sketch.name_place(at)))
+      share = "unexplained {fraction(units)}"
+      chains.push(("Chain behind the {share} left with {@printed_name(at)}", chain))
     }
   }
 
@@ -192,16 +256,26 @@ fn Sketch.summary(self, reading: Reading, ending: State) -> Summary {
   var rows = owners.map(person => row_of(@names[person].text, held[person]))
   remainder = whole - owners.sum(person => held[person])
   if remainder > 0 { rows.push(row_of("(unexplained)", remainder)) }
-  Summary { owners: rows + [row_of("(total)", whole)], gaps: all_gaps.sorted() }
+  Summary {
+    owners: rows + [row_of("(total)", whole)],
+    gaps: all_gaps.sorted(),
+    chains: chains.sorted(),
+  }
 }
 
-fn row_of(name: Str, units: Int) -> List<Text> { [name, fraction(units)] }
+fn row_of(name: Str, units: Int) -> Cells { [name, fraction(units)] }
 
 fn expect_model_agrees(sketch: Sketch) {
   sections = report_on(sketch.draw())
   headings = sections[1][1..].chunks(2).map(rows => Text(rows[0].trim()))
   certain = headings.filter(heading => not heading.starts_with("Uncertain order"))
-  printed = Summary { owners: sections[0][1..].map(row => cells(row)), gaps: certain.sorted() }
+  printed = Summary {
+    owners: sections[0][1..].map(row => cells(row)),
+    gaps: certain.sorted(),
+    chains: sections[2..]
+      .map(rows => (rows[0], rows[1..].map(row => cells(row)).sorted()))
+      .sorted(),
+  }
 
   reading = sketch.read_lines()
   var endings = sketch.endings(reading.deeds, by_lines: true)
@@ -213,7 +287,57 @@ fn expect_model_agrees(sketch: Sketch) {
   }
 }
 
-test "the owners and gaps that are printed for a drawn chart are a plain model's" (seed: u64) {
+test "the owners, gaps and chains that are printed for a drawn chart are a plain model's" (
+  seed: u64,
+) {
   var rng = random.new(seed)
   for _ in 0..30 { expect_model_agrees(Sketch(edit rng)) }
+}
+
+fn units_in(text: Str) -> Int {
+  (above, below) = text.cut('/')
+  number = above.to_int() else panic("not a fraction")
+  whole / ((below else "1").to_int() else panic("not a fraction")) * number
+}
+
+// Follows a printed chain from the top, as an examiner would, with nothing else to go by.
+fn expect_chain_adds_up(heading: Str, rows: [Cells]) {
+  words = heading.trim_prefix("Chain behind the ").trim_prefix("unexplained ")
+  (share, some(rest)) = words.cut(' ') else panic("no owner")
+  owner = rest.trim_prefix("of ").trim_prefix("left with ")
+
+  var shown = Map<Text, Int>(), changes = List<Int>()
+  for at, row in rows {
+    units = units_in(row[2])
+    (giver, recipient) = match row[1].cut_text(" -> ") {
+      (from, some(to)) => (from, to)
+      (first_owner, none) => ("", first_owner)
+    }
+
+    // Nobody gives what the chain hasn't shown them to get, and the rows are in date order.
+    if row[0] != "start" {
+      shown.get_or_insert(giver, 0) -= units
+      expect shown[giver] >= 0
+      dates = rows[..at].map(above => above[0]).filter(date => date != "start")
+      expect dates.all(date => date <= row[0] or date.starts_with(row[0]))
+    }
+
+    shown.get_or_insert(recipient, 0) += units
+    changes.push(units * (Int(recipient == owner) - Int(giver == owner)))
+  }
+
+  // The owner's rows come to the share. If they once sold out, it's the rows since then that do.
+  expect any since in 0..rows.size {
+    changes[since..].sum() == units_in(share)
+      and (since == 0 or rows[since - 1][1].starts_with("{owner} -> "))
+  }
+}
+
+test "each printed chain accounts for the share above it" (seed: u64) {
+  var rng = random.new(seed)
+  for _ in 0..30 {
+    for section in report_on(Sketch(edit rng).draw())[2..] {
+      expect_chain_adds_up(section[0], section[1..].map(row => cells(row)))
+    }
+  }
 }
