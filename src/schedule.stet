@@ -9,7 +9,32 @@ import ./period { Period }
 pub data Act { mention: Size, giver: Size, date: Period, day: Date, transfers: List<Transfer> }
   where date.first <= day <= date.last
 
+// Whether the act has some transfers, and all of them are its giver's, from its mention on its
+// date.
+pub spec fn Act.is_one_event(self) -> Bool {
+  @transfers.size > 0 and every transfer in @transfers {
+    transfer.link.from == @mention and transfer.link.giver == @giver and transfer.date == @date
+  }
+}
+
+pub spec fn Act.is_apart_from(self, other: Act) -> Bool {
+  @mention != other.mention or @giver != other.giver or @date != other.date
+}
+
+pub spec fn times_in(acts: [Act], transfer: Transfer) -> Int {
+  acts.sum(act => act.transfers.count_of(transfer))
+}
+
 pub fn acts_in_order(drawn: Chart, transfers: [Transfer]) -> List<Act> {
+  // No transfer is lost, repeated or made up.
+  claim every transfer: Transfer { times_in(result, transfer) == transfers.count_of(transfer) }
+
+  // Transfers happen at once just when they leave one mention on one date.
+  claim every act in result { act.is_one_event() }
+  claim every i in 0..result.size {
+    every j in i + 1..result.size { result[i].is_apart_from(result[j]) }
+  }
+
   // Nothing is applied after something that's dated later.
   claim every i in 0..result.size {
     every j in i + 1..result.size { not (result[j].date.last < result[i].date.first) }
@@ -30,15 +55,31 @@ pub fn acts_in_order(drawn: Chart, transfers: [Transfer]) -> List<Act> {
 // Returns the acts in reading order, which the sort keeps for those on the same day. Lines only run
 // down the page, so an act then follows those that lead to it.
 fn gather_acts(transfers: [Transfer]) -> List<Act> {
-  var acts = Map<(Size, Period), Act>()
-  for transfer in transfers {
-    link = transfer.link
-    date = transfer.date
-    act = Act { mention: link.from, giver: link.giver, date, day: date.first, transfers: [] }
-    acts.get_or_insert((link.from, date), act).transfers.push(transfer)
+  claim every transfer: Transfer { times_in(result, transfer) == transfers.count_of(transfer) }
+  claim every act in result { act.is_one_event() }
+  claim every i in 0..result.size {
+    every j in i + 1..result.size { result[i].is_apart_from(result[j]) }
   }
 
-  acts.values()
+  groups = transfers.group_by(transfer => (transfer.link.from, transfer.link.giver, transfer.date))
+  acts = groups.map(((mention, giver, date), group) => {
+    Act { mention, giver, date, day: date.first, transfers: group }
+  })
+
+  prove every each: Transfer { times_in(acts, each) == transfers.count_of(each) } by {
+    sum_by_groups(
+      transfers,
+      transfer => (transfer.link.from, transfer.link.giver, transfer.date),
+      groups,
+      transfer => Int(identical(transfer, each)),
+    )
+    prove transfers.count_of(each) == transfers.sum(transfer => Int(identical(transfer, each)))
+    prove every act in acts {
+      act.transfers.count_of(each) == act.transfers.sum(transfer => Int(identical(transfer, each)))
+    }
+  }
+
+  acts
 }
 
 // The acts that reach and leave one mention, and the mentions that its name is carried between.
@@ -68,6 +109,8 @@ fn junctions_of(drawn: Chart, acts: [Act]) -> List<Junction> {
 // was carried down, it also follows what left that name further up, unless it would then miss its
 // deadline.
 fn choose_days(edit acts: [Act], junctions: [Junction], deadlines: [Date]) {
+  claim differ_only_in_days(acts, old acts)
+
   var arrivals = Carried<Date> {}, departures = Carried<Date> {}
   for mention, junction in junctions {
     var arrived = arrivals.collect(mention), departed = departures.collect(mention)
@@ -83,6 +126,15 @@ fn choose_days(edit acts: [Act], junctions: [Junction], deadlines: [Date]) {
     for index in junction.leaving { _ = departed.add(acts[index].day) }
     arrivals.carry(arrived, junction.carried_to)
     departures.carry(departed, junction.carried_to)
+  }
+}
+
+spec fn differ_only_in_days(acts: [Act], others: [Act]) -> Bool {
+  acts.size == others.size and every i in 0..acts.size {
+    acts[i].mention == others[i].mention
+      and acts[i].giver == others[i].giver
+      and acts[i].date == others[i].date
+      and identical(acts[i].transfers, others[i].transfers)
   }
 }
 
