@@ -42,8 +42,36 @@ pub fn Chart.carried_to(self, mention: Size) -> List<Size> {
   @mentions[mention].leads_to.filter(next => @mentions[next].person == @mentions[mention].person)
 }
 
-pub fn read_chart(text: Str) -> Chart {
-  drawing = tracing.trace_lines(text)
+spec fn Chart.person_at(self, mention: Int) -> Size? { @mentions.get(mention)?.person }
+
+spec fn Chart.has_right_people(self, link: Link) -> Bool {
+  @person_at(link.from) == link.giver and @person_at(link.to) == link.recipient
+}
+
+// Whether each route between two mentions is just one transfer or one incomplete line. A route to
+// the giver's own name may be neither, since it can just carry the name down.
+spec fn Chart.accounts_for(self, routes: [Route], from: Size, to: Size) -> Bool {
+  drawn = routes.count(route => route.from == from and route.to == to)
+  kept = @transfers.count(transfer => transfer.link.from == from and transfer.link.to == to)
+    + @incomplete.count(line => line.link.from == from and line.link.to == to)
+  if @person_at(from) == @person_at(to) { kept <= drawn } else { kept == drawn }
+}
+
+pub fn read_chart(text: Str) -> Chart { read_drawing(tracing.trace_lines(text)) }
+
+fn read_drawing(drawing: Drawing) -> Chart {
+  // No line is dropped, repeated or made up.
+  claim if succeeds {
+    every from: Size {
+      every to: Size { result.accounts_for(drawing.routes, from, to) }
+    }
+  }
+
+  // A transfer goes from the person at the top of its line to the one at the bottom.
+  claim if succeeds {
+    every transfer in result.transfers { result.has_right_people(transfer.link) }
+  }
+
   if drawing.names.is_empty() {
     fail Mistake(Place { line: 1, column: 1 }, "there's no name here, such as [Ada Miller]")
   }
@@ -101,6 +129,18 @@ fn Chart.add_openings(edit self, drawing: Drawing, captions: [Caption]) {
 data Reading { link: Link, terms: Terms, amount_label: Size? }
 
 fn Chart.add_lines(edit self, drawing: Drawing) {
+  proved require @transfers.is_empty() and @incomplete.is_empty()
+  claim @mentions == old @mentions
+  claim if succeeds {
+    every from: Size {
+      every to: Size { @accounts_for(drawing.routes, from, to) }
+    }
+  }
+
+  claim if succeeds {
+    every transfer in @transfers { @has_right_people(transfer.link) }
+  }
+
   labels = drawing.labels.map(label => wording.read_label(label))
   readings = drawing.routes.map(route => @read_route(route, drawing, labels))
   var reaches = Map<Size, Reach>()
@@ -110,7 +150,13 @@ fn Chart.add_lines(edit self, drawing: Drawing) {
     }
   }
 
-  for reading in readings {
+  for at, reading in readings {
+    invariant every from: Size {
+      every to: Size { @accounts_for(drawing.routes[..at], from, to) }
+    }
+
+    invariant every transfer in @transfers { @has_right_people(transfer.link) }
+
     link = reading.link
     terms = reading.terms
     var is_divided = true
@@ -132,6 +178,10 @@ fn Chart.add_lines(edit self, drawing: Drawing) {
 }
 
 fn Chart.read_route(self, route: Route, drawing: Drawing, labels: [Terms]) -> Reading {
+  claim if succeeds {
+    result.link.from == route.from and result.link.to == route.to and @has_right_people(result.link)
+  }
+
   var terms = Terms {}, amount_label: Size? = none
   for label in route.labels {
     place = drawing.labels[label].place
