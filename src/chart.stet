@@ -3,6 +3,7 @@ import unicode
 import ./fraction { Fraction }
 import ./ledger { Basis, Share }
 import ./mistake { Mistake, Place }
+import ./page { Phrase }
 import ./period { Period }
 import ./tracing { Drawing, Route }
 import ./wording { Amount, Caption, Terms }
@@ -44,6 +45,12 @@ pub fn Chart.carried_to(self, mention: Size) -> List<Size> {
 
 spec fn Chart.person_at(self, mention: Int) -> Size? { @mentions.get(mention)?.person }
 
+spec fn Chart.is_no_owner(self, mention: Int) -> Bool {
+  @person_at(mention) is some(person)
+    and person < @people.size
+    and @people[person].standing is not :living
+}
+
 spec fn Chart.has_right_people(self, link: Link) -> Bool {
   @person_at(link.from) == link.giver and @person_at(link.to) == link.recipient
 }
@@ -55,6 +62,24 @@ spec fn Chart.accounts_for(self, routes: [Route], from: Size, to: Size) -> Bool 
   kept = @transfers.count(transfer => transfer.link.from == from and transfer.link.to == to)
     + @incomplete.count(line => line.link.from == from and line.link.to == to)
   if @person_at(from) == @person_at(to) { kept <= drawn } else { kept == drawn }
+}
+
+spec fn gives_date(label: Phrase, date: Period) -> Bool {
+  wording.read_label(label) returns terms and terms.date == date
+}
+
+spec fn gives_share(label: Phrase, share: Share) -> Bool {
+  wording.read_label(label) returns terms
+    and terms.amount is some(amount)
+    and amount.fraction == share.fraction
+    and amount.of == share.of
+}
+
+spec fn is_written_on(transfer: Transfer, route: Route, labels: [Phrase]) -> Bool {
+  route.from == transfer.link.from
+    and route.to == transfer.link.to
+    and (any at in route.labels { at < labels.size and gives_date(labels[at], transfer.date) })
+    and (any at in route.labels { at < labels.size and gives_share(labels[at], transfer.share) })
 }
 
 pub fn read_chart(text: Str) -> Chart { read_drawing(tracing.trace_lines(text)) }
@@ -72,6 +97,20 @@ fn read_drawing(drawing: Drawing) -> Chart {
     every transfer in result.transfers { result.has_right_people(transfer.link) }
   }
 
+  // No date, fraction or basis is assumed. Each was read from a label on the transfer's own line.
+  claim if succeeds {
+    every transfer in result.transfers {
+      any route in drawing.routes { is_written_on(transfer, route, drawing.labels) }
+    }
+  }
+
+  // A death counts for the person, at whichever of their mentions it's written.
+  claim if succeeds {
+    every at, name in drawing.names {
+      if wording.read_caption(name) returns caption and caption.has_died { result.is_no_owner(at) }
+    }
+  }
+
   if drawing.names.is_empty() {
     fail Mistake(Place { line: 1, column: 1 }, "there's no name here, such as [Ada Miller]")
   }
@@ -87,8 +126,18 @@ fn read_drawing(drawing: Drawing) -> Chart {
 
 // A name is the same person wherever it's drawn, but each ? is someone else.
 fn Chart.add_people(edit self, drawing: Drawing, captions: [Caption]) {
+  proved require @mentions.is_empty()
+  claim every at, caption in captions {
+    if caption.has_died { @is_no_owner(at) }
+  }
+
   var known = Map<Text, Size>()
   for at, caption in captions {
+    invariant @mentions.size == at
+    invariant every i in 0..at {
+      if captions[i].has_died { @is_no_owner(i) }
+    }
+
     place = drawing.names[at].place
     is_unnamed = caption.name.starts_with("?")
     name = if is_unnamed { "{caption.name} (at {place})" } else { caption.name }
@@ -97,7 +146,7 @@ fn Chart.add_people(edit self, drawing: Drawing, captions: [Caption]) {
       @people.push(Person { name, standing: if is_unnamed { :unnamed } else { :living }, place })
     }
 
-    if caption.has_died and not is_unnamed { @people[person].standing = :dead }
+    if caption.has_died and @people[person].standing is :living { @people[person].standing = :dead }
     @mentions.push(Mention { person, place })
   }
 
@@ -141,6 +190,12 @@ fn Chart.add_lines(edit self, drawing: Drawing) {
     every transfer in @transfers { @has_right_people(transfer.link) }
   }
 
+  claim if succeeds {
+    every transfer in @transfers {
+      any route in drawing.routes { is_written_on(transfer, route, drawing.labels) }
+    }
+  }
+
   labels = drawing.labels.map(label => wording.read_label(label))
   readings = drawing.routes.map(route => @read_route(route, drawing, labels))
   var reaches = Map<Size, Reach>()
@@ -156,6 +211,9 @@ fn Chart.add_lines(edit self, drawing: Drawing) {
     }
 
     invariant every transfer in @transfers { @has_right_people(transfer.link) }
+    invariant every transfer in @transfers {
+      any route in drawing.routes { is_written_on(transfer, route, drawing.labels) }
+    }
 
     link = reading.link
     terms = reading.terms
@@ -180,6 +238,16 @@ fn Chart.add_lines(edit self, drawing: Drawing) {
 fn Chart.read_route(self, route: Route, drawing: Drawing, labels: [Terms]) -> Reading {
   claim if succeeds {
     result.link.from == route.from and result.link.to == route.to and @has_right_people(result.link)
+  }
+
+  claim if succeeds and result.terms.date is not none {
+    any at in route.labels { at < labels.size and labels[at].date == result.terms.date }
+  }
+
+  claim if succeeds and result.terms.amount is not none {
+    any at in route.labels {
+      at < labels.size and labels[at].amount == result.terms.amount
+    }
   }
 
   var terms = Terms {}, amount_label: Size? = none
