@@ -27,13 +27,53 @@ pub data Title {
   future: List<Transfer>,
 }
 
+spec fn times_in(steps: [Step], transfer: Transfer) -> Int {
+  steps.sum(step => step.act.transfers.count_of(transfer))
+}
+
 pub fn examine(take drawn: Chart, today: Date) -> Title {
+  claim if succeeds { identical(result.chart, old drawn) }
+
+  // Each of the chart's transfers is in just one step, or else is put off as dated after today.
+  claim if succeeds {
+    every transfer: Transfer {
+      drawn_times = result.chart.transfers.count_of(transfer)
+      is_future = transfer.date.first > today
+      times_in(result.steps, transfer) == (if is_future { 0 } else { drawn_times })
+        and result.future.count_of(transfer) == (if is_future { drawn_times } else { 0 })
+    }
+  }
+
+  // A step has all that left one mention on one date, and follows none that's dated later.
+  claim if succeeds {
+    every step in result.steps { step.act.is_one_event() }
+  }
+
+  claim if succeeds {
+    every i in 0..result.steps.size {
+      every j in i + 1..result.steps.size {
+        result.steps[i].act.is_apart_from(result.steps[j].act)
+          and not (result.steps[j].act.date.last < result.steps[i].act.date.first)
+      }
+    }
+  }
+
   past = drawn.transfers.filter(transfer => transfer.date.first <= today)
   acts = schedule.acts_in_order(drawn, past)
   future = drawn.transfers.filter(transfer => transfer.date.first > today)
   doubts = schedule.find_doubts(drawn, acts)
   var book = open_ledger(drawn), steps = List<Step>()
-  for act in take acts { steps.push(apply(edit book, act)) }
+  spec scheduled = acts
+  for at, act in take acts {
+    invariant steps.size == at and every i in 0..at { identical(steps[i].act, scheduled[i]) }
+
+    steps.push(apply(edit book, act))
+  }
+
+  prove every transfer: Transfer {
+    times_in(steps, transfer) == schedule.times_in(scheduled, transfer)
+  }
+
   Title { chart: drawn, ledger: book, steps, doubts, future }
 }
 
@@ -51,6 +91,8 @@ fn open_ledger(drawn: Chart) -> Ledger {
 }
 
 fn apply(edit book: Ledger, take act: Act) -> Step {
+  claim identical(result.act, old act)
+
   held = book.holding(act.giver)
   gifts = act.transfers.map(transfer => Gift { to: transfer.link.recipient, share: transfer.share })
   outcome = book.give(act.giver, gifts)
