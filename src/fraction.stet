@@ -13,9 +13,21 @@ pub fn Fraction.is_zero(self) -> Bool { @numerator.is_zero() }
 
 pub fn Fraction.is_one(self) -> Bool { @numerator == @denominator }
 
+pub spec fn Fraction.has_value_of(self, other: Fraction) -> Bool {
+  @numerator.value() * other.denominator.value() == other.numerator.value() * @denominator.value()
+}
+
+pub spec fn Fraction.is_at_most(self, other: Fraction) -> Bool {
+  @numerator.value() * other.denominator.value() <= other.numerator.value() * @denominator.value()
+}
+
+pub spec fn Fraction.is_product_of(self, a: Fraction, b: Fraction) -> Bool {
+  @numerator.value() * a.denominator.value() * b.denominator.value()
+    == a.numerator.value() * b.numerator.value() * @denominator.value()
+}
+
 pub fn Fraction.in_lowest_terms(self) -> Fraction {
-  claim result.numerator.value() * @denominator.value()
-    == @numerator.value() * result.denominator.value()
+  claim result.has_value_of(self)
 
   divisor = @numerator.gcd(@denominator)
   Fraction {

@@ -39,7 +39,7 @@ spec fn measures(measure: Measure, gifts: [Gift], held: Int, whole: Int) -> Bool
   }
 }
 
-spec fn received(holder: Int, gifts: [Gift], amounts: [Nat], count: Int) -> Int {
+pub spec fn received(holder: Int, gifts: [Gift], amounts: [Nat], count: Int) -> Int {
   claim result >= 0
   claim result == 0 or any gift in gifts { gift.to == holder }
 

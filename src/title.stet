@@ -18,13 +18,67 @@ pub data Step {
   leaves_nothing: Bool,
 }
 
+// The numerator of what the first `count` of the step's transfers give to a person.
+spec fn Step.given_to(self, person: Int, count: Int) -> Int {
+  if count <= 0 or count > @act.transfers.size or count > @amounts.size { return 0 }
+  is_theirs = @act.transfers[count - 1].link.recipient == person
+  @given_to(person, count - 1) + (if is_theirs { @amounts[count - 1].numerator.value() } else { 0 })
+}
+
+// Whether each amount is just what its transfer says, of the giver's holding or of the whole.
+spec fn Step.is_measured(self) -> Bool {
+  @amounts.size == @act.transfers.size
+    and @total.numerator.value() == @amounts.sum(amount => amount.numerator.value())
+    and every at, amount in @amounts {
+      share = @act.transfers[at].share
+      amount.denominator == @total.denominator and match share.of {
+        :holding => amount.is_product_of(share.fraction, @held)
+        :whole => amount.has_value_of(share.fraction)
+      }
+    }
+}
+
+// Whether the step is a true record of what its act does to the ledger `before`.
+pub spec fn Step.leads(self, before: Ledger, after: Ledger) -> Bool {
+  giver = @act.giver
+  giver < before.units.size
+    and after.units.size == before.units.size
+    and @held.numerator == before.units[giver]
+    and @held.denominator == before.whole
+    and @is_measured()
+    and @is_applied == (@held.numerator.value() > 0 and @total.is_at_most(@held))
+    and @leaves_nothing == (after.units[giver].value() == 0)
+    and if @is_applied { @moves(before, after) } else { identical(after, before) }
+}
+
+// Whether each person gains what's given to them, and only the giver loses, by the total.
+spec fn Step.moves(self, before: Ledger, after: Ledger) -> Bool {
+  after.units.size == before.units.size
+    and after.whole.value() == @total.denominator.value()
+    and every person in 0..after.units.size {
+      lost = if person == @act.giver { @total.numerator.value() } else { 0 }
+      kept = after.units[person].value() - @given_to(person, @amounts.size) + lost
+      kept * before.whole.value() == before.units[person].value() * after.whole.value()
+    }
+}
+
 // A doubt's acts are positions in `steps`. `future` has the transfers that are dated after today.
-pub data Title {
-  chart: Chart,
-  ledger: Ledger,
-  steps: List<Step>,
-  doubts: List<Doubt>,
-  future: List<Transfer>,
+// `history` has the ledger before each step, and then after the last.
+pub type Title {
+  pub readonly chart: Chart,
+  pub readonly ledger: Ledger,
+  pub readonly steps: List<Step>,
+  pub readonly doubts: List<Doubt>,
+  pub readonly future: List<Transfer>,
+  pub readonly history: ProofOnly<List<Ledger>>,
+}
+  // The ledger is what the steps leave, one after another, and nothing else has changed it.
+  claim is_history(@history, @steps, @ledger)
+
+spec fn is_history(history: [Ledger], steps: [Step], last: Ledger) -> Bool {
+  history.size == steps.size + 1
+    and identical(history[steps.size], last)
+    and every at, step in steps { step.leads(history[at], history[at + 1]) }
 }
 
 spec fn times_in(steps: [Step], transfer: Transfer) -> Int {
@@ -64,17 +118,20 @@ pub fn examine(take drawn: Chart, today: Date) -> Title {
   doubts = schedule.find_doubts(drawn, acts)
   var book = open_ledger(drawn), steps = List<Step>()
   spec scheduled = acts
+  spec var history: List<Ledger> = [book]
   for at, act in take acts {
     invariant steps.size == at and every i in 0..at { identical(steps[i].act, scheduled[i]) }
+    invariant is_history(history, steps, book)
 
     steps.push(apply(edit book, act))
+    spec history = history + [book]
   }
 
   prove every transfer: Transfer {
     times_in(steps, transfer) == schedule.times_in(scheduled, transfer)
   }
 
-  Title { chart: drawn, ledger: book, steps, doubts, future }
+  Title { chart: drawn, ledger: book, steps, doubts, future, history: proof_only(history) }
 }
 
 fn open_ledger(drawn: Chart) -> Ledger {
@@ -92,12 +149,13 @@ fn open_ledger(drawn: Chart) -> Ledger {
 
 fn apply(edit book: Ledger, take act: Act) -> Step {
   claim identical(result.act, old act)
+  claim result.leads(old book, book)
 
   held = book.holding(act.giver)
   gifts = act.transfers.map(transfer => Gift { to: transfer.link.recipient, share: transfer.share })
   outcome = book.give(act.giver, gifts)
   denominator = held.denominator.mul(outcome.measure.pieces)
-  Step {
+  step = Step {
     is_applied: outcome.is_applied,
     amounts: outcome.measure.amounts.map(numerator => Fraction { numerator, denominator }),
     total: Fraction { numerator: ledger.add_up(outcome.measure.amounts), denominator },
@@ -105,6 +163,22 @@ fn apply(edit book: Ledger, take act: Act) -> Step {
     held,
     act,
   }
+
+  prove every person in 0..book.units.size {
+    step.given_to(person, gifts.size)
+      == ledger.received(person, gifts, outcome.measure.amounts, gifts.size)
+  } by {
+    gives_as_received(step, gifts, outcome.measure.amounts, person, gifts.size)
+  }
+
+  step
+}
+
+proof fn gives_as_received(step: Step, gifts: [Gift], amounts: [Nat], person: Int, count: Int) {
+  require gifts.size == step.act.transfers.size, amounts.size == step.amounts.size
+  require every at, gift in gifts { gift.to == step.act.transfers[at].link.recipient }
+  require every at, amount in amounts { amount == step.amounts[at].numerator }
+  claim step.given_to(person, count) == ledger.received(person, gifts, amounts, count)
 }
 
 pub fn Title.name(self, person: Size) -> Str { @chart.people[person].name }
