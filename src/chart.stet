@@ -82,7 +82,17 @@ spec fn is_written_on(transfer: Transfer, route: Route, labels: [Phrase]) -> Boo
     and (any at in route.labels { at < labels.size and gives_share(labels[at], transfer.share) })
 }
 
-pub fn read_chart(text: Str) -> Chart { read_drawing(tracing.trace_lines(text)) }
+pub spec fn Chart.has_distinct_openings(self) -> Bool {
+  every i in 0..@openings.size {
+    every j in i + 1..@openings.size { @openings[i].person != @openings[j].person }
+  }
+}
+
+pub fn read_chart(text: Str) -> Chart {
+  claim if succeeds { result.has_distinct_openings() }
+
+  read_drawing(tracing.trace_lines(text))
+}
 
 fn read_drawing(drawing: Drawing) -> Chart {
   // No line is dropped, repeated or made up.
@@ -110,6 +120,9 @@ fn read_drawing(drawing: Drawing) -> Chart {
       if wording.read_caption(name) returns caption and caption.has_died { result.is_no_owner(at) }
     }
   }
+
+  // Nobody is a first owner twice.
+  claim if succeeds { result.has_distinct_openings() }
 
   if drawing.names.is_empty() {
     fail Mistake(Place { line: 1, column: 1 }, "there's no name here, such as [Ada Miller]")
@@ -154,9 +167,15 @@ fn Chart.add_people(edit self, drawing: Drawing, captions: [Caption]) {
 }
 
 fn Chart.add_openings(edit self, drawing: Drawing, captions: [Caption]) {
+  proved require @openings.is_empty()
+  claim @has_distinct_openings()
+
   reached = Set.of(drawing.routes.map(route => route.to))
   var first_owners = Set<Size>()
   for at, mention in @mentions {
+    invariant @has_distinct_openings()
+    invariant every opening in @openings { first_owners.has(opening.person) }
+
     fraction = captions[at].holds else continue
     if reached.has(at) or not first_owners.add(mention.person) {
       fail Mistake(mention.place, "\"holds\" goes once on a first owner, whom no line leads to")

@@ -52,6 +52,7 @@ pub spec fn received(holder: Int, gifts: [Gift], amounts: [Nat], count: Int) -> 
 pub fn Ledger.new(others: Size) -> Ledger {
   claim result.units.size == others + 1
   claim result.units[0] == result.whole
+  claim every holder in 1..result.units.size { result.units[holder].value() == 0 }
 
   var units: List<Nat> = [Nat.from_u64(1)]
   for count in 0..others {

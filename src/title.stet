@@ -75,6 +75,22 @@ pub type Title {
   // The ledger is what the steps leave, one after another, and nothing else has changed it.
   claim is_history(@history, @steps, @ledger)
 
+  // It began with what the first owners are shown to hold.
+  claim is_opened(@history[0], @chart)
+
+spec fn is_opened(book: Ledger, drawn: Chart) -> Bool {
+  book.units.size == drawn.people.size and every person in 1..book.units.size {
+    units = book.units[person].value()
+    (units == 0 or any opening in drawn.openings { opening.person == person })
+      and every opening in drawn.openings {
+        fraction = opening.fraction
+        if opening.person == person {
+          units * fraction.denominator.value() == fraction.numerator.value() * book.whole.value()
+        }
+      }
+  }
+}
+
 spec fn is_history(history: [Ledger], steps: [Step], last: Ledger) -> Bool {
   history.size == steps.size + 1
     and identical(history[steps.size], last)
@@ -86,6 +102,7 @@ spec fn times_in(steps: [Step], transfer: Transfer) -> Int {
 }
 
 pub fn examine(take drawn: Chart, today: Date) -> Title {
+  proved require drawn.has_distinct_openings()
   claim if succeeds { identical(result.chart, old drawn) }
 
   // Each of the chart's transfers is in just one step, or else is put off as dated after today.
@@ -121,7 +138,7 @@ pub fn examine(take drawn: Chart, today: Date) -> Title {
   spec var history: List<Ledger> = [book]
   for at, act in take acts {
     invariant steps.size == at and every i in 0..at { identical(steps[i].act, scheduled[i]) }
-    invariant is_history(history, steps, book)
+    invariant is_history(history, steps, book) and is_opened(history[0], drawn)
 
     steps.push(apply(edit book, act))
     spec history = history + [book]
@@ -135,16 +152,45 @@ pub fn examine(take drawn: Chart, today: Date) -> Title {
 }
 
 fn open_ledger(drawn: Chart) -> Ledger {
+  proved require drawn.has_distinct_openings()
+  claim if succeeds { is_opened(result, drawn) }
+
   var book = Ledger(drawn.people.size - 1)
   gifts = drawn.openings.map(opening => {
     Gift { to: opening.person, share: Share { fraction: opening.fraction, of: :whole } }
   })
 
-  if not book.give(chart.nobody, gifts).is_applied {
+  outcome = book.give(chart.nobody, gifts)
+  if not outcome.is_applied {
     fail Mistake(drawn.openings[0].place, "the first owners hold more than the whole between them")
   }
 
+  prove every at, gift in gifts {
+    ledger.received(gift.to, gifts, outcome.measure.amounts, gifts.size)
+      == outcome.measure.amounts[at].value()
+  } by {
+    receives_one_gift(gifts, outcome.measure.amounts, at, gifts.size)
+  }
+
+  prove every at, opening in drawn.openings {
+    if 0 < opening.person < book.units.size {
+      book.units[opening.person].value() == outcome.measure.amounts[at].value()
+    }
+  }
+
+  prove every at, opening in drawn.openings {
+    outcome.measure.amounts[at].value() * opening.fraction.denominator.value()
+      == opening.fraction.numerator.value() * book.whole.value()
+  }
+
   book
+}
+
+proof fn receives_one_gift(gifts: [Gift], amounts: [Nat], at: Int, count: Int) {
+  require amounts.size == gifts.size, 0 <= at < gifts.size, 0 <= count <= gifts.size
+  require every other, gift in gifts { other == at or gift.to != gifts[at].to }
+  claim ledger.received(gifts[at].to, gifts, amounts, count)
+    == if at < count { amounts[at].value() } else { 0 }
 }
 
 fn apply(edit book: Ledger, take act: Act) -> Step {
