@@ -1,5 +1,5 @@
 // Everything that an examiner still has to clear up, in words.
-import ./chart { Incomplete, Lack, Link }
+import ./chart { Incomplete, Lack, Link, Transfer }
 import ./mistake { Place }
 import ./schedule { Act, Doubt }
 import ./title { Holding, Step, Title }
@@ -16,18 +16,46 @@ pub table Kind | heading: Str {
 
 pub data Gap { kind: Kind, place: Place, detail: Text }
 
+spec fn lists(gaps: [Gap], kind: Kind, place: Place) -> Bool {
+  any gap in gaps { gap.kind == kind and gap.place == place }
+}
+
+spec fn lists_unexplained(gaps: [Gap], found: Title) -> Bool {
+  every person, units in found.ledger.units {
+    units.value() == 0
+      or found.is_living(person)
+      or (found.chart.people.get(person) is some(holder)
+        and lists(gaps, :unexplained, holder.place))
+  }
+}
+
+spec fn refusal_kind(step: Step) -> Kind {
+  if step.held.numerator.value() == 0 { :no_title } else { :overdrawn }
+}
+
 // Returns the gaps in reading order.
 pub fn find_gaps(found: Title) -> List<Gap> {
-  var gaps = found.steps.filter(step => not step.is_applied).map(step => refusal(found, step))
-  for line in found.chart.incomplete { gaps.push(incomplete_line(found, line)) }
-  for transfer in found.future {
-    detail = "{ends(found, transfer.link)} is dated {transfer.date}. Not applied."
-    gaps.push(Gap { kind: :future, place: transfer.link.place, detail })
+  // Whatever wasn't applied is listed, at its place.
+  claim every step in found.steps {
+    step.is_applied or lists(result, refusal_kind(step), step.act.transfers[0].link.place)
   }
 
-  for doubt in found.doubts { gaps.push(doubtful_order(found, doubt)) }
+  claim every line in found.chart.incomplete { lists(result, :incomplete, line.link.place) }
+  claim every transfer in found.future { lists(result, :future, transfer.link.place) }
+
+  // So is each order that was found to be in doubt, and each share that has no present owner.
+  claim result.count(gap => gap.kind is :doubtful) >= found.doubts.size
+  claim lists_unexplained(result, found)
+
+  var gaps = found.steps.filter(step => not step.is_applied).map(step => refusal(found, step))
+  gaps.append(found.chart.incomplete.map(line => incomplete_line(found, line)))
+  gaps.append(found.future.map(transfer => future_transfer(found, transfer)))
+  doubts = found.doubts.map(doubt => doubtful_order(found, doubt))
+  prove every gap in doubts { gap.kind is :doubtful }
+  prove doubts.count(gap => gap.kind is :doubtful) == found.doubts.size
+  gaps.append(doubts)
   gaps.append(unconnected_names(found))
-  for holding in found.holdings().unexplained { gaps.push(unexplained_share(found, holding)) }
+  gaps.append(unexplained_shares(found))
   gaps.sort_by(gap => (gap.place.line, gap.place.column))
   gaps
 }
@@ -39,6 +67,8 @@ fn ends(found: Title, link: Link) -> Text {
 fn place_of(act: Act) -> Place { act.transfers[0].link.place }
 
 fn refusal(found: Title, step: Step) -> Gap {
+  claim result.kind == refusal_kind(step) and result.place == step.act.transfers[0].link.place
+
   act = step.act
   place = place_of(act)
   opening = "{act.date}: {found.name(act.giver)} gives"
@@ -66,12 +96,23 @@ table complaint(lack: Lack) -> Str {
 }
 
 fn incomplete_line(found: Title, line: Incomplete) -> Gap {
+  claim result.kind is :incomplete and result.place == line.link.place
+
   complaints = line.lacks.map(lack => complaint(lack)).join(", and ")
   detail = "{ends(found, line.link)} {complaints}. Not applied."
   Gap { kind: :incomplete, place: line.link.place, detail }
 }
 
+fn future_transfer(found: Title, transfer: Transfer) -> Gap {
+  claim result.kind is :future and result.place == transfer.link.place
+
+  detail = "{ends(found, transfer.link)} is dated {transfer.date}. Not applied."
+  Gap { kind: :future, place: transfer.link.place, detail }
+}
+
 fn doubtful_order(found: Title, doubt: Doubt) -> Gap {
+  claim result.kind is :doubtful
+
   earlier = found.steps[doubt.earlier].act
   later = found.steps[doubt.later].act
   detail = "What {found.name(doubt.person)} has to give may depend on whether this ({later.date}) "
@@ -93,7 +134,21 @@ fn unconnected_names(found: Title) -> List<Gap> {
   })
 }
 
+fn unexplained_shares(found: Title) -> List<Gap> {
+  claim lists_unexplained(result, found)
+
+  holdings = found.holdings().unexplained
+  gaps = holdings.map(holding => unexplained_share(found, holding))
+  prove every at, holding in holdings {
+    gaps[at].kind is :unexplained and gaps[at].place == found.chart.people[holding.person].place
+  }
+
+  gaps
+}
+
 fn unexplained_share(found: Title, holding: Holding) -> Gap {
+  claim result.kind is :unexplained and result.place == found.chart.people[holding.person].place
+
   person = found.chart.people[holding.person]
   share = "{found.ledger.fraction(holding.units)} of the whole"
   detail = match person.standing {

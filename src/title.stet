@@ -72,6 +72,9 @@ pub type Title {
   pub readonly future: List<Transfer>,
   pub readonly history: ProofOnly<List<Ledger>>,
 }
+  // A step's transfers are all its giver's, from one mention on one date.
+  claim every step in @steps { step.act.is_one_event() }
+
   // The ledger is what the steps leave, one after another, and nothing else has changed it.
   claim is_history(@history, @steps, @ledger)
 
@@ -115,11 +118,7 @@ pub fn examine(take drawn: Chart, today: Date) -> Title {
     }
   }
 
-  // A step has all that left one mention on one date, and follows none that's dated later.
-  claim if succeeds {
-    every step in result.steps { step.act.is_one_event() }
-  }
-
+  // No two steps leave one mention on one date, and none follows one that's dated later.
   claim if succeeds {
     every i in 0..result.steps.size {
       every j in i + 1..result.steps.size {
@@ -236,8 +235,21 @@ pub data Holdings { owned: List<Holding> = [], unexplained: List<Holding> = [] }
 
 spec fn units_in(holdings: [Holding]) -> Int { holdings.sum(holding => holding.units.value()) }
 
-spec fn Title.is_living(self, person: Int) -> Bool {
+pub spec fn Title.is_living(self, person: Int) -> Bool {
   @chart.people.get(person) is some(found) and found.standing is :living
+}
+
+pub spec fn Title.is_from_ledger(self, holdings: [Holding]) -> Bool {
+  every at, holding in holdings {
+    @ledger.units.get(holding.person) == holding.units
+      and holding.units.value() > 0
+      and every other in 0..at { holdings[other].person < holding.person }
+  }
+}
+
+pub spec fn Holdings.has(self, person: Int) -> Bool {
+  (any holding in @owned { holding.person == person })
+    or (any holding in @unexplained { holding.person == person })
 }
 
 pub fn Title.holdings(self) -> Holdings {
@@ -248,10 +260,18 @@ pub fn Title.holdings(self) -> Holdings {
   claim every holding in result.owned { @is_living(holding.person) }
   claim every holding in result.unexplained { not @is_living(holding.person) }
 
+  // Everyone who holds anything is there once, with just what the ledger has for them.
+  claim @is_from_ledger(result.owned) and @is_from_ledger(result.unexplained)
+  claim every person, units in @ledger.units { units.is_zero() or result.has(person) }
+
   var holdings = Holdings {}
   for person, units in @ledger.units {
     invariant units_in(holdings.owned) + units_in(holdings.unexplained)
       == ledger.total(@ledger.units[..person])
+    invariant @is_from_ledger(holdings.owned) and @is_from_ledger(holdings.unexplained)
+    invariant every holding in holdings.owned { holding.person < person }
+    invariant every holding in holdings.unexplained { holding.person < person }
+    invariant every done in 0..person { @ledger.units[done].is_zero() or holdings.has(done) }
 
     if units.is_zero() { continue }
     if @chart.people[person].standing is :living {
