@@ -44,8 +44,23 @@ fn divide_exactly(number: Nat, divisor: Nat) -> Nat {
   division.quotient
 }
 
+// Whether the text is a fraction such as "3/8", or a whole number, that equals `above` over
+// `below`.
+pub spec fn spells(text: [u8], above: Int, below: Int) -> Bool {
+  any same: Fraction {
+    text == same.spelling() and same.numerator.value() * below == above * same.denominator.value()
+  }
+}
+
+spec fn Fraction.spelling(self) -> [u8] {
+  above = decimal(@numerator.value())
+  if @denominator.value() == 1 { above } else { above + ['/'] + decimal(@denominator.value()) }
+}
+
 Fraction is Shown {
   fn text(self) -> Text {
+    claim spells(result, @numerator.value(), @denominator.value())
+
     lowest = @in_lowest_terms()
     if lowest.denominator == Nat.from_u64(1) { return "{lowest.numerator}" }
     "{lowest.numerator}/{lowest.denominator}"

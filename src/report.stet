@@ -1,44 +1,88 @@
 // The report: present owners, then gaps, then the chain behind each share.
+import big { Nat }
 import io
 import unicode
 import ./chain
 import ./chart
-import ./fraction { Fraction }
+import ./fraction
 import ./gaps { Gap }
 import ./ledger
-import ./title { Holding, Holdings, Step, Title }
+import ./title { Holding, Step, Title }
 
 // The chains together can be far longer than the chart, so the report is passed on in pieces.
 pub fn write(found: Title, all_gaps: [Gap], add: fn([u8]) fails io.Error) {
-  holdings = found.holdings()
-  add(owners_section(found, holdings))
+  add(owners_section(found))
   add("\n{gaps_section(all_gaps)}")
 
+  holdings = found.holdings()
   rows = found.steps.map(step => transfer_rows(found, step))
   for holding in holdings.owned + holdings.unexplained {
     if holding.person != chart.nobody { add("\n{chain_section(found, holding, rows)}") }
   }
 }
 
-fn owners_section(found: Title, holdings: Holdings) -> Text {
-  var largest_first = copy holdings.owned
-  largest_first.sort_with((a, b) => a.units.compare(b.units) > 0)
-  var rows = largest_first.map(holding => {
-    share_row(found.name(holding.person), found.ledger.fraction(holding.units))
-  })
-
-  if not holdings.unexplained.is_empty() {
-    rows.push(share_row("(unexplained)", total_of(found, holdings.unexplained)))
-  }
-
-  rows.push(share_row("(total)", total_of(found, holdings.owned + holdings.unexplained)))
-  "Present owners\n{indented_table(rows)}"
+fn owners_section(found: Title) -> Text {
+  "Present owners\n{indented_table(owner_rows(found) + total_rows(found))}"
 }
 
-fn share_row(name: Str, share: Fraction) -> List<Text> { [name, "{share}"] }
+// Whether the row has the name, and the fraction of the property that the ledger's units come to.
+spec fn shows(row: [Text], found: Title, name: Str, units: Int) -> Bool {
+  row.size == 2 and row[0] == name and fraction.spells(row[1], units, found.ledger.whole.value())
+}
 
-fn total_of(found: Title, holdings: [Holding]) -> Fraction {
-  found.ledger.fraction(ledger.add_up(holdings.map(holding => holding.units)))
+spec fn shows_owner(row: [Text], found: Title, person: Int) -> Bool {
+  found.is_owner(person)
+    and shows(row, found, found.chart.people[person].name, found.ledger.units[person].value())
+}
+
+fn owner_rows(found: Title) -> List<List<Text>> {
+  // There's one row for each present owner, and no other.
+  claim result.size
+    == range_list(0, found.ledger.units.size).count(person => found.is_owner(person))
+  claim every row in result {
+    any person in 0..found.ledger.units.size { shows_owner(row, found, person) }
+  }
+
+  claim every person in 0..found.ledger.units.size {
+    not found.is_owner(person) or any row in result { shows_owner(row, found, person) }
+  }
+
+  var largest_first = found.holdings().owned
+  largest_first.sort_with((a, b) => a.units.compare(b.units) > 0)
+  rows =
+    largest_first.map(holding => { share_row(found, found.name(holding.person), holding.units) })
+
+  prove every at, holding in largest_first { shows_owner(rows[at], found, holding.person) }
+  rows
+}
+
+fn total_rows(found: Title) -> List<List<Text>> {
+  // Whatever the present owners don't hold is shown as unexplained, and the total is the whole.
+  spec remainder = found.ledger.whole.value() - found.owned_units()
+  claim result.size == if remainder == 0 { 1 } else { 2 }
+  claim remainder == 0 or shows(result[0], found, "(unexplained)", remainder)
+  claim shows(result[result.size - 1], found, "(total)", found.ledger.whole.value())
+
+  holdings = found.holdings()
+  unexplained = total_of(holdings.unexplained)
+  total = share_row(found, "(total)", total_of(holdings.owned).add(unexplained))
+  if unexplained.is_zero() {
+    [total]
+  } else {
+    [share_row(found, "(unexplained)", unexplained), total]
+  }
+}
+
+fn share_row(found: Title, name: Str, units: Nat) -> List<Text> {
+  claim shows(result, found, name, units.value())
+
+  [name, "{found.ledger.fraction(units)}"]
+}
+
+fn total_of(holdings: [Holding]) -> Nat {
+  claim result.value() == title.units_in(holdings)
+
+  ledger.add_up(holdings.map(holding => holding.units))
 }
 
 fn gaps_section(all_gaps: [Gap]) -> Text {

@@ -233,10 +233,22 @@ pub data Holding { person: Size, units: Nat }
 
 pub data Holdings { owned: List<Holding> = [], unexplained: List<Holding> = [] }
 
-spec fn units_in(holdings: [Holding]) -> Int { holdings.sum(holding => holding.units.value()) }
+pub spec fn units_in(holdings: [Holding]) -> Int { holdings.sum(holding => holding.units.value()) }
 
 pub spec fn Title.is_living(self, person: Int) -> Bool {
   @chart.people.get(person) is some(found) and found.standing is :living
+}
+
+pub spec fn Title.is_owner(self, person: Int) -> Bool {
+  @is_living(person) and @ledger.units.get(person) is some(units) and units.value() > 0
+}
+
+spec fn Title.units_owned_by(self, person: Int) -> Int {
+  if @is_owner(person) { @ledger.units[person].value() } else { 0 }
+}
+
+pub spec fn Title.owned_units(self) -> Int {
+  range_list(0, @ledger.units.size).sum(person => @units_owned_by(person))
 }
 
 pub spec fn Title.is_from_ledger(self, holdings: [Holding]) -> Bool {
@@ -263,6 +275,8 @@ pub fn Title.holdings(self) -> Holdings {
   // Everyone who holds anything is there once, with just what the ledger has for them.
   claim @is_from_ledger(result.owned) and @is_from_ledger(result.unexplained)
   claim every person, units in @ledger.units { units.is_zero() or result.has(person) }
+  claim units_in(result.owned) == @owned_units()
+  claim result.owned.size == range_list(0, @ledger.units.size).count(person => @is_owner(person))
 
   var holdings = Holdings {}
   for person, units in @ledger.units {
@@ -271,6 +285,8 @@ pub fn Title.holdings(self) -> Holdings {
     invariant @is_from_ledger(holdings.owned) and @is_from_ledger(holdings.unexplained)
     invariant every holding in holdings.owned { holding.person < person }
     invariant every holding in holdings.unexplained { holding.person < person }
+    invariant holdings.owned.size == range_list(0, person).count(done => @is_owner(done))
+    invariant units_in(holdings.owned) == range_list(0, person).sum(done => @units_owned_by(done))
     invariant every done in 0..person { @ledger.units[done].is_zero() or holdings.has(done) }
 
     if units.is_zero() { continue }
