@@ -1,23 +1,96 @@
 // The transfers that lie behind one person's share.
 import ./chart { Opening }
-import ./title { Title }
+import ./title { Step, Title }
 
 // A position in a title's steps, and one in that step's transfers.
 pub data Entry { step: Size, transfer: Size }
 
 pub data Chain { openings: List<Opening>, entries: List<Entry> }
 
+// Whether none of the steps from `start` up to `end` leaves the person with nothing.
+spec fn keeps_some(steps: [Step], person: Int, start: Int, end: Int) -> Bool {
+  every at, step in steps {
+    not (start <= at < end and step.is_applied and step.act.giver == person and step.leaves_nothing)
+  }
+}
+
+// Whether what the person holds before the step at `start` is merged into the owner's present
+// holding, or into the holding that one of the entries was given from.
+spec fn is_drawn_on(steps: [Step], entries: [Entry], owner: Int, person: Int, start: Int) -> Bool {
+  (person == owner and keeps_some(steps, owner, start, steps.size)) or any entry in entries {
+    start <= entry.step < steps.size
+      and steps[entry.step].act.giver == person
+      and keeps_some(steps, person, start, entry.step)
+  }
+}
+
+// Whether the entries have every transfer, from the step at `start` on, that the share rests on.
+spec fn is_complete(steps: [Step], entries: [Entry], owner: Int, start: Int) -> Bool {
+  every at, step in steps {
+    every position, transfer in step.act.transfers {
+      is_needed = is_drawn_on(steps, entries, owner, transfer.link.recipient, at + 1)
+        or (step.act.giver == owner and keeps_some(steps, owner, at, steps.size))
+      if start <= at and step.is_applied and is_needed {
+        any entry in entries { entry.step == at and entry.transfer == position }
+      }
+    }
+  }
+}
+
+spec fn Entry.was_applied(self, steps: [Step]) -> Bool {
+  @step < steps.size and steps[@step].is_applied and @transfer < steps[@step].act.transfers.size
+}
+
+spec fn Entry.is_before(self, other: Entry) -> Bool {
+  @step < other.step or (@step == other.step and @transfer < other.transfer)
+}
+
 // Returns, in the order they were applied, the transfers by which the share came down to `owner`
 // and those by which the owner has parted with some of it. Shares merge in a holder's hands, so a
 // transfer rests on all that its giver had received since last holding nothing.
 pub fn chain_behind(found: Title, owner: Size) -> Chain {
+  // Nothing is missing that's needed to follow the share back to its first owners.
+  claim is_complete(found.steps, result.entries, owner, 0)
+  claim every opening in found.chart.openings {
+    if is_drawn_on(found.steps, result.entries, owner, opening.person, 0) {
+      result.openings.has(opening)
+    }
+  }
+
+  // A chain has only transfers that were applied, once each and in order.
+  claim every entry in result.entries { entry.was_applied(found.steps) }
+  claim every i in 1..result.entries.size { result.entries[i - 1].is_before(result.entries[i]) }
+
   var sources = Set.of([owner]), entries = List<Entry>(), is_present_holding = true
   for at, step in reverse found.steps {
+    invariant every entry in entries { entry.was_applied(found.steps) and entry.step >= at }
+    invariant every i in 1..entries.size { entries[i].is_before(entries[i - 1]) }
+    invariant is_present_holding == keeps_some(found.steps, owner, at, found.steps.size)
+    invariant every person: Size {
+      if is_drawn_on(found.steps, entries, owner, person, at) { sources.has(person) }
+    }
+
+    invariant is_complete(found.steps, entries, owner, at)
+
     if not step.is_applied { continue }
     giver = step.act.giver
     if giver == owner and step.leaves_nothing { is_present_holding = false }
     var is_source = false
+    spec later = entries
     for position, transfer in reverse step.act.transfers {
+      invariant later.is_prefix_of(entries) and is_source == (entries.size > later.size)
+      invariant every i in later.size..entries.size {
+        entries[i].step == at and position <= entries[i].transfer < step.act.transfers.size
+      }
+
+      invariant every i in 1..entries.size { entries[i].is_before(entries[i - 1]) }
+      invariant every done in position..step.act.transfers.size {
+        if sources.has(step.act.transfers[done].link.recipient)
+            or (giver == owner and is_present_holding) {
+          any entry in entries { entry.step == at and entry.transfer == done }
+        }
+      }
+
       if sources.has(transfer.link.recipient) or (giver == owner and is_present_holding) {
         entries.push(Entry { step: at, transfer: position })
         is_source = true
