@@ -173,7 +173,6 @@ fn Chart.add_openings(edit self, drawing: Drawing, captions: [Caption]) {
   reached = Set.of(drawing.routes.map(route => route.to))
   var first_owners = Set<Size>()
   for at, mention in @mentions {
-    invariant @has_distinct_openings()
     invariant every opening in @openings { first_owners.has(opening.person) }
 
     fraction = captions[at].holds else continue
@@ -229,9 +228,10 @@ fn Chart.add_lines(edit self, drawing: Drawing) {
       every to: Size { @accounts_for(drawing.routes[..at], from, to) }
     }
 
-    invariant every transfer in @transfers { @has_right_people(transfer.link) }
+    // The prover can do without this, but only by a long search.
     invariant every transfer in @transfers {
-      any route in drawing.routes { is_written_on(transfer, route, drawing.labels) }
+      @has_right_people(transfer.link)
+        and any route in drawing.routes { is_written_on(transfer, route, drawing.labels) }
     }
 
     link = reading.link

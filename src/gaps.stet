@@ -33,13 +33,18 @@ spec fn refusal_kind(step: Step) -> Kind {
   if step.held.numerator.value() == 0 { :no_title } else { :overdrawn }
 }
 
+spec fn lists_refusals(gaps: [Gap], steps: [Step]) -> Bool {
+  every step in steps {
+    step.is_applied
+      or (step.act.transfers.first() is some(first)
+        and lists(gaps, refusal_kind(step), first.link.place))
+  }
+}
+
 // Returns the gaps in reading order.
 pub fn find_gaps(found: Title) -> List<Gap> {
   // Whatever wasn't applied is listed, at its place.
-  claim every step in found.steps {
-    step.is_applied or lists(result, refusal_kind(step), step.act.transfers[0].link.place)
-  }
-
+  claim lists_refusals(result, found.steps)
   claim every line in found.chart.incomplete { lists(result, :incomplete, line.link.place) }
   claim every transfer in found.future { lists(result, :future, transfer.link.place) }
 
@@ -47,11 +52,10 @@ pub fn find_gaps(found: Title) -> List<Gap> {
   claim result.count(gap => gap.kind is :doubtful) >= found.doubts.size
   claim lists_unexplained(result, found)
 
-  var gaps = found.steps.filter(step => not step.is_applied).map(step => refusal(found, step))
+  var gaps = refusals(found)
   gaps.append(found.chart.incomplete.map(line => incomplete_line(found, line)))
   gaps.append(found.future.map(transfer => future_transfer(found, transfer)))
   doubts = found.doubts.map(doubt => doubtful_order(found, doubt))
-  prove every gap in doubts { gap.kind is :doubtful }
   prove doubts.count(gap => gap.kind is :doubtful) == found.doubts.size
   gaps.append(doubts)
   gaps.append(unconnected_names(found))
@@ -65,6 +69,12 @@ fn ends(found: Title, link: Link) -> Text {
 }
 
 fn place_of(act: Act) -> Place { act.transfers[0].link.place }
+
+fn refusals(found: Title) -> List<Gap> {
+  claim lists_refusals(result, found.steps)
+
+  found.steps.filter(step => not step.is_applied).map(step => refusal(found, step))
+}
 
 fn refusal(found: Title, step: Step) -> Gap {
   claim result.kind == refusal_kind(step) and result.place == step.act.transfers[0].link.place
@@ -137,13 +147,7 @@ fn unconnected_names(found: Title) -> List<Gap> {
 fn unexplained_shares(found: Title) -> List<Gap> {
   claim lists_unexplained(result, found)
 
-  holdings = found.holdings().unexplained
-  gaps = holdings.map(holding => unexplained_share(found, holding))
-  prove every at, holding in holdings {
-    gaps[at].kind is :unexplained and gaps[at].place == found.chart.people[holding.person].place
-  }
-
-  gaps
+  found.holdings().unexplained.map(holding => unexplained_share(found, holding))
 }
 
 fn unexplained_share(found: Title, holding: Holding) -> Gap {

@@ -178,11 +178,7 @@ fn hand_out(edit units: List<Nat>, gifts: [Gift], amounts: [Nat]) {
       == (old units)[holder].value() + received(holder, gifts, amounts, gifts.size)
   }
 
-  for at, gift in gifts {
-    invariant total(units) == total(old units) + total(amounts[..at])
-
-    units[gift.to] = units[gift.to].add(amounts[at])
-  }
+  for at, gift in gifts { units[gift.to] = units[gift.to].add(amounts[at]) }
 }
 
 fn multiply_all(edit numbers: List<Nat>, factor: Nat) {

@@ -137,14 +137,12 @@ pub fn examine(take drawn: Chart, today: Date) -> Title {
   spec var history: List<Ledger> = [book]
   for at, act in take acts {
     invariant steps.size == at and every i in 0..at { identical(steps[i].act, scheduled[i]) }
+
+    // Each step carries the history on from where the last one left it.
     invariant is_history(history, steps, book) and is_opened(history[0], drawn)
 
     steps.push(apply(edit book, act))
     spec history = history + [book]
-  }
-
-  prove every transfer: Transfer {
-    times_in(steps, transfer) == schedule.times_in(scheduled, transfer)
   }
 
   Title { chart: drawn, ledger: book, steps, doubts, future, history: proof_only(history) }
@@ -169,12 +167,6 @@ fn open_ledger(drawn: Chart) -> Ledger {
       == outcome.measure.amounts[at].value()
   } by {
     receives_one_gift(gifts, outcome.measure.amounts, at, gifts.size)
-  }
-
-  prove every at, opening in drawn.openings {
-    if 0 < opening.person < book.units.size {
-      book.units[opening.person].value() == outcome.measure.amounts[at].value()
-    }
   }
 
   prove every at, opening in drawn.openings {
