@@ -23,7 +23,7 @@ SPEC.md is silent on these. Each has the answer that the program gives today.
 - If the branches of one fork together give too much, all of them are flagged, since the chart doesn't say which comes first.
 - "Unexplained" is whatever the first owners aren't shown to hold, and whatever is left with someone who has died or isn't named.
 - Where neither dates nor lines settle the order, a year or a month counts as its first day, and ties go by the giver's place on the page, top to bottom and then left to right.
-- A line between two transfers settles their order only if it's itself scheduled between them. One that's dated before or after both, or is incomplete, settles nothing.
+- A line between two transfers settles their order only if it's itself scheduled between them. One that's dated before or after both, or is incomplete, settles nothing. Two transfers whose own dates overlap are listed as uncertain unless a run of such lines joins them, even if some other transfer's date would decide it.
 - Any line to the giver's own name carries it down, even one with a share on it.
 - "Today" is the machine's local date. A year or a month that has begun isn't in the future.
 - The date after `died` is only for the reader. Lines to or from someone who has died are applied whatever their dates, since estates are settled later.

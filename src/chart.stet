@@ -228,7 +228,7 @@ fn Chart.add_lines(edit self, drawing: Drawing) {
       every to: Size { @accounts_for(drawing.routes[..at], from, to) }
     }
 
-    // The prover can do without this, but only by a long search.
+    // Each transfer so far has the people, the date and the share of its own route.
     invariant every transfer in @transfers {
       @has_right_people(transfer.link)
         and any route in drawing.routes { is_written_on(transfer, route, drawing.labels) }

@@ -48,6 +48,7 @@ fn join(trunk: Str, recipient: Str) -> Text {
 
 test join {
   "1921, all", "C"               => "A>C 1921 1 holding; B>C 1921 1 holding"
+  "1921, the whole", "C"         => "A>C lacks division; B>C lacks division"
   "1921, 1/4 of whole", "C"      => "A>C lacks division; B>C lacks division"
   "1921, 1/4 of whole each", "C" => "A>C 1921 1/4 whole; B>C 1921 1/4 whole"
   "1921, 1/4 of whole", "A"      => "B>A 1921 1/4 whole"

@@ -34,6 +34,18 @@ test "a fork that gives too much is flagged as a whole" {
   ]
 }
 
+test "each branch of a fork that gives too much is flagged with its own amount" {
+  expect gaps_in(["[A]", " | 1921", " +------+", " | all  | 1/4 of whole", "[B]    [C]"]) == [
+    "4:4 overdrawn: 1921: A gives 1 of the whole to B and 1/4 of the whole to C, "
+      + "which is 5/4 in all, but holds only 1. Not applied.",
+  ]
+}
+
+test "a line with no share passes nothing to an heir" {
+  expect gaps_in(["[A]", " | 1921, only child", "[B]"])
+    == ["2:4 incomplete: A to B states no share, such as \"all\" or \"1/2 of share\". Not applied."]
+}
+
 test "a line that can't be applied says why" {
   expect gaps_in(["[A]", " | 1/2", "[B]", " | 2921, all", "[C]"]) == [
     "2:4 incomplete: A to B has no date, and doesn't say whether its fraction is \"of share\" or "

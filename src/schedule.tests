@@ -91,6 +91,32 @@ test round_by {
   "all"             => "A>B C>A A?"
 }
 
+// A gives to B and C, who both give to D. D gives back to A in 1921-05, and A gives in 1921-09.
+fn round_two_ways(from_b: Str, from_c: Str) -> Text {
+  order([
+    "[A]",
+    " | 1921, half of share each",
+    " +----------------+",
+    "[B]              [C]",
+    " |                | {from_c}, all",
+    " | {from_b}, all   |",
+    " +----------------+",
+    " |",
+    "[D]",
+    " | 1921-05, all",
+    "[A]",
+    " | 1921-09, all",
+    "[E]",
+  ])
+}
+
+// Either way round settles the order of A's gifts, if it reaches D in time.
+test round_two_ways {
+  "1921-03", "1921-08" => "A>BC B>D D>A C>D A>E"
+  "1921-08", "1921-03" => "A>BC C>D D>A B>D A>E"
+  "1921-08", "1921-08" => "A>BC D>A B>D C>D A>E A? A?"
+}
+
 // A gives to B, and then from further down to C, who gives to D.
 fn carried_and_resold(to_b: Str, to_d: Str) -> Text {
   order([

@@ -30,3 +30,11 @@ expect_text err 'no such file or folder'
 
 expect_exit 0 "$PROGRAM" --help
 expect_text out usage
+
+expect_exit 2 "$PROGRAM" --no-such-option
+
+# A report that couldn't be written mustn't pass for one with no gaps.
+if [ -w /dev/full ]; then
+  expect_exit 3 sh -c '"$PROGRAM" "$1" > /dev/full' sh "$here/../examples/miller.txt"
+  expect_text err 'the report is incomplete'
+fi
