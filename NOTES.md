@@ -16,6 +16,8 @@ SPEC.md is silent on these. Each has the answer that the program gives today.
 7. Nobody whose name says "died" or "deceased" is listed as a present owner.
 8. A fraction that may be of the giver's holding is never applied to the whole property.
 9. Where the dates allow it, what a person gives follows what's drawn as leading to them, whether or not their name was carried down.
+10. Where no order is listed as uncertain, every order that the dates and lines allow gives the same owners.
+11. A chain accounts for its share: what it shows the owner to have received, less what they gave, since they last held nothing.
 
 ## Other rules
 - A drawing is a plain text file, with names in brackets and lines made of characters. Scans and pictures aren't read.
