@@ -146,6 +146,20 @@ test "her half of the whole is applied, but the seller's whole isn't" with scena
   })
 }
 
+test "a share that's broken across two rows is refused" with scenarios {
+  with_tool(() => {
+    for (owners, upper, lower) in [
+      ("[Ada]", "a quarter of the", "whole property"),
+      ("[Ada, holds 1/2]  [Zoe, holds 1/2]", "all", "of the whole"),
+    ] {
+      drawing = "{owners}\n | 1921 deed, {upper}\n | {lower}\n[Ben]\n"
+      message = "3:4: this seems to go on from the row above: "
+        + "keep a share or a date on one row, and put a comma between it and a note"
+      expect run_command("", input: drawing) == refused("{message}\n   | {lower}\n     ^")
+    }
+  })
+}
+
 test "a carried name gives after what led into it" with scenarios {
   with_tool(() => {
     drawing = """
