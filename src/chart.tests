@@ -28,6 +28,92 @@ test one_line {
   ""                   => "A 1; A>B lacks date share"
 }
 
+// Draws one line with the rows down its left. `opposite` is on its right, beside the top row.
+fn down_the_left(rows: [Text], opposite: Str) -> List<Text> {
+  var drawing: List<Text> = ["[A]".pad_start(63)]
+  for at, row in rows {
+    drawing.push("{row.pad_start(60)} | {if at == 0 { opposite } else { "" }}")
+  }
+
+  drawing + ["[B]".pad_start(63)]
+}
+
+// Returns the date and share of each transfer, and none if the chart is refused.
+fn transferred(drawing: [Text]) -> List<(Period, Share)> {
+  chart = read_chart(drawing.join("\n")) catch _ { return [] }
+  chart.transfers.map(transfer => (transfer.date, transfer.share))
+}
+
+// Starts a new row after each space or hyphen whose bit is set in `breaks`.
+fn wrapped(text: Str, breaks: Int) -> List<Text> {
+  var rows: List<Text> = [""], bits = breaks
+  for character in text.chars {
+    rows[rows.size - 1].push_char(character)
+    if character is not ' ' | '-' { continue }
+    if bits % 2 == 1 { rows.push("") }
+    bits /= 2
+  }
+
+  rows.map(row => Text(row.trim()))
+}
+
+fn expect_wrapping_is_harmless(text: Str, opposite: Str, breaks: Int) {
+  on_one_row = transferred(down_the_left([text], opposite))
+  on_several = transferred(down_the_left(wrapped(text, breaks), opposite))
+  expect on_several.is_empty() or on_several == on_one_row
+}
+
+test "breaking a share across rows never makes it another share" (breaks: u16, is_upper: Bool) {
+  lead = each("", "all but ", "all except ", "reserving ", "half of ", "two-thirds of ")
+  quantity =
+    each("half", "a quarter", "one third", "three fourths", "one twenty-fifth", "1/2", "all")
+  for base in [
+    "",
+    " of share",
+    " of the whole",
+    " of the undivided whole property",
+    " of her whole property",
+    " of Ben's whole property",
+    " of the heirs\u{2019} whole",
+    " of the whole interest",
+    " of the whole property of Ada",
+    " of the north field",
+    " of (see p.9) the whole",
+    " of the whole less the mill",
+  ] {
+    text = "{lead}{quantity}{base}"
+    expect_wrapping_is_harmless(
+      if is_upper { text.upper_ascii() } else { text },
+      "1921",
+      Int(breaks),
+    )
+  }
+}
+
+test "breaking a date across rows never makes it another date" {
+  text = each("", "before ", "on or after ", "about ", "circa ") + each("1921", "1921-03-04")
+  expect_wrapping_is_harmless(text, "all", each(0..32))
+}
+
+test "a date, a share and a note can each have a row, in any order" {
+  var rows: List<Text> = [
+    "1921",
+    each("all", "the whole property", "her half of the whole"),
+    each(
+      "deed",
+      "Exhibit A",
+      "the will of Ada",
+      "half brother",
+      "(Book 3)",
+      "gift, of record, one of,",
+    ),
+  ]
+  expected = transferred(down_the_left(rows[..2], ""))
+  rows.swap(0, each(0..3))
+  rows.swap(1, each(1..3))
+  expect expected.size == 1 and transferred(down_the_left(rows, "")) == expected
+}
+
 fn fork(trunk: Str, left: Str, right: Str) -> Text {
   summary(["[A]", " | {trunk}", " +---+", " |   | {right}", " |  [C]", " | {left}", "[B]"])
 }
