@@ -133,6 +133,10 @@ fn read_drawing(drawing: Drawing) -> Chart {
   var chart = Chart { people: [Person { name: "", standing: :nobody, place: top }] }
   chart.add_people(drawing, captions)
   chart.add_openings(drawing, captions)
+  for route in drawing.routes {
+    wording.check_row_breaks(route.labels.map(label => drawing.labels[label]))
+  }
+
   chart.add_lines(drawing)
   chart
 }

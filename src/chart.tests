@@ -72,6 +72,7 @@ test "breaking a share across rows never makes it another share" (breaks: u16, i
     " of share",
     " of the whole",
     " of the undivided whole property",
+    " of the said whole property",
     " of her whole property",
     " of Ben's whole property",
     " of the heirs\u{2019} whole",
@@ -103,6 +104,7 @@ test "a date, a share and a note can each have a row, in any order" {
       "deed",
       "Exhibit A",
       "the will of Ada",
+      "sale of the property",
       "half brother",
       "(Book 3)",
       "gift, of record, one of,",

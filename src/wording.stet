@@ -18,11 +18,10 @@ pub data Terms { date: Period? = none, amount: Amount? = none, notes: List<Text>
 pub fn read_label(label: Phrase) -> Terms {
   var terms = Terms {}
   for part in split_parts(label) {
-    var words = part.words[..]
-    if words.first() is some(first) and Period.parse(first) is some(date) {
+    (date, words) = cut_date(part.words)
+    if date is not none {
       if terms.date is not none { fail Mistake(label.place, "this label has two dates") }
       terms.date = date
-      words = words[1..]
     }
 
     var note = words.join(" ")
@@ -43,6 +42,69 @@ pub fn read_label(label: Phrase) -> Terms {
   }
 
   terms
+}
+
+// Returns the date that the words begin with, if any, and the rest of them.
+fn cut_date(words: [Text]) -> (Period?, [Text]) {
+  if words.first() is some(first) and Period.parse(first) is some(date) {
+    (date, words[1..])
+  } else {
+    (none, words)
+  }
+}
+
+// Each row is a label of its own, so "half of" over "the whole" would pass for a note and all of
+// the whole. `labels` are those of one line, from the top down.
+pub fn check_row_breaks(labels: [Phrase]) {
+  rows = labels.filter(label => not is_neutral(label)).chunks_by(label => label.place.line)
+  for at in 1..rows.size {
+    for upper in rows[at - 1] {
+      for lower in rows[at] {
+        above = split_parts(upper)
+        if runs_on(above[above.size - 1].words, split_parts(lower)[0].words) {
+          fail Mistake(
+            lower.place,
+            "this seems to go on from the row above: "
+              + "keep a share or a date on one row, and put a comma between it and a note",
+          )
+        }
+      }
+    }
+  }
+}
+
+// These don't show whether a row runs on into the next, so it's the word beyond them that tells.
+const neutral_words: List<Text> = ["the", "said", "undivided", "a", "an", "one", "property"]
+
+fn telling_words(written: [Text]) -> List<Text> {
+  plainly(written).filter(word => not neutral_words.has(word))
+}
+
+fn is_neutral(label: Phrase) -> Bool {
+  split_parts(label) is [part] and telling_words(part.words).is_empty()
+}
+
+const joining_words: List<Text> = ["of", "but", "except", "excepting", "less", "reserving"]
+
+const tens: List<Text> = [
+  "twenty", "thirty", "forty", "fifty", "sixty", "seventy", "eighty", "ninety",
+]
+
+const before_a_share: List<Text> = joining_words + possessives + counts + tens
+const before_a_date: List<Text> = ["before", "after", "about", "circa"]
+
+// Whether the words that end one row and those that begin the next look like a single part, though
+// one of them would be taken for a share or a date by itself.
+fn runs_on(upper: [Text], lower: [Text]) -> Bool {
+  last = telling_words(upper).last() else return false
+  next = telling_words(lower).first() else return false
+  is_unfinished = plainly(upper).last() != "property"  // as in "sale of the property"
+    and (before_a_share.has(last) or ["-", "'s", "s'"].any(end => last.ends_with(end)))
+  is_continuation = joining_words.has(next) or read_basis(next) == :holding
+
+  (is_unfinished and read_amount(lower) is not none)
+    or (is_continuation and read_amount(cut_date(upper).1) is not none)
+    or (before_a_date.has(last) and cut_date(lower).0 is not none)
 }
 
 pub data Caption { name: Text, holds: Fraction? = none, has_died: Bool = false }
@@ -141,8 +203,12 @@ fn has_digit(text: Str) -> Bool { text.bytes.any(byte => byte.is_digit()) }
 const possessives: List<Text> = ["his", "her", "their", "its", "seller's", "giver's", "grantor's"]
 const filler_words: List<Text> = ["the", "undivided"] + possessives
 
+fn plainly(words: [Text]) -> List<Text> {
+  words.map(word => unicode.lower(word).replace("\u{2019}", "'"))
+}
+
 fn read_amount(written: [Text]) -> Amount? {
-  lowered = written.map(word => unicode.lower(word).replace("\u{2019}", "'"))
+  lowered = plainly(written)
   var words = lowered.filter(word => not filler_words.has(word))
   is_each = words.last() == "each"
   if is_each { _ = words.pop() }
