@@ -160,6 +160,32 @@ test "a share that's broken across two rows is refused" with scenarios {
   })
 }
 
+// Ada gives half of the land to one name, and then the rest to another.
+fn given_in_turn(first: Str, second: Str) -> CommandResult {
+  run_command(
+    "",
+    input: "[Ada]\n | 1900, half of share\n[{first}]\n[Ada]\n | 1910, all\n[{second}]\n",
+  )
+}
+
+test "a name that looks the same is one person" with scenarios {
+  with_tool(() => {
+    for second in ["Ben O\u{2019}Hara", "Ben O'Hara\u{200b}", "Ben O'Hara,"] {
+      expect given_in_turn("Ben O'Hara", second).stdout
+        .starts_with("Present owners\n  Ben O'Hara  1\n  (total)     1\n")
+    }
+  })
+}
+
+test "a remark after a death doesn't leave the dead as an owner" with scenarios {
+  with_tool(() => {
+    ran = given_in_turn("Ben", "Ben, died 1930, intestate")
+    expect ran.exit_code == 2 and ran.stdout == "" and ran.stderr.contains("parentheses")
+    expect given_in_turn("Ben", "Ben, died 1930 (intestate)").stdout
+      .starts_with("Present owners\n  (unexplained)  1\n")
+  })
+}
+
 test "a carried name gives after what led into it" with scenarios {
   with_tool(() => {
     drawing = """
