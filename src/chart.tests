@@ -166,3 +166,41 @@ test "the first owners have to be clear" {
   expect summary(["[A]", " |", "[B, holds 1/2]"]) == misplaced
   expect summary(["[A, holds 1/2]", "", "[A, holds 1/2]"]) == misplaced
 }
+
+// Draws Ben O'Hara, and then the caption. Returns the standing of each person that they come to.
+fn standings_with(caption: Str) -> List<Standing> {
+  read_chart("[Ben O'Hara]\n[{caption}]").people[1..].map(person => person.standing)
+}
+
+test "how a name was typed doesn't change who it is, or whether they've died" (position: u8) {
+  invisible = each("", "\u{ad}", "\u{200b}", "\u{200d}", "\u{2060}", "\u{fe0f}", "\u{feff}")
+  name = "Ben O{each("'", "\u{2018}", "\u{2019}", "\u{2bc}")}Hara"
+  for (caption, standings) in [
+    (name, List.filled(1, Standing.living)),
+    ("{name}, deceased", [:dead]),
+    ("? heirs of {name}", [:living, :unnamed]),
+  ] {
+    var typed = ""
+    for at, character in caption.char_list() {
+      if at == Int(position) % caption.char_count() { typed.add(invisible) }
+      typed.push_char(character)
+    }
+
+    expect standings_with(typed) == standings
+  }
+}
+
+test "nothing that follows a death or a holding makes someone else of a name" {
+  fact = each("died 1930", "deceased", "holds 1/2")
+  extras = ["", ",", ", intestate", ", (Ohio)", " (Ohio)"]
+  rest = extras[each(0..extras.size)] + each("", ", holds 1/2", ", died") + extras[each(0..2)]
+  caption = "Ben O'Hara{extras[each(0..2)]}, {fact}{rest}"
+  standings = standings_with(caption) catch _ {
+    is_twice = caption.count("holds") == 2
+    expect is_twice or rest.contains(", intestate") or rest.contains(", (Ohio)")
+    return
+  }
+
+  has_died = caption.contains("died") or caption.contains("deceased")
+  expect standings == [if has_died { Standing.dead } else { :living }]
+}
