@@ -30,6 +30,7 @@ SPEC.md is silent on these. Each has the answer that the program gives today.
 - "Today" is the machine's local date. A year or a month that has begun isn't in the future.
 - The date after `died` is only for the reader. Lines to or from someone who has died are applied whatever their dates, since estates are settled later.
 - A `died`, `deceased` or `holds` that would be passed over in another part of the brackets is refused, as in `[Ada, holds 1/2 (deceased)]` or `[Ada, died 1920 holds 1/2]`.
+- Invisible characters in a name or a label, such as a soft hyphen, are dropped, and aren't printed. So is a stray comma in a name.
 - `holds` is refused on a name that a line leads to, or twice for one person. So is a chart whose first owners hold more than the whole, or that has several names on top and no `holds`.
 - `holds` has no giver, so its fraction is of the whole even if it's bare, or of "her whole property".
 - A share of zero is refused. A label in words that isn't understood, such as "the rest", is a note, and leaves its line with no share.

@@ -158,7 +158,8 @@ fn Chart.add_people(edit self, drawing: Drawing, captions: [Caption]) {
     place = drawing.names[at].place
     is_unnamed = caption.name.starts_with("?")
     name = if is_unnamed { "{caption.name} (at {place})" } else { caption.name }
-    person = known.get_or_insert(unicode.name_key(name), @people.size)
+    key = unicode.name_key(wording.straighten_apostrophes(name))
+    person = known.get_or_insert(key, @people.size)
     if person == @people.size {
       @people.push(Person { name, standing: if is_unnamed { :unnamed } else { :living }, place })
     }

@@ -92,9 +92,13 @@ fn read_row(line: Line) -> Row {
 
 fn Line.place(self, at: Int) -> Place { Place { line: @number, column: @columns[at] } }
 
+// Leaves out what can't be seen, such as a soft hyphen that came with pasted text.
 fn Line.text(self, start: Int, end: Int) -> Text {
   var text = ""
-  for character in @characters[start..end] { text.push_char(character) }
+  for character in @characters[start..end] {
+    if not unicode.is_default_ignorable(character) { text.push_char(character) }
+  }
+
   text
 }
 

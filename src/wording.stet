@@ -111,12 +111,13 @@ pub data Caption { name: Text, holds: Fraction? = none, has_died: Bool = false }
 
 pub fn read_caption(phrase: Phrase) -> Caption {
   parts = split_parts(phrase)
-  var caption = Caption { name: parts[0].text }
+  var caption = Caption { name: parts[0].text }, afterthought: Text? = none
   if caption.name.is_empty() {
     fail Mistake(phrase.place, "write a name here, or ? if it's unknown")
   }
 
   for part in parts[1..] {
+    if part.text.is_empty() { continue }
     match unicode.lower(part.words.first() else "") {
       "holds" => {
         if caption.holds is not none { fail Mistake(phrase.place, "this says \"holds\" twice") }
@@ -133,6 +134,7 @@ pub fn read_caption(phrase: Phrase) -> Caption {
           )
         }
 
+        if caption.has_died or caption.holds is not none { afterthought = part.text }
         caption.name += ", {part.text}"
       }
     }
@@ -151,6 +153,15 @@ pub fn read_caption(phrase: Phrase) -> Caption {
     if in_name.has(word) or not is_recorded {
       fail Mistake(phrase.place, "put a comma between a name and \"{word}\"")
     }
+  }
+
+  // In "Ben, died 1930, intestate", the last part would make the dead man someone other than Ben.
+  if afterthought is some(text) {
+    fail Mistake(
+      phrase.place,
+      "if \"{text}\" is part of the name, put it with the name: "
+        + "if it's a remark, put it in parentheses with no comma before it",
+    )
   }
 
   caption
@@ -203,8 +214,12 @@ fn has_digit(text: Str) -> Bool { text.bytes.any(byte => byte.is_digit()) }
 const possessives: List<Text> = ["his", "her", "their", "its", "seller's", "giver's", "grantor's"]
 const filler_words: List<Text> = ["the", "undivided"] + possessives
 
+pub fn straighten_apostrophes(text: Str) -> Text {
+  text.replace("\u{2018}", "'").replace("\u{2019}", "'").replace("\u{2bc}", "'")
+}
+
 fn plainly(words: [Text]) -> List<Text> {
-  words.map(word => unicode.lower(word).replace("\u{2019}", "'"))
+  words.map(word => straighten_apostrophes(unicode.lower(word)))
 }
 
 fn read_amount(written: [Text]) -> Amount? {

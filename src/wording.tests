@@ -100,6 +100,9 @@ test caption {
   "Ben (Died 1920)"               => "put a comma between a name and \"died\""
   "Ada Holds 1/2"                 => "put a comma between a name and \"holds\""
   "Ada, holds 1/2 (deceased)"     => "put a comma between a name and \"deceased\""
+  "Ada, holds 1/2, (deceased)"    => "put a comma between a name and \"deceased\""
+  "Ada, died 1920, widow"         => "if \"widow\" is part of the name, put it with the name"
+  "Ada, widow, died 1920,"        => "Ada, widow; -; true"
   "Ada, died 1920 holds 1/2"      => "put a comma between a name and \"holds\""
   "Ada, died 1920 (deceased)"     => "Ada; -; true"
   "Ben, deceased."                => "Ben; -; true"
