@@ -165,3 +165,10 @@ test "a fraction can be written in words, down to tenths" {
   )
   expect label("three {word} of whole") == label("3/{below} of whole")
 }
+
+test "a number that isn't understood is refused, whatever its characters" {
+  number = each("1/2", "\u{bd}", "\u{2153}", "\u{ff11}/\u{ff12}", "\u{b9}\u{2044}\u{2082}")
+  expect label("all, less {number}") == "\"less {number}\" isn't a date"
+  expect caption("Ada, {number}") == "\"{number}\" isn't like \"holds 1/2\" or \"died 1921\""
+  expect label("all (less {number})") == "-; 1 holding; (less {number})"
+}
