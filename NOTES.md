@@ -33,7 +33,7 @@ SPEC.md is silent on these. Each has the answer that the program gives today.
 - Invisible characters in a name or a label, such as a soft hyphen, are dropped, and aren't printed. So is a stray comma in a name.
 - `holds` is refused on a name that a line leads to, or twice for one person. So is a chart whose first owners hold more than the whole, or that has several names on top and no `holds`.
 - `holds` has no giver, so its fraction is of the whole even if it's bare, or of "her whole property".
-- A share of zero is refused. A label in words that isn't understood, such as "the rest", is a note, and leaves its line with no share.
+- A share of zero is refused, and so is a number in other characters, such as ½, outside parentheses. A label in words that isn't understood, such as "the rest", is a note, and leaves its line with no share.
 - A share is refused as broken across rows if the row above it ends in a word such as "of", "but", "her" or "two", or the row below it begins with one such as "of", "except" or "interest". So is a date under "before", "after", "about" or "circa". A comma at the end of the upper row keeps the two apart.
 - One line can't have two shares, or two different dates. One bar can't both join and fork, but a join can lead down to a fork, which draws a line from each giver to each recipient.
 - Shares merge in a holder's hands. So a chain has all that each giver had received since last holding nothing, and also what its owner has given out of the present holding.

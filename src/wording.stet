@@ -29,7 +29,7 @@ pub fn read_label(label: Phrase) -> Terms {
       if terms.amount is not none { fail Mistake(label.place, "this label has two shares") }
       terms.amount = amount
       note = ""
-    } else if has_digit(note) {
+    } else if has_number(note) {
       fail Mistake(
         label.place,
         "\"{note}\" isn't a date such as 1921-03-04 or a share such as 1/2 of share: "
@@ -126,7 +126,7 @@ pub fn read_caption(phrase: Phrase) -> Caption {
       }
       "died" | "died." | "deceased" | "deceased." => caption.has_died = true
       else => {
-        if part.words.any(word => has_digit(word)) {
+        if part.words.any(word => has_number(word)) {
           fail Mistake(
             phrase.place,
             "\"{part.text}\" isn't like \"holds 1/2\" or \"died 1921\": "
@@ -209,7 +209,10 @@ fn split_parts(phrase: Phrase) -> List<Part> {
   parts
 }
 
-fn has_digit(text: Str) -> Bool { text.bytes.any(byte => byte.is_digit()) }
+// A fraction that's a single character counts too.
+fn has_number(text: Str) -> Bool {
+  text.char_list().any(character => unicode.category(character) is :decimal_number | :other_number)
+}
 
 const possessives: List<Text> = ["his", "her", "their", "its", "seller's", "giver's", "grantor's"]
 const filler_words: List<Text> = ["the", "undivided"] + possessives
