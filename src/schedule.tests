@@ -117,6 +117,22 @@ test round_two_ways {
   "1921-08", "1921-08" => "A>BC D>A B>D C>D A>E A? A?"
 }
 
+test "a run of lines that comes too late settles nothing, though a name is carried" {
+  expect order([
+    "[A]",
+    " | 1921, half of share",
+    "[B]",
+    " | 1921-08, all",
+    "[C]",
+    " |",
+    "[C]",
+    " | 1921-05, all",
+    "[D]",
+    " | 1921-09, all",
+    "[A]",
+  ]) == "A>B C>D B>C D>A A?"
+}
+
 // A gives to B, and then from further down to C, who gives to D.
 fn carried_and_resold(to_b: Str, to_d: Str) -> Text {
   order([
@@ -348,6 +364,21 @@ test "an order is uncertain only if it could matter, and no dates or run of line
         act.giver == doubt.person
           or act.transfers.any(transfer => transfer.link.recipient == doubt.person)
       })
+    }
+  }
+}
+
+test "the lines settle an order just where a run of acts leads from one to the other" (seed: u64) {
+  var rng = random.new(seed)
+  for _ in 0..50 {
+    drawn = tangled_chart(edit rng)
+    acts = acts_in_order(drawn, drawn.transfers)
+    junctions = junctions_of(drawn, acts)
+    for later in 0..acts.size {
+      for earlier in 0..later {
+        expect lines_settle(acts, junctions, earlier, later)
+          == drawn.runs_through(acts, earlier, later)
+      }
     }
   }
 }
