@@ -5,6 +5,10 @@ SPEC.md is silent on these. Each has the answer that the program gives today.
 
 - **What if the dates won't let every transfer follow the lines?** Say Ben gives to Dan in 1921-08, his name is carried down and gives to Cora in 1921, and Cora gives to Eve in 1921-03. Cora's gift follows Ben's to her (rule 9), so that goes before the one to Dan, and their order is listed as uncertain. In any other such clash, a transfer follows the one above it, and the one below goes by its date. Whichever transfer then goes against the lines is listed as uncertain.
 - **Should a chain show all of an owner's earlier sales, if they sold out and bought back?** Say Ben gets 1/2, sells 1/4 to Cora and the rest to Dan, and buys Dan's back. His chain leaves out the sale to Cora, which isn't behind the 1/4 that he has now. So it's only the rows since he sold out that add up to his share.
+- **Should a note that seems to qualify a share or a date be a gap?** Notes are never acted on, so `all, reserving half` and `all (except the mill)` pass everything, with no gap. `1921 May` and `1921 June` are both 1921, and `1200 acres` is the year 1200. A share that's broken across rows is caught only by the words at the break, so `all` over `mineral rights` passes everything too.
+- **Should names that nearly match be a gap?** `[J. Hale]` and `[J Hale]`, or `[Ben]` and `[Ben, dec'd]`, are two people with a holding each, and nothing says so.
+- **Is a transfer in the future if it's drawn below one that is?** Say it's January 2027, Ada gives to Ben on 2027-06-01, and below that Ben gives to Cora in 2027. Ada's gift is listed as dated after today. Ben's is tried now, with what he has without hers, because its year has begun. That goes against rule 9.
+- **Should an order be uncertain if a third transfer's date decides it?** Say Ada gives to Ben in 1921, Ben passes some on in 1921-03, and Ada receives more in 1921-08. Her gift has to come first, but the order is listed as uncertain.
 
 ## Rules that must always hold
 1. The shares, with the unexplained remainder, add up to exactly one. Nothing is ever rounded.
@@ -35,6 +39,7 @@ SPEC.md is silent on these. Each has the answer that the program gives today.
 - `holds` has no giver, so its fraction is of the whole even if it's bare, or of "her whole property".
 - A share of zero is refused, and so is a number in other characters, such as ½, outside parentheses. A label in words that isn't understood, such as "the rest", is a note, and leaves its line with no share.
 - A share is refused as broken across rows if the row above it ends in a word such as "of", "but", "her" or "two", or the row below it begins with one such as "of", "except" or "interest". So is a date under "before", "after", "about" or "circa". A comma at the end of the upper row keeps the two apart.
-- One line can't have two shares, or two different dates. One bar can't both join and fork, but a join can lead down to a fork, which draws a line from each giver to each recipient.
+- One line can't have two shares, or two different dates. One bar can't both join and fork, but a join can lead down to a fork, which draws a line from each giver to each recipient. Slanted lines that meet in an X do that too, and don't cross.
+- Below a join of someone's own carried name with one other giver's line, a share needs no `each`. It's what that giver gives.
 - Shares merge in a holder's hands. So a chain has all that each giver had received since last holding nothing, and also what its owner has given out of the present holding.
 - Owners are listed by size of share, and then in the order they're drawn. Gaps are in the order they're drawn.
