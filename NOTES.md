@@ -3,12 +3,9 @@
 ## Open questions
 SPEC.md is silent on these. Each has the answer that the program gives today.
 
-- **What if the dates won't let every transfer follow the lines?** Say Ben gives to Dan in 1921-08, his name is carried down and gives to Cora in 1921, and Cora gives to Eve in 1921-03. Cora's gift follows Ben's to her (rule 9), so that goes before the one to Dan, and their order is listed as uncertain. In any other such clash, a transfer follows the one above it, and the one below goes by its date. Whichever transfer then goes against the lines is listed as uncertain.
 - **Should a chain show all of an owner's earlier sales, if they sold out and bought back?** Say Ben gets 1/2, sells 1/4 to Cora and the rest to Dan, and buys Dan's back. His chain leaves out the sale to Cora, which isn't behind the 1/4 that he has now. So it's only the rows since he sold out that add up to his share.
 - **Should a note that seems to qualify a share or a date be a gap?** Notes are never acted on, so `all, reserving half` and `all (except the mill)` pass everything, with no gap. `1921 May` and `1921 June` are both 1921, and `1200 acres` is the year 1200. A share that's broken across rows is caught only by the words at the break, so `all` over `mineral rights` passes everything too.
 - **Should names that nearly match be a gap?** `[J. Hale]` and `[J Hale]`, or `[Ben]` and `[Ben, dec'd]`, are two people with a holding each, and nothing says so.
-- **Is a transfer in the future if it's drawn below one that is?** Say it's January 2027, Ada gives to Ben on 2027-06-01, and below that Ben gives to Cora in 2027. Ada's gift is listed as dated after today. Ben's is tried now, with what he has without hers, because its year has begun. That goes against rule 9.
-- **Should an order be uncertain if a third transfer's date decides it?** Say Ada gives to Ben in 1921, Ben passes some on in 1921-03, and Ada receives more in 1921-08. Her gift has to come first, but the order is listed as uncertain.
 
 ## Rules that must always hold
 1. The shares, with the unexplained remainder, add up to exactly one. Nothing is ever rounded.
@@ -19,7 +16,7 @@ SPEC.md is silent on these. Each has the answer that the program gives today.
 6. No transfer is silently dropped. It's applied, or listed as a gap, or the chart is refused with the place to mend.
 7. Nobody whose name says "died" or "deceased" is listed as a present owner.
 8. A fraction that may be of the giver's holding is never applied to the whole property.
-9. Where the dates allow it, what a person gives follows what's drawn as leading to them, whether or not their name was carried down.
+9. Where the dates allow it, what a person gives follows what's drawn as leading to them, whether or not their name was carried down. But a transfer whose year or month has begun is tried now, even below one that's dated after today.
 10. Where no order is listed as uncertain, every order that the dates and lines allow gives the same owners.
 11. A chain accounts for its share: what it shows the owner to have received, less what they gave, since they last held nothing.
 
@@ -29,7 +26,8 @@ SPEC.md is silent on these. Each has the answer that the program gives today.
 - If the branches of one fork together give too much, all of them are flagged, since the chart doesn't say which comes first.
 - "Unexplained" is whatever the first owners aren't shown to hold, and whatever is left with someone who has died or isn't named.
 - Where neither dates nor lines settle the order, a year or a month counts as its first day, and ties go by the giver's place on the page, top to bottom and then left to right.
-- A line between two transfers settles their order only if it's itself scheduled between them. One that's dated before or after both, or is incomplete, settles nothing. Two transfers whose own dates overlap are listed as uncertain unless a run of such lines joins them, even if some other transfer's date would decide it.
+- Where the dates won't let every transfer follow the lines, whichever goes against them is listed as uncertain. Say Ben gives to Dan in 1921-08, his name is carried down and gives to Cora in 1921, and Cora gives to Eve in 1921-03. Cora's gift follows Ben's to her (rule 9), so that goes before the one to Dan. In any other such clash, a transfer follows the one above it, and the one below goes by its date.
+- A line between two transfers settles their order only if it's itself scheduled between them. One that's dated before or after both, or is incomplete, settles nothing. Two transfers whose own dates overlap are listed as uncertain unless a run of such lines joins them, even if a third transfer's date would decide it.
 - Any line to the giver's own name carries it down, even one with a share on it.
 - "Today" is the machine's local date. A year or a month that has begun isn't in the future.
 - The date after `died` is only for the reader. Lines to or from someone who has died are applied whatever their dates, since estates are settled later.

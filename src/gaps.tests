@@ -61,6 +61,31 @@ test "an order that the chart doesn't settle is flagged" {
   ]
 }
 
+test "an order that only a third transfer's date decides is flagged" {
+  expect gaps_in([
+    "[A, holds 1/2] [Z, holds 1/2]",
+    " | 1921, half of share",
+    "[B]",
+    " | 1921-03, half of share",
+    "[C]",
+    "[Z]",
+    " | 1921-08, all",
+    "[A]",
+  ])
+    == [
+      "7:4 doubtful: What A has to give may depend on whether this (1921-08) came after the transfer "
+        + "at 2:4 (1921). Taken as after.",
+    ]
+}
+
+test "a year or a month that has begun is tried now, even below a future transfer" {
+  date = each("2027", "2027-01")
+  expect gaps_in(["[A]", " | 2027-01-20, all", "[B]", " | {date}, all", "[C]"]) == [
+    "2:4 future: A to B is dated 2027-01-20. Not applied.",
+    "4:4 no_title: {date}: B gives to C, but holds nothing then. Not applied.",
+  ]
+}
+
 test "each unexplained share and unconnected name is a gap" {
   expect gaps_in(["[A, holds 1/2, died]", " | 1921, 1/3 of share", "[?]  [B]"]) == [
     "1:1 unexplained: No first owner is shown for 1/2 of the whole.",
