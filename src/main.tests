@@ -281,6 +281,97 @@ test "dates that don't overlap decide, though a name is carried" with scenarios 
   })
 }
 
+test "a deed that reserves something isn't applied" with scenarios {
+  with_tool(() => {
+    drawing = """
+      [Ada]
+       | 1921 deed, all, reserving half
+      [Ben]
+      """
+    stdout = """
+      Present owners
+        Ada      1
+        (total)  1
+
+      Gaps
+        Incomplete line, at 2:4
+          Ada to Ben has a note that may keep something back. Not applied.
+
+      Chain behind the 1 of Ada
+        start  Ada  1  first owner  at 1:1
+
+      """
+    expect run_command("", input: drawing) == CommandResult { exit_code: 1, stdout }
+  })
+}
+
+test "an exception in parentheses stops a line, but more or less doesn't" with scenarios {
+  with_tool(() => {
+    drawing = """
+      [Ada]
+       | 1921
+       +----------------------------------------+
+       | 1/2 of share (80 acres, more or less)  | 1/2 of share (Except the mill)
+      [Ben]                                   [Cora]
+      """
+    stdout = """
+      Present owners
+        Ada      1/2
+        Ben      1/2
+        (total)  1
+
+      Gaps
+        Incomplete line, at 4:45
+          Ada to Cora has a note that may keep something back. Not applied.
+
+      Chain behind the 1/2 of Ada
+        start  Ada         1    first owner            at 1:1
+        1921   Ada -> Ben  1/2  1/2 of a holding of 1  at 4:4, (80 acres, more or less)
+
+      Chain behind the 1/2 of Ben
+        start  Ada         1    first owner            at 1:1
+        1921   Ada -> Ben  1/2  1/2 of a holding of 1  at 4:4, (80 acres, more or less)
+
+      """
+    expect run_command("", input: drawing) == CommandResult { exit_code: 1, stdout }
+  })
+}
+
+test "a carried name can retain the rest, and a reservation is a line's last complaint"
+    with scenarios {
+  with_tool(() => {
+    drawing = """
+      [Ada]
+       |
+       +--------------------+
+       | retains the rest   | 1930 deed to lessee, 1/4 of whole
+      [Ada]               [Ben]
+       | will, all, but not the barn
+      [Cora]
+      """
+    stdout = """
+      Present owners
+        Ada      3/4
+        Ben      1/4
+        (total)  1
+
+      Gaps
+        Incomplete line, at 6:4
+          Ada to Cora has no date, and has a note that may keep something back. Not applied.
+
+      Chain behind the 3/4 of Ada
+        start  Ada         1    first owner       at 1:1
+        1930   Ada -> Ben  1/4  1/4 of the whole  at 4:25, deed to lessee
+
+      Chain behind the 1/4 of Ben
+        start  Ada         1    first owner       at 1:1
+        1930   Ada -> Ben  1/4  1/4 of the whole  at 4:25, deed to lessee
+
+      """
+    expect run_command("", input: drawing) == CommandResult { exit_code: 1, stdout }
+  })
+}
+
 test "a chart's control characters don't reach the terminal" with scenarios {
   with_tool(() => {
     ran = run_command("", input: "[A\u{1b}[31m]")
