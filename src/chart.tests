@@ -28,6 +28,59 @@ test one_line {
   ""                   => "A 1; A>B lacks date share"
 }
 
+const words_that_keep_back: List<Text> = [
+  "except", "excepting", "excepted", "excluding", "reserve", "reserves", "reserving", "reserved",
+  "reservation", "retains", "retaining", "retained", "less", "minus", "but",
+]
+
+// Puts a letter in upper case where `capitals` has its bit set.
+fn in_mixed_case(text: Str, capitals: u16) -> Text {
+  var mixed = ""
+  for at, letter in text.char_list() {
+    is_upper = (Int(capitals) >> (at % 16)) % 2 == 1
+    mixed.push_char(if is_upper { unicode.upper_char(letter) } else { letter })
+  }
+
+  mixed
+}
+
+test "a word that keeps something back stops its line, wherever it is in a note" (capitals: u16) {
+  word = in_mixed_case(words_that_keep_back[each(0..words_that_keep_back.size)], capitals)
+  for label in [
+    "1921, all, {word}",
+    "1921 {word} the mill, all",
+    "deed {word}: the mill, 1921, all",
+    "1921, all ({word} 1/2)",
+    "1921 (p. 9, 2{word}2), all",
+    "1921, all, deed\u{2014}{word}'s",
+    "1921, all, {word}(the mill)and barn",
+    "1921, all (more or less) ({word})",
+    "1921, all, {word} an acre more or less",
+    "1921, all, more or, {word}",
+    "1921, all, furthermore or {word}",
+    "1921, all, {word[..2]}\u{ad}{word[2..]}",
+  ] {
+    expect one_line(label) == "A 1; A>B lacks reservation"
+  }
+}
+
+test "no other note stops a line" (capitals: u16) {
+  word = words_that_keep_back[each(0..words_that_keep_back.size)]
+  for note in [
+    "un{word}",
+    "{word}ly",
+    "e\u{301}{word}",
+    "\u{416}{word}",
+    "an acre more or less",
+    "(80 acres, more-or-less)",
+    "mortgage",
+    "for life",
+    "mineral rights",
+  ] {
+    expect one_line("1921, all, {in_mixed_case(note, capitals)}") == "A 1; A>B 1921 1 holding"
+  }
+}
+
 // Draws one line with the rows down its left. `opposite` is on its right, beside the top row.
 fn down_the_left(rows: [Text], opposite: Str) -> List<Text> {
   var drawing: List<Text> = ["[A]".pad_start(63)]

@@ -3,7 +3,7 @@
 import random
 import time { Date }
 import ./mistake { Place }
-import ./sketch { Line, Portion, Sketch }
+import ./sketch { Label, Line, Portion, Sketch }
 
 // Returns the report's sections, each as a list of its rows.
 fn report_on(drawing: Str) -> List<List<Text>> {
@@ -48,7 +48,7 @@ fn Sketch.continues(self, upper: Int, lower: Int) -> Bool {
 
 fn gap(heading: Str, place: Place) -> Text { "{heading}, at {place}" }
 
-data Gift { to: Int, portion: Portion, place: Place }
+data Gift { to: Int, portion: Portion, place: Place, notes: List<Text> }
 
 // The gifts that leave one drawn name on one date.
 data Deed { from: Int, date: Text, gifts: List<Gift> }
@@ -63,7 +63,7 @@ fn Sketch.read_lines(self) -> Reading {
     var sharing: List<Line> = [line]
     for level, (label, start) in @labels_on(at) {
       if label.date is not none { date = label.date }
-      if portion is none and (label.date is not none or label.portion is not none) { place = start }
+      if portion is none and label != Label {} { place = start }
       if label.portion is none { continue }
       portion = label.portion
       if level == 0 { sharing = @lines.filter(other => other.from == line.from) }
@@ -82,12 +82,15 @@ fn Sketch.read_lines(self) -> Reading {
       continue
     }
 
-    if share.of is :bare or not (is_its_own or is_clear_join) {
+    notes = @labels_on(at).filter_map(((label, _)) => label.note)
+    is_reserved = notes.any(note => note.keeps_back) and @person(line.from) != @person(line.to)
+    if share.of is :bare or not (is_its_own or is_clear_join) or is_reserved {
       reading.gaps.push(gap("Incomplete line", place))
     } else if day > "2027" {
       reading.gaps.push(gap("Dated after today", place))
     } else {
-      reading.add(line.from, day, Gift { to: line.to, portion: share, place })
+      words = notes.map(note => Text(note.words))
+      reading.add(line.from, day, Gift { to: line.to, portion: share, place, notes: words })
     }
   }
 
@@ -178,7 +181,7 @@ fn Sketch.apply(self, edit state: State, deed: Deed) {
       parties,
       fraction(amounts[at]),
       "{portion} of {base}",
-      "at {gift.place}",
+      (["at {gift.place}"] + gift.notes).join(", "),
     ]
     state.histories[recipient].behind =
       union(state.histories[recipient].behind, behind + [(row, deed.from, gift.to)])

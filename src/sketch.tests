@@ -11,7 +11,14 @@ pub table Base | words: Str {
 
 pub data Portion { sixths: Int, of: Base, is_each: Bool = false }
 
-pub data Label { date: Text? = none, portion: Portion? = none }
+pub table Note | words: Str       | keeps_back: Bool {
+  exception    | "(Except mill)"  | true
+  retention    | "retains a way"  | true
+  acreage      | "(more or less)" | false
+  lease        | "deed to lessee" | false
+}
+
+pub data Label { date: Text? = none, portion: Portion? = none, note: Note? = none }
 
 // A drawn name. `above` is on all the lines that join into it, and `below` on all that fork from
 // it.
@@ -116,6 +123,7 @@ fn fill_in(
     label.portion = Portion { sixths, of, is_each: rng.chance(0.5) }
   }
 
+  if rng.chance(0.04) { label.note = Note.all[rng.below(Note.all.size)] }
   label
 }
 
@@ -128,6 +136,7 @@ fn Label.text(self) -> Text {
     parts.push(if portion.is_each { "{share} each" } else { share })
   }
 
+  if @note is some(note) { parts.push(note.words) }
   parts.join(", ")
 }
 
@@ -142,7 +151,7 @@ type Row = join | above | name | below | fork | lanes
 
 const trunk = 2
 
-fn lane(line: Int) -> Int { 36 * (line + 1) }
+fn lane(line: Int) -> Int { 52 * (line + 1) }
 
 fn place(name: Int, row: Row, column: Int) -> Place {
   Place { line: 6 * name + Int(row) + 1, column }
