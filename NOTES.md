@@ -4,7 +4,7 @@
 SPEC.md is silent on these. Each has the answer that the program gives today.
 
 - **Should a chain show all of an owner's earlier sales, if they sold out and bought back?** Say Ben gets 1/2, sells 1/4 to Cora and the rest to Dan, and buys Dan's back. His chain leaves out the sale to Cora, which isn't behind the 1/4 that he has now. So it's only the rows since he sold out that add up to his share.
-- **Should a note that seems to qualify a share or a date be a gap?** Notes are never acted on, so `all, reserving half` and `all (except the mill)` pass everything, with no gap. `1921 May` and `1921 June` are both 1921, and `1200 acres` is the year 1200. A share that's broken across rows is caught only by the words at the break, so `all` over `mineral rights` passes everything too.
+- **Should a note that seems to qualify a date be a gap?** `1921 May` and `1921 June` are both 1921, and `1200 acres` is the year 1200.
 - **Should names that nearly match be a gap?** `[J. Hale]` and `[J Hale]`, or `[Ben]` and `[Ben, dec'd]`, are two people with a holding each, and nothing says so.
 
 ## Rules that must always hold
@@ -19,6 +19,7 @@ SPEC.md is silent on these. Each has the answer that the program gives today.
 9. Where the dates allow it, what a person gives follows what's drawn as leading to them, whether or not their name was carried down. But a transfer whose year or month has begun is tried now, even below one that's dated after today.
 10. Where no order is listed as uncertain, every order that the dates and lines allow gives the same owners.
 11. A chain accounts for its share: what it shows the owner to have received, less what they gave, since they last held nothing.
+12. A line to someone else whose note has one of the words that keep something back (README.md) never moves a share, and is always listed.
 
 ## Other rules
 - A drawing is a plain text file, with names in brackets and lines made of characters. Scans and pictures aren't read.
@@ -37,6 +38,8 @@ SPEC.md is silent on these. Each has the answer that the program gives today.
 - `holds` has no giver, so its fraction is of the whole even if it's bare, or of "her whole property".
 - A share of zero is refused, and so is a number in other characters, such as ½, outside parentheses. A label in words that isn't understood, such as "the rest", is a note, and leaves its line with no share.
 - A share is refused as broken across rows if the row above it ends in a word such as "of", "but", "her" or "two", or the row below it begins with one such as "of", "except" or "interest". So is a date under "before", "after", "about" or "circa". A comma at the end of the upper row keeps the two apart.
+- "More or less" has to be on one row, with a single space or mark between its words, as in `more-or-less`. In `more, or less`, the "less" stops the line.
+- "Has a note that may keep something back" is the last of a line's complaints. The other branches of its fork are applied without that line.
 - One line can't have two shares, or two different dates. One bar can't both join and fork, but a join can lead down to a fork, which draws a line from each giver to each recipient. Slanted lines that meet in an X do that too, and don't cross.
 - Below a join of someone's own carried name with one other giver's line, a share needs no `each`. It's what that giver gives.
 - Shares merge in a holder's hands. So a chain has all that each giver had received since last holding nothing, and also what its owner has given out of the present holding.

@@ -25,7 +25,7 @@ pub data Link { from: Size, to: Size, giver: Size, recipient: Size, place: Place
 
 pub data Transfer { link: Link, date: Period, share: Share, notes: List<Text> }
 
-pub type Lack = date | share | basis | division
+pub type Lack = date | share | basis | division | reservation
 
 // A line that can't be applied without a guess.
 pub data Incomplete { link: Link, lacks: List<Lack> }
@@ -251,10 +251,14 @@ fn Chart.add_lines(edit self, drawing: Drawing) {
       and (reaches[label].lines == 1 or terms.amount?.is_each == true)
     if link.giver == link.recipient and not is_own_share { continue }
 
-    if is_divided and terms.date is some(date) and terms.amount?.share() is some(share) {
+    is_reserved = terms.has_reservation and link.giver != link.recipient
+    if is_divided
+        and not is_reserved
+        and terms.date is some(date)
+        and terms.amount?.share() is some(share) {
       @transfers.push(Transfer { link, date, share, notes: terms.notes })
     } else {
-      @incomplete.push(Incomplete { link, lacks: lacks_of(terms, is_divided) })
+      @incomplete.push(Incomplete { link, lacks: lacks_of(terms, is_divided, is_reserved) })
     }
   }
 }
@@ -292,6 +296,7 @@ fn Chart.read_route(self, route: Route, drawing: Drawing, labels: [Terms]) -> Re
     }
 
     terms.notes.extend(labels[label].notes)
+    if labels[label].has_reservation { terms.has_reservation = true }
   }
 
   label = amount_label else route.labels.last()
@@ -324,11 +329,12 @@ fn Reach.is_clear(self, amount: Amount) -> Bool {
   not is_forked and (@lines_to_others <= 1 or is_all)
 }
 
-fn lacks_of(terms: Terms, is_divided: Bool) -> List<Lack> {
+fn lacks_of(terms: Terms, is_divided: Bool, is_reserved: Bool) -> List<Lack> {
   var lacks = List<Lack>()
   if terms.date is none { lacks.push(:date) }
   if terms.amount is none { lacks.push(:share) }
   if terms.amount is some(amount) and amount.of is none { lacks.push(:basis) }
   if not is_divided { lacks.push(:division) }
+  if is_reserved { lacks.push(:reservation) }
   lacks
 }

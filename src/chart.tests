@@ -200,6 +200,18 @@ test "a line to the giver's own name is a transfer only if it has a share" {
   expect summary(["[A]", " | 1921, all", "[A]"]) == "A 1; A>A 1921 1 holding"
 }
 
+test "a line to the giver's own name is never listed for keeping something back" {
+  expect summary(["[A]", " | retains the rest", "[A]"]) == "A 1"
+  expect summary(["[A]", " | 1921, all, retained", "[A]"]) == "A 1; A>A 1921 1 holding"
+  expect summary(["[A]", " | all, retained", "[A]"]) == "A 1; A>A lacks date"
+  expect join("1921, all (less the mill)", "A") == "B>A lacks reservation"
+}
+
+test "a reservation is the last thing that a line lacks" {
+  expect fork("1/2, reserving a way", "", "")
+    == "A 1; A>B lacks date basis division reservation; A>C lacks date basis division reservation"
+}
+
 test "each ? is someone else" {
   expect summary(["[?]", " | 1921, all", "[?]"])
     == "? (at 1:1) 1; ? (at 1:1)>? (at 3:1) 1921 1 holding"

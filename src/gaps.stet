@@ -99,10 +99,11 @@ fn refusal(found: Title, step: Step) -> Gap {
 }
 
 table complaint(lack: Lack) -> Str {
-  :date     => "has no date"
-  :share    => "states no share, such as \"all\" or \"1/2 of share\""
-  :basis    => "doesn't say whether its fraction is \"of share\" or \"of whole\""
-  :division => "has one share for several lines, without \"each\""
+  :date        => "has no date"
+  :share       => "states no share, such as \"all\" or \"1/2 of share\""
+  :basis       => "doesn't say whether its fraction is \"of share\" or \"of whole\""
+  :division    => "has one share for several lines, without \"each\""
+  :reservation => "has a note that may keep something back"
 }
 
 fn incomplete_line(found: Title, line: Incomplete) -> Gap {

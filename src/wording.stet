@@ -13,7 +13,13 @@ pub data Amount { fraction: Fraction, of: Basis?, is_each: Bool = false }
 
 pub fn Amount.share(self) -> Share? { Share { fraction: @fraction, of: try @of } }
 
-pub data Terms { date: Period? = none, amount: Amount? = none, notes: List<Text> = [] }
+// `has_reservation` says that one of the notes may keep something back.
+pub data Terms {
+  date: Period? = none,
+  amount: Amount? = none,
+  notes: List<Text> = [],
+  has_reservation: Bool = false,
+}
 
 pub fn read_label(label: Phrase) -> Terms {
   var terms = Terms {}
@@ -38,10 +44,26 @@ pub fn read_label(label: Phrase) -> Terms {
     }
 
     note = "{note} {part.aside}".trim()
-    if not note.is_empty() { terms.notes.push(note) }
+    if note.is_empty() { continue }
+    terms.notes.push(note)
+
+    // The note has had its parentheses moved to the end, which can run two words together.
+    if may_keep_back(part.text) { terms.has_reservation = true }
   }
 
   terms
+}
+
+const reserving_words: List<Text> = [
+  "except", "excepting", "excepted", "excluding", "reserve", "reserves", "reserving", "reserved",
+  "reservation", "retains", "retaining", "retained", "less", "minus", "but",
+]
+
+fn may_keep_back(text: Str) -> Bool {
+  words = letter_runs(text)
+  any at, word in words {
+    reserving_words.has(word) and words[..at + 1].last_items(3) != ["more", "or", "less"]
+  }
 }
 
 // Returns the date that the words begin with, if any, and the rest of them.
