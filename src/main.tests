@@ -372,6 +372,25 @@ test "a carried name can retain the rest, and a reservation is a line's last com
   })
 }
 
+test "a month or an acreage after a year is refused" with scenarios {
+  with_tool(() => {
+    months = """
+      [Ada]
+       |
+       +--------------------------+
+       | 1921 June, 1/2 of share  | 1921 May, 1/4 of whole
+      [Ben]                     [Cora]
+      """
+    for (drawing, advice) in [
+      (months, "1921-03-04"),
+      ("[Ada]\n | 1200 acres, all\n[Ben]\n", "parentheses"),
+    ] {
+      ran = run_command("", input: drawing)
+      expect ran.exit_code == 2 and ran.stdout == "" and ran.stderr.contains(advice)
+    }
+  })
+}
+
 test "a chart's control characters don't reach the terminal" with scenarios {
   with_tool(() => {
     ran = run_command("", input: "[A\u{1b}[31m]")
