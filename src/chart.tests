@@ -149,6 +149,46 @@ test "breaking a date across rows never makes it another date" {
   expect_wrapping_is_harmless(text, "all", each(0..32))
 }
 
+const months_and_acres: List<Text> = [
+  "january", "february", "march", "april", "may", "june", "july", "august", "september", "october",
+  "november", "december", "jan", "feb", "mar", "apr", "jun", "jul", "aug", "sep", "sept", "oct",
+  "nov", "dec", "acre", "acres",
+]
+
+fn month_or_acres(at: Int, capitals: u16, has_stop: Bool) -> Text {
+  in_mixed_case(months_and_acres[at], capitals) + if has_stop { "." } else { "" }
+}
+
+test "a year that runs on into a month or acres is refused, on one row or on several" (
+  capitals: u16,
+  has_stop: Bool,
+  breaks: u8,
+) {
+  word = month_or_acres(each(0..months_and_acres.size), capitals, has_stop)
+  for text in ["1921 {word}", "1200 {word} deed", "will, 1921 {word}, deed", "1921 (p.9) {word}"] {
+    expect read_chart(down_the_left([text], "all").join("\n")) fails Mistake { .. }
+    expect read_chart(down_the_left(wrapped(text, Int(breaks)), "all").join("\n")) fails Mistake {
+      ..,
+    }
+  }
+}
+
+test "anywhere else, a month or acres is just a note" (capitals: u16, has_stop: Bool, breaks: u8) {
+  word = month_or_acres(each(0..months_and_acres.size), capitals, has_stop)
+  for (date, rest) in [
+    ("1921", ", {word}"),
+    ("1921", " ({word})"),
+    ("1921", " deed {word}"),
+    ("1921", " {word.trim_suffix(".")}ford"),
+    ("1921-03", " {word}"),
+    ("1921-03-04", " {word}"),
+  ] {
+    var rows = wrapped(rest, Int(breaks))
+    rows[0] = "{date} {rows[0]}".trim()
+    expect summary(down_the_left(rows, "all").map(row => row[..])) == "A 1; A>B {date} 1 holding"
+  }
+}
+
 test "a date, a share and a note can each have a row, in any order" {
   var rows: List<Text> = [
     "1921",
