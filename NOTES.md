@@ -4,7 +4,6 @@
 SPEC.md is silent on these. Each has the answer that the program gives today.
 
 - **Should a chain show all of an owner's earlier sales, if they sold out and bought back?** Say Ben gets 1/2, sells 1/4 to Cora and the rest to Dan, and buys Dan's back. His chain leaves out the sale to Cora, which isn't behind the 1/4 that he has now. So it's only the rows since he sold out that add up to his share.
-- **Should a note that seems to qualify a date be a gap?** `1921 May` and `1921 June` are both 1921, and `1200 acres` is the year 1200.
 - **Should names that nearly match be a gap?** `[J. Hale]` and `[J Hale]`, or `[Ben]` and `[Ben, dec'd]`, are two people with a holding each, and nothing says so.
 
 ## Rules that must always hold
@@ -37,7 +36,8 @@ SPEC.md is silent on these. Each has the answer that the program gives today.
 - `holds` is refused on a name that a line leads to, or twice for one person. So is a chart whose first owners hold more than the whole, or that has several names on top and no `holds`.
 - `holds` has no giver, so its fraction is of the whole even if it's bare, or of "her whole property".
 - A share of zero is refused, and so is a number in other characters, such as ½, outside parentheses. A label in words that isn't understood, such as "the rest", is a note, and leaves its line with no share.
-- A share is refused as broken across rows if the row above it ends in a word such as "of", "but", "her" or "two", or the row below it begins with one such as "of", "except" or "interest". So is a date under "before", "after", "about" or "circa". A comma at the end of the upper row keeps the two apart.
+- A share is refused as broken across rows if the row above it ends in a word such as "of", "but", "her" or "two", or the row below it begins with one such as "of", "except" or "interest". So is a date under "before", "after", "about" or "circa", and a bare year over a month or "acres". A comma at the end of the upper row keeps the two apart.
+- The month that gets a bare year refused is its English name, its first three letters or "Sept", in any case, with or without a full stop. Words in parentheses are passed over, so `1921 (May)` is the year 1921 and `1921 (p. 9) May` is refused. A label on the other side of the line isn't the year's next word.
 - "More or less" has to be on one row, with a single space or mark between its words, as in `more-or-less`. In `more, or less`, the "less" stops the line.
 - "Has a note that may keep something back" is the last of a line's complaints. The other branches of its fork are applied without that line.
 - One line can't have two shares, or two different dates. One bar can't both join and fork, but a join can lead down to a fork, which draws a line from each giver to each recipient. Slanted lines that meet in an X do that too, and don't cross.

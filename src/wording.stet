@@ -68,11 +68,29 @@ fn may_keep_back(text: Str) -> Bool {
 
 // Returns the date that the words begin with, if any, and the rest of them.
 fn cut_date(words: [Text]) -> (Period?, [Text]) {
-  if words.first() is some(first) and Period.parse(first) is some(date) {
+  if words.first() is some(first)
+      and Period.parse(first) is some(date)
+      and not (words.get(1) is some(next) and is_false_year(first, next)) {
     (date, words[1..])
   } else {
     (none, words)
   }
+}
+
+const months: List<Text> = [
+  "january", "february", "march", "april", "may", "june", "july", "august", "september", "october",
+  "november", "december",
+]
+
+const months_and_acres: List<Text> =
+  months + months.map(month => Text(month[..3])) + ["sept", "acre", "acres"]
+
+// Whether the word would pass for a bare year, though the next shows that it's only part of a date,
+// or an acreage.
+fn is_false_year(word: Str, next: Str) -> Bool {
+  word.size == 4
+    and Period.parse(word) is not none
+    and months_and_acres.has(unicode.lower(next).trim_suffix("."))
 }
 
 // Each row is a label of its own, so "half of" over "the whole" would pass for a note and all of
@@ -127,6 +145,7 @@ fn runs_on(upper: [Text], lower: [Text]) -> Bool {
   (is_unfinished and read_amount(lower) is not none)
     or (is_continuation and read_amount(cut_date(upper).1) is not none)
     or (before_a_date.has(last) and cut_date(lower).0 is not none)
+    or (upper is [word] and is_false_year(word, lower[0]))
 }
 
 pub data Caption { name: Text, holds: Fraction? = none, has_died: Bool = false }
