@@ -32,9 +32,13 @@ test "a share that's bought back keeps its whole history" {
   expect chain_of("B", ["A>B all", "B>C all", "C>B all"]) == "A A>B B>C C>B"
 }
 
+test "a chain keeps what its owner had before selling out, and traces it back" {
+  expect chain_of("B", ["A>B all", "B>C all", "Z>B all"]) == "A Z A>B B>C Z>B"
+  expect chain_of("B", ["A>D all", "D>B all", "B>C all", "Z>B all"]) == "A Z A>D D>B B>C Z>B"
+}
+
 test "a chain leaves out what a giver received later, or had already sold" {
   expect chain_of("C", ["A>B all", "B>C all", "Z>B all"]) == "A A>B B>C"
-  expect chain_of("B", ["A>B all", "B>C all", "Z>B all"]) == "Z Z>B"
   expect chain_of("D", ["A>B all", "B>C all", "Z>B all", "B>D all"]) == "Z Z>B B>D"
 }
 

@@ -121,8 +121,9 @@ fn Sketch.printed_name(self, name: Int) -> Text {
 // ends.
 type ChainRow = (Cells, Int, Int)
 
-// The rows that lie behind what someone holds, and those that they've given out of it.
-data History { behind: List<ChainRow> = [], given: List<ChainRow> = [] }
+// The rows that lie behind what someone holds now, and those of their own chain. That has all that
+// they've ever started with, received or given, and what lay behind each thing that they received.
+data History { behind: List<ChainRow> = [], chain: List<ChainRow> = [] }
 
 fn union(a: [ChainRow], b: [ChainRow]) -> List<ChainRow> { Set.of(a + b).keys().sorted() }
 
@@ -142,7 +143,7 @@ fn Sketch.start(self, deeds: [Deed]) -> State {
     if name.holds_sixths is none and not has_whole { continue }
     share = fraction(held[@person(at)])
     row: Cells = ["start", @printed_name(at), share, "first owner", "at {sketch.name_place(at)}"]
-    histories[@person(at)].behind.push((row, at, at))
+    histories[@person(at)] = History { behind: [(row, at, at)], chain: [(row, at, at)] }
   }
 
   State { is_done: deeds.map(_ => false), held, histories }
@@ -183,12 +184,13 @@ fn Sketch.apply(self, edit state: State, deed: Deed) {
       "{portion} of {base}",
       (["at {gift.place}"] + gift.notes).join(", "),
     ]
-    state.histories[recipient].behind =
-      union(state.histories[recipient].behind, behind + [(row, deed.from, gift.to)])
-    state.histories[giver].given = union(state.histories[giver].given, [(row, deed.from, gift.to)])
+    traced = behind + [(row, deed.from, gift.to)]
+    state.histories[recipient].behind = union(state.histories[recipient].behind, traced)
+    state.histories[recipient].chain = union(state.histories[recipient].chain, traced)
+    state.histories[giver].chain = union(state.histories[giver].chain, [(row, deed.from, gift.to)])
   }
 
-  if state.held[giver] == 0 { state.histories[giver] = History {} }
+  if state.held[giver] == 0 { state.histories[giver].behind.clear() }
 }
 
 // Two dates overlap just when one starts with the other.
@@ -244,7 +246,7 @@ fn Sketch.summary(self, reading: Reading, ending: State) -> Summary {
     }
 
     if units == 0 { continue }
-    chain = union(ending.histories[at].behind, ending.histories[at].given).map(row => row.0)
+    chain = ending.histories[at].chain.map(row => row.0)
     if @is_owner(at) {
       owners.push(at)
       chains.push(("Chain behind the {fraction(units)} of {@printed_name(at)}", chain))
@@ -309,7 +311,7 @@ fn expect_chain_adds_up(heading: Str, rows: [Cells]) {
   (share, some(rest)) = words.cut(' ') else panic("no owner")
   owner = rest.trim_prefix("of ").trim_prefix("left with ")
 
-  var shown = Map<Text, Int>(), changes = List<Int>()
+  var shown = Map<Text, Int>()
   for at, row in rows {
     units = units_in(row[2])
     (giver, recipient) = match row[1].cut_text(" -> ") {
@@ -326,14 +328,9 @@ fn expect_chain_adds_up(heading: Str, rows: [Cells]) {
     }
 
     shown.get_or_insert(recipient, 0) += units
-    changes.push(units * (Int(recipient == owner) - Int(giver == owner)))
   }
 
-  // The owner's rows come to the share. If they once sold out, it's the rows since then that do.
-  expect any since in 0..rows.size {
-    changes[since..].sum() == units_in(share)
-      and (since == 0 or rows[since - 1][1].starts_with("{owner} -> "))
-  }
+  expect shown.get(owner) == units_in(share)
 }
 
 test "each printed chain accounts for the share above it" (seed: u64) {
