@@ -3,7 +3,6 @@
 ## Open questions
 SPEC.md is silent on these. Each has the answer that the program gives today.
 
-- **Should a chain show all of an owner's earlier sales, if they sold out and bought back?** Say Ben gets 1/2, sells 1/4 to Cora and the rest to Dan, and buys Dan's back. His chain leaves out the sale to Cora, which isn't behind the 1/4 that he has now. So it's only the rows since he sold out that add up to his share.
 - **Should names that nearly match be a gap?** `[J. Hale]` and `[J Hale]`, or `[Ben]` and `[Ben, dec'd]`, are two people with a holding each, and nothing says so.
 
 ## Rules that must always hold
@@ -17,7 +16,7 @@ SPEC.md is silent on these. Each has the answer that the program gives today.
 8. A fraction that may be of the giver's holding is never applied to the whole property.
 9. Where the dates allow it, what a person gives follows what's drawn as leading to them, whether or not their name was carried down. But a transfer whose year or month has begun is tried now, even below one that's dated after today.
 10. Where no order is listed as uncertain, every order that the dates and lines allow gives the same owners.
-11. A chain accounts for its share: what it shows the owner to have received, less what they gave, since they last held nothing.
+11. From the top of a chain, what its owner starts with and receives, less what they give, is exactly the share in its heading.
 12. A line to someone else whose note has one of the words that keep something back (README.md) never moves a share, and is always listed.
 
 ## Other rules
@@ -42,5 +41,5 @@ SPEC.md is silent on these. Each has the answer that the program gives today.
 - "Has a note that may keep something back" is the last of a line's complaints. The other branches of its fork are applied without that line.
 - One line can't have two shares, or two different dates. One bar can't both join and fork, but a join can lead down to a fork, which draws a line from each giver to each recipient. Slanted lines that meet in an X do that too, and don't cross.
 - Below a join of someone's own carried name with one other giver's line, a share needs no `each`. It's what that giver gives.
-- Shares merge in a holder's hands. So a chain has all that each giver had received since last holding nothing, and also what its owner has given out of the present holding.
+- Shares merge in a holder's hands. So what an owner received is traced back through all that each giver had received since last holding nothing.
 - Owners are listed by size of share, and then in the order they're drawn. Gaps are in the order they're drawn.

@@ -14,10 +14,10 @@ spec fn keeps_some(steps: [Step], person: Int, start: Int, end: Int) -> Bool {
   }
 }
 
-// Whether what the person holds before the step at `start` is merged into the owner's present
-// holding, or into the holding that one of the entries was given from.
+// Whether the person is the owner, or else what they hold before the step at `start` is merged into
+// the holding that one of the entries was given from.
 spec fn is_drawn_on(steps: [Step], entries: [Entry], owner: Int, person: Int, start: Int) -> Bool {
-  (person == owner and keeps_some(steps, owner, start, steps.size)) or any entry in entries {
+  person == owner or any entry in entries {
     start <= entry.step < steps.size
       and steps[entry.step].act.giver == person
       and keeps_some(steps, person, start, entry.step)
@@ -29,7 +29,7 @@ spec fn is_complete(steps: [Step], entries: [Entry], owner: Int, start: Int) -> 
   every at, step in steps {
     every position, transfer in step.act.transfers {
       is_needed = is_drawn_on(steps, entries, owner, transfer.link.recipient, at + 1)
-        or (step.act.giver == owner and keeps_some(steps, owner, at, steps.size))
+        or step.act.giver == owner
       if start <= at and step.is_applied and is_needed {
         any entry in entries { entry.step == at and entry.transfer == position }
       }
@@ -45,9 +45,9 @@ spec fn Entry.is_before(self, other: Entry) -> Bool {
   @step < other.step or (@step == other.step and @transfer < other.transfer)
 }
 
-// Returns, in the order they were applied, the transfers by which the share came down to `owner`
-// and those by which the owner has parted with some of it. Shares merge in a holder's hands, so a
-// transfer rests on all that its giver had received since last holding nothing.
+// Returns, in the order they were applied, every transfer to or from `owner`, and those by which
+// what the owner received came down to them. Shares merge in a holder's hands, so a transfer rests
+// on all that its giver had received since last holding nothing.
 pub fn chain_behind(found: Title, owner: Size) -> Chain {
   // Nothing is missing that's needed to follow the share back to its first owners.
   claim is_complete(found.steps, result.entries, owner, 0)
@@ -61,11 +61,10 @@ pub fn chain_behind(found: Title, owner: Size) -> Chain {
   claim every entry in result.entries { entry.was_applied(found.steps) }
   claim every i in 1..result.entries.size { result.entries[i - 1].is_before(result.entries[i]) }
 
-  var sources = Set.of([owner]), entries = List<Entry>(), is_present_holding = true
+  var sources = Set.of([owner]), entries = List<Entry>()
   for at, step in reverse found.steps {
     invariant every entry in entries { entry.was_applied(found.steps) and entry.step >= at }
     invariant every i in 1..entries.size { entries[i].is_before(entries[i - 1]) }
-    invariant is_present_holding == keeps_some(found.steps, owner, at, found.steps.size)
     invariant every person: Size {
       if is_drawn_on(found.steps, entries, owner, person, at) { sources.has(person) }
     }
@@ -74,7 +73,6 @@ pub fn chain_behind(found: Title, owner: Size) -> Chain {
 
     if not step.is_applied { continue }
     giver = step.act.giver
-    if giver == owner and step.leaves_nothing { is_present_holding = false }
     var is_source = false
     spec later = entries
     for position, transfer in reverse step.act.transfers {
@@ -85,13 +83,12 @@ pub fn chain_behind(found: Title, owner: Size) -> Chain {
 
       invariant every i in 1..entries.size { entries[i].is_before(entries[i - 1]) }
       invariant every done in position..step.act.transfers.size {
-        if sources.has(step.act.transfers[done].link.recipient)
-            or (giver == owner and is_present_holding) {
+        if sources.has(step.act.transfers[done].link.recipient) or giver == owner {
           any entry in entries { entry.step == at and entry.transfer == done }
         }
       }
 
-      if sources.has(transfer.link.recipient) or (giver == owner and is_present_holding) {
+      if sources.has(transfer.link.recipient) or giver == owner {
         entries.push(Entry { step: at, transfer: position })
         is_source = true
       }
