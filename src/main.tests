@@ -473,6 +473,31 @@ test "a chain has its owner's start, though they once sold out" with scenarios {
   })
 }
 
+test "a full stop doesn't make two people, and a name is printed as it's first drawn"
+    with scenarios {
+  with_tool(() => {
+    drawing = """
+      [J. Hale, holds 1/2]  [Ada, holds 1/2]
+                             | 1921 deed, all
+                            [J Hale]
+      """
+    stdout = """
+      Present owners
+        J. Hale  1
+        (total)  1
+
+      No gaps
+
+      Chain behind the 1 of J. Hale
+        start  J. Hale         1/2  first owner              at 1:1
+        start  Ada             1/2  first owner              at 1:23
+        1921   Ada -> J. Hale  1/2  all of a holding of 1/2  at 2:26, deed
+
+      """
+    expect run_command("", input: drawing) == CommandResult { stdout }
+  })
+}
+
 test "a chart's control characters don't reach the terminal" with scenarios {
   with_tool(() => {
     ran = run_command("", input: "[A\u{1b}[31m]")
