@@ -295,6 +295,46 @@ test "how a name was typed doesn't change who it is, or whether they've died" (p
   }
 }
 
+// Returns the people that two captions come to, one drawn above the other.
+fn people_in(upper: Str, lower: Str) -> List<(Text, Standing)> {
+  read_chart("[{upper}]\n[{lower}]").people[1..].map(person => (person.name, person.standing))
+}
+
+// Puts a full stop after each character whose bit is set in `stops`.
+fn with_stops(name: Str, stops: u32) -> Text {
+  var typed = ""
+  for at, character in name.char_list() {
+    typed.push_char(character)
+    if (Int(stops) >> at) % 2 == 1 { typed.push('.') }
+  }
+
+  typed
+}
+
+test "full stops never change who a name is, and it keeps those it's first drawn with" (
+  upper_stops: u32,
+  lower_stops: u32,
+) {
+  name = each("J Hale", "J R Hale, Jr", "Acme, Inc,", "Rene\u{301}e (b 1890, Ohio)")
+  upper = with_stops(name, upper_stops)
+  lower = with_stops(name, lower_stops)
+  alone = read_chart("[{upper}]").people[1].name
+  expect alone.count(".") == upper.count(".")
+  expect people_in(upper, lower) == [(alone, Standing.living)]
+  expect people_in(upper, "{lower}, died 1930") == [(alone, Standing.dead)]
+}
+
+test "other near matches are two people" {
+  (upper, lower) = each(
+    ("Ben", "Ben, dec'd"),
+    ("J. Hale", "John Hale"),
+    ("J. Hale", "J.Hale"),
+    ("Ben Hale", "Ben, Hale"),
+    ("?", "?."),
+  )
+  expect people_in(upper, lower).size == 2
+}
+
 test "nothing that follows a death or a holding makes someone else of a name" {
   fact = each("died 1930", "deceased", "holds 1/2")
   extras = ["", ",", ", intestate", ", (Ohio)", " (Ohio)"]

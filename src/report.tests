@@ -29,9 +29,9 @@ fn fraction(units: Int) -> Text {
 
 // A person goes by the position of the first name that's drawn for them.
 fn Sketch.person(self, name: Int) -> Int {
-  text = @names[name].text.lower_ascii()
+  text = @names[name].plain_text()
   if text == "?" { return name }
-  @names.find_where(other => other.text.lower_ascii() == text) else panic("it matches itself")
+  @names.find_where(other => other.plain_text() == text) else panic("it matches itself")
 }
 
 fn Sketch.is_owner(self, person: Int) -> Bool {

@@ -30,11 +30,14 @@ pub data Name {
   below: Label = Label {},
 }
 
+// What's left of a name to tell who it is.
+pub fn Name.plain_text(self) -> Text { @text.lower_ascii().replace(".", "") }
+
 pub data Line { from: Size, to: Size, label: Label = Label {} }
 
 pub data Sketch { names: List<Name>, lines: List<Line>, is_boxed: Bool }
 
-const people: List<Text> = ["Ada", "Ada", "Ada", "ADA", "Ben", "Ben", "Ben", "Cora", "Cora", "?"]
+const people: List<Text> = ["Ada", "Ada", "Ada", "ADA", "Ben", "Ben", "Ben.", "Cora", "Cora", "?"]
 
 const dates: List<Text> = [
   "1919", "1920", "1921", "1921-03", "1921-03-05", "1921", "1921-08", "1922",
@@ -71,7 +74,7 @@ fn Sketch.add_first_owners(edit self, edit rng: random.Rng) {
   var left = 6, owners = Set<Text>()
   for at, edit name in @names {
     if left == 0 or @lines.any(line => line.to == at) or rng.chance(0.3) { continue }
-    if not owners.add(name.text.lower_ascii()) { continue }
+    if not owners.add(name.plain_text()) { continue }
     sixths = rng.between(1, left)
     name.holds_sixths = sixths
     left -= sixths
