@@ -1,9 +1,7 @@
 # Notes
 
 ## Open questions
-SPEC.md is silent on these. Each has the answer that the program gives today.
-
-- **Should names that nearly match be a gap?** `[J. Hale]` and `[J Hale]`, or `[Ben]` and `[Ben, dec'd]`, are two people with a holding each, and nothing says so.
+None.
 
 ## Rules that must always hold
 1. The shares, with the unexplained remainder, add up to exactly one. Nothing is ever rounded.
@@ -32,6 +30,7 @@ SPEC.md is silent on these. Each has the answer that the program gives today.
 - The date after `died` is only for the reader. Lines to or from someone who has died are applied whatever their dates, since estates are settled later.
 - A `died`, `deceased` or `holds` that would be passed over in another part of the brackets is refused, as in `[Ada, holds 1/2 (deceased)]` or `[Ada, died 1920 holds 1/2]`.
 - Invisible characters in a name or a label, such as a soft hyphen, are dropped, and aren't printed. So is a stray comma in a name.
+- A full stop in a name is ignored, and doesn't stand for a space. So `[J.R. Hale]` is `[JR Hale]`, and isn't `[J. R. Hale]`.
 - `holds` is refused on a name that a line leads to, or twice for one person. So is a chart whose first owners hold more than the whole, or that has several names on top and no `holds`.
 - `holds` has no giver, so its fraction is of the whole even if it's bare, or of "her whole property".
 - A share of zero is refused, and so is a number in other characters, such as ½, outside parentheses. A label in words that isn't understood, such as "the rest", is a note, and leaves its line with no share.

@@ -1,5 +1,4 @@
 // What a drawing says: who is in it, what they start with, and what each line transfers.
-import unicode
 import ./fraction { Fraction }
 import ./ledger { Basis, Share }
 import ./mistake { Mistake, Place }
@@ -158,8 +157,7 @@ fn Chart.add_people(edit self, drawing: Drawing, captions: [Caption]) {
     place = drawing.names[at].place
     is_unnamed = caption.name.starts_with("?")
     name = if is_unnamed { "{caption.name} (at {place})" } else { caption.name }
-    key = unicode.name_key(wording.straighten_apostrophes(name))
-    person = known.get_or_insert(key, @people.size)
+    person = known.get_or_insert(wording.name_key(name), @people.size)
     if person == @people.size {
       @people.push(Person { name, standing: if is_unnamed { :unnamed } else { :living }, place })
     }

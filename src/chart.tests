@@ -1,3 +1,5 @@
+import unicode
+
 // Describes a chart's openings, transfers and incomplete lines, or the mistake that refuses it.
 fn summary(rows: [Str]) -> Text {
   chart = read_chart(rows.join("\n")) catch mistake { return "{mistake.place}: {mistake.message}" }

@@ -208,6 +208,16 @@ pub fn read_caption(phrase: Phrase) -> Caption {
   caption
 }
 
+// Two names are the same person just when their keys are equal. A full stop that stood alone would
+// leave a stray space or comma behind, so those go with it.
+pub fn name_key(name: Str) -> Text {
+  parts = straighten_apostrophes(name)
+    .replace(".", "")
+    .split_text(", ")
+    .map(part => unicode.words(part).join(" "))
+  unicode.name_key(parts.filter(part => not part.is_empty()).join(", "))
+}
+
 // Returns them in lower case. Accents are joined to their letters first, so that none ends a run.
 fn letter_runs(text: Str) -> List<Text> {
   unicode
@@ -258,7 +268,7 @@ fn has_number(text: Str) -> Bool {
 const possessives: List<Text> = ["his", "her", "their", "its", "seller's", "giver's", "grantor's"]
 const filler_words: List<Text> = ["the", "undivided"] + possessives
 
-pub fn straighten_apostrophes(text: Str) -> Text {
+fn straighten_apostrophes(text: Str) -> Text {
   text.replace("\u{2018}", "'").replace("\u{2019}", "'").replace("\u{2bc}", "'")
 }
 
