@@ -74,11 +74,38 @@ spec fn gives_share(label: Phrase, share: Share) -> Bool {
     and amount.of == share.of
 }
 
+spec fn gives_reservation(label: Phrase) -> Bool {
+  wording.read_label(label) returns terms and terms.has_reservation
+}
+
+spec fn has_reservation(route: Route, labels: [Phrase]) -> Bool {
+  any at in route.labels { at < labels.size and gives_reservation(labels[at]) }
+}
+
+// Whether the lines between two mentions that are listed as keeping something back are as many as
+// the routes that have such a note. Between a giver and their own name there are none.
+spec fn Chart.lists_reservations(
+  self,
+  routes: [Route],
+  labels: [Phrase],
+  from: Size,
+  to: Size,
+) -> Bool {
+  drawn =
+    routes.count(route => route.from == from and route.to == to and has_reservation(route, labels))
+  listed = @incomplete.count(line => {
+    line.link.from == from and line.link.to == to and line.lacks.has(:reservation)
+  })
+
+  listed == if @person_at(from) == @person_at(to) { 0 } else { drawn }
+}
+
 spec fn is_written_on(transfer: Transfer, route: Route, labels: [Phrase]) -> Bool {
   route.from == transfer.link.from
     and route.to == transfer.link.to
     and (any at in route.labels { at < labels.size and gives_date(labels[at], transfer.date) })
     and (any at in route.labels { at < labels.size and gives_share(labels[at], transfer.share) })
+    and (transfer.link.giver == transfer.link.recipient or not has_reservation(route, labels))
 }
 
 pub spec fn Chart.has_distinct_openings(self) -> Bool {
@@ -106,10 +133,20 @@ fn read_drawing(drawing: Drawing) -> Chart {
     every transfer in result.transfers { result.has_right_people(transfer.link) }
   }
 
-  // No date, fraction or basis is assumed. Each was read from a label on the transfer's own line.
+  // No date, fraction or basis is assumed. Each was read from a label on the transfer's own line,
+  // and if that leads to someone else, it has no note that may keep something back.
   claim if succeeds {
     every transfer in result.transfers {
       any route in drawing.routes { is_written_on(transfer, route, drawing.labels) }
+    }
+  }
+
+  // A line to someone else that has such a note is always listed for it, and no other line is.
+  claim if succeeds {
+    every from: Size {
+      every to: Size {
+        result.lists_reservations(drawing.routes, drawing.labels, from, to)
+      }
     }
   }
 
@@ -217,6 +254,14 @@ fn Chart.add_lines(edit self, drawing: Drawing) {
     }
   }
 
+  claim if succeeds {
+    every from: Size {
+      every to: Size {
+        @lists_reservations(drawing.routes, drawing.labels, from, to)
+      }
+    }
+  }
+
   labels = drawing.labels.map(label => wording.read_label(label))
   readings = drawing.routes.map(route => @read_route(route, drawing, labels))
   var reaches = Map<Size, Reach>()
@@ -229,6 +274,12 @@ fn Chart.add_lines(edit self, drawing: Drawing) {
   for at, reading in readings {
     invariant every from: Size {
       every to: Size { @accounts_for(drawing.routes[..at], from, to) }
+    }
+
+    invariant every from: Size {
+      every to: Size {
+        @lists_reservations(drawing.routes[..at], drawing.labels, from, to)
+      }
     }
 
     // Each transfer so far has the people, the date and the share of its own route.
@@ -274,6 +325,11 @@ fn Chart.read_route(self, route: Route, drawing: Drawing, labels: [Terms]) -> Re
     any at in route.labels {
       at < labels.size and labels[at].amount == result.terms.amount
     }
+  }
+
+  claim if succeeds {
+    result.terms.has_reservation
+      == any at in route.labels { at < labels.size and labels[at].has_reservation }
   }
 
   var terms = Terms {}, amount_label: Size? = none
@@ -328,6 +384,8 @@ fn Reach.is_clear(self, amount: Amount) -> Bool {
 }
 
 fn lacks_of(terms: Terms, is_divided: Bool, is_reserved: Bool) -> List<Lack> {
+  claim result.has(:reservation) == is_reserved
+
   var lacks = List<Lack>()
   if terms.date is none { lacks.push(:date) }
   if terms.amount is none { lacks.push(:share) }
