@@ -1,4 +1,5 @@
 // The transfers that lie behind one person's share.
+import ./balance
 import ./chart { Opening }
 import ./title { Step, Title }
 
@@ -45,10 +46,39 @@ spec fn Entry.is_before(self, other: Entry) -> Bool {
   @step < other.step or (@step == other.step and @transfer < other.transfer)
 }
 
+spec fn Entry.gain(self, steps: [Step], owner: Int, whole: Int) -> Int {
+  if @step < steps.size { balance.gain(steps[@step], @transfer, owner, whole) } else { 0 }
+}
+
+spec fn gain_by(entries: [Entry], steps: [Step], owner: Int, whole: Int) -> Int {
+  entries.sum(entry => entry.gain(steps, owner, whole))
+}
+
+// Whether what the chain shows the owner to start with and receive, less what it shows them to
+// give, is exactly their share. It's counted in the ledger's units, none of which a row splits.
+spec fn Chain.adds_up(self, found: Title, owner: Int) -> Bool {
+  whole = found.ledger.whole.value()
+  total =
+    balance.started_with(@openings, owner, whole) + gain_by(@entries, found.steps, owner, whole)
+  found.ledger.units.get(owner) is some(units)
+    and total == units.value()
+    and (every opening in @openings {
+      opening.person != owner or opening.fraction.splits_no_unit(whole)
+    })
+    and every entry in @entries {
+      entry.step < found.steps.size and balance.is_counted_exactly(found.steps[entry.step], whole)
+    }
+}
+
 // Returns, in the order they were applied, every transfer to or from `owner`, and those by which
 // what the owner received came down to them. Shares merge in a holder's hands, so a transfer rests
 // on all that its giver had received since last holding nothing.
 pub fn chain_behind(found: Title, owner: Size) -> Chain {
+  require owner != chart.nobody, owner < found.ledger.units.size
+
+  // The rows account for the share, from the top.
+  claim result.adds_up(found, owner)
+
   // Nothing is missing that's needed to follow the share back to its first owners.
   claim is_complete(found.steps, result.entries, owner, 0)
   claim every opening in found.chart.openings {
@@ -61,6 +91,8 @@ pub fn chain_behind(found: Title, owner: Size) -> Chain {
   claim every entry in result.entries { entry.was_applied(found.steps) }
   claim every i in 1..result.entries.size { result.entries[i - 1].is_before(result.entries[i]) }
 
+  spec whole = found.ledger.whole.value()
+  proof balance.balances(found, owner)
   var sources = Set.of([owner]), entries = List<Entry>()
   for at, step in reverse found.steps {
     invariant every entry in entries { entry.was_applied(found.steps) and entry.step >= at }
@@ -70,6 +102,9 @@ pub fn chain_behind(found: Title, owner: Size) -> Chain {
     }
 
     invariant is_complete(found.steps, entries, owner, at)
+    invariant balance.gain_in_steps(found.steps, at, owner, whole)
+        + gain_by(entries, found.steps, owner, whole)
+      == balance.gain_in_steps(found.steps, found.steps.size, owner, whole)
 
     if not step.is_applied { continue }
     giver = step.act.giver
@@ -82,6 +117,10 @@ pub fn chain_behind(found: Title, owner: Size) -> Chain {
       }
 
       invariant every i in 1..entries.size { entries[i].is_before(entries[i - 1]) }
+      invariant balance.gain_in_step(step, position, owner, whole)
+          + gain_by(entries, found.steps, owner, whole)
+        == balance.gain_in_step(step, step.act.transfers.size, owner, whole)
+          + gain_by(later, found.steps, owner, whole)
       invariant every done in position..step.act.transfers.size {
         if sources.has(step.act.transfers[done].link.recipient) or giver == owner {
           any entry in entries { entry.step == at and entry.transfer == done }
@@ -89,7 +128,9 @@ pub fn chain_behind(found: Title, owner: Size) -> Chain {
       }
 
       if sources.has(transfer.link.recipient) or giver == owner {
-        entries.push(Entry { step: at, transfer: position })
+        entry = Entry { step: at, transfer: position }
+        proof gain_of_one_more(entries, entry, found.steps, owner, whole)
+        entries.push(entry)
         is_source = true
       }
     }
@@ -101,6 +142,32 @@ pub fn chain_behind(found: Title, owner: Size) -> Chain {
     }
   }
 
+  spec backward = entries
   entries.reverse()
-  Chain { openings: found.chart.openings.filter(opening => sources.has(opening.person)), entries }
+  proof gain_in_any_order(entries, backward, found.steps, owner, whole)
+  proof start_is_kept(found.chart.openings, sources, owner, whole)
+  openings = found.chart.openings.filter(opening => sources.has(opening.person))
+  prove balance.started_with(openings, owner, whole)
+    == balance.started_with(found.chart.openings, owner, whole)
+  prove gain_by(entries, found.steps, owner, whole)
+    == balance.gain_in_steps(found.steps, found.steps.size, owner, whole)
+  prove balance.started_with(openings, owner, whole) + gain_by(entries, found.steps, owner, whole)
+    == found.ledger.units[owner].value()
+  Chain { openings, entries }
+}
+
+proof fn gain_of_one_more(entries: [Entry], entry: Entry, steps: [Step], owner: Int, whole: Int) {
+  claim gain_by(entries + [entry], steps, owner, whole)
+    == gain_by(entries, steps, owner, whole) + entry.gain(steps, owner, whole)
+}
+
+proof fn gain_in_any_order(a: [Entry], b: [Entry], steps: [Step], owner: Int, whole: Int) {
+  require is_permutation(a, b)
+  claim gain_by(a, steps, owner, whole) == gain_by(b, steps, owner, whole)
+}
+
+proof fn start_is_kept(openings: [Opening], sources: Set<Size>, owner: Size, whole: Int) {
+  require sources.has(owner)
+  claim balance.started_with(openings.filter(opening => sources.has(opening.person)), owner, whole)
+    == balance.started_with(openings, owner, whole)
 }

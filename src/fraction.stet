@@ -26,6 +26,16 @@ pub spec fn Fraction.is_product_of(self, a: Fraction, b: Fraction) -> Bool {
     == a.numerator.value() * b.numerator.value() * @denominator.value()
 }
 
+// How many units the fraction comes to, of a property that's cut into `whole` of them.
+pub spec fn Fraction.units_of(self, whole: Int) -> Int {
+  @numerator.value() * whole / @denominator.value()
+}
+
+// Whether `units_of` is exact, with nothing rounded off.
+pub spec fn Fraction.splits_no_unit(self, whole: Int) -> Bool {
+  @units_of(whole) * @denominator.value() == @numerator.value() * whole
+}
+
 pub fn Fraction.in_lowest_terms(self) -> Fraction {
   claim result.has_value_of(self)
 

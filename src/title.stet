@@ -19,7 +19,7 @@ pub data Step {
 }
 
 // The numerator of what the first `count` of the step's transfers give to a person.
-spec fn Step.given_to(self, person: Int, count: Int) -> Int {
+pub spec fn Step.given_to(self, person: Int, count: Int) -> Int {
   if count <= 0 or count > @act.transfers.size or count > @amounts.size { return 0 }
   is_theirs = @act.transfers[count - 1].link.recipient == person
   @given_to(person, count - 1) + (if is_theirs { @amounts[count - 1].numerator.value() } else { 0 })
@@ -55,6 +55,7 @@ pub spec fn Step.leads(self, before: Ledger, after: Ledger) -> Bool {
 spec fn Step.moves(self, before: Ledger, after: Ledger) -> Bool {
   after.units.size == before.units.size
     and after.whole.value() == @total.denominator.value()
+    and after.whole.value() % before.whole.value() == 0
     and every person in 0..after.units.size {
       lost = if person == @act.giver { @total.numerator.value() } else { 0 }
       kept = after.units[person].value() - @given_to(person, @amounts.size) + lost
@@ -79,9 +80,9 @@ pub type Title {
   claim is_history(@history, @steps, @ledger)
 
   // It began with what the first owners are shown to hold.
-  claim is_opened(@history[0], @chart)
+  claim is_opened(@history[0], @chart) and @chart.has_distinct_openings()
 
-spec fn is_opened(book: Ledger, drawn: Chart) -> Bool {
+pub spec fn is_opened(book: Ledger, drawn: Chart) -> Bool {
   book.units.size == drawn.people.size and every person in 1..book.units.size {
     units = book.units[person].value()
     (units == 0 or any opening in drawn.openings { opening.person == person })
@@ -94,7 +95,7 @@ spec fn is_opened(book: Ledger, drawn: Chart) -> Bool {
   }
 }
 
-spec fn is_history(history: [Ledger], steps: [Step], last: Ledger) -> Bool {
+pub spec fn is_history(history: [Ledger], steps: [Step], last: Ledger) -> Bool {
   history.size == steps.size + 1
     and identical(history[steps.size], last)
     and every at, step in steps { step.leads(history[at], history[at + 1]) }
