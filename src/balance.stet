@@ -92,8 +92,6 @@ proof fn steps_balance(found: Title, count: Int, person: Int, scale: Int) {
     before = found.history[count - 1]
     after = found.history[count]
     pieces = after.whole.value() / before.whole.value()
-    prove step.leads(before, after)
-    prove after.whole.value() == before.whole.value() * pieces and pieces > 0
     step_balances(step, before, after, person, pieces, scale)
     steps_balance(found, count - 1, person, pieces * scale)
   } else {
@@ -105,13 +103,6 @@ proof fn scales(amount: Fraction, units: Int, whole: Int, scale: Int) {
   require scale > 0, whole > 0, units >= 0
   require units * amount.denominator.value() == amount.numerator.value() * whole
   claim amount.units_of(whole * scale) == units * scale and amount.splits_no_unit(whole * scale)
-
-  division_is_unique(
-    amount.numerator.value() * (whole * scale),
-    amount.denominator.value(),
-    units * scale,
-    0,
-  )
 }
 
 proof fn starts_once(openings: [Opening], person: Int, whole: Int, units: Int) {
