@@ -99,12 +99,14 @@ proof fn steps_balance(found: Title, count: Int, person: Int, scale: Int) {
   }
 }
 
+// A fraction that comes to whole units still does when they're cut finer.
 proof fn scales(amount: Fraction, units: Int, whole: Int, scale: Int) {
   require scale > 0, whole > 0, units >= 0
   require units * amount.denominator.value() == amount.numerator.value() * whole
   claim amount.units_of(whole * scale) == units * scale and amount.splits_no_unit(whole * scale)
 }
 
+// Nobody is a first owner twice, so only one opening counts.
 proof fn starts_once(openings: [Opening], person: Int, whole: Int, units: Int) {
   require every i in 0..openings.size {
     every j in i + 1..openings.size { openings[i].person != openings[j].person }
@@ -118,6 +120,7 @@ proof fn starts_once(openings: [Opening], person: Int, whole: Int, units: Int) {
     == if any opening in openings { opening.person == person } { units } else { 0 }
 }
 
+// An applied step, which cuts each unit into `pieces`, changes a share by just its transfers.
 proof fn step_balances(
   step: Step,
   before: Ledger,

@@ -26,7 +26,7 @@ pub data Transfer { link: Link, date: Period, share: Share, notes: List<Text> }
 
 pub type Lack = date | share | basis | division | reservation
 
-// A line that can't be applied without a guess.
+// A line that can't be applied without a guess. With a reservation, it lacks what was kept back.
 pub data Incomplete { link: Link, lacks: List<Lack> }
 
 pub data Chart {

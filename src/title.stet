@@ -82,7 +82,7 @@ pub type Title {
   // It began with what the first owners are shown to hold.
   claim is_opened(@history[0], @chart) and @chart.has_distinct_openings()
 
-pub spec fn is_opened(book: Ledger, drawn: Chart) -> Bool {
+spec fn is_opened(book: Ledger, drawn: Chart) -> Bool {
   book.units.size == drawn.people.size and every person in 1..book.units.size {
     units = book.units[person].value()
     (units == 0 or any opening in drawn.openings { opening.person == person })
@@ -95,7 +95,7 @@ pub spec fn is_opened(book: Ledger, drawn: Chart) -> Bool {
   }
 }
 
-pub spec fn is_history(history: [Ledger], steps: [Step], last: Ledger) -> Bool {
+spec fn is_history(history: [Ledger], steps: [Step], last: Ledger) -> Bool {
   history.size == steps.size + 1
     and identical(history[steps.size], last)
     and every at, step in steps { step.leads(history[at], history[at + 1]) }
