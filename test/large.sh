@@ -49,3 +49,15 @@ awk 'BEGIN {
 "$PROGRAM" chart > out
 expect_row Cora 1/2
 expect_row Dan 1/2
+
+# Ben sells out and buys back 50,000 times, and his chain has every one of those deeds.
+awk 'BEGIN {
+  for (i = 0; i < 50000; i++) {
+    year = 1000 + i / 50
+    printf "[Ben Jr.]\n | %d deed (more or less), all\n[P%d]\n | %d, all\n", year, i, year
+  }
+  print "[Ben Jr]"
+}' > chart
+"$PROGRAM" chart > out
+expect_row 'Ben Jr\.' 1
+test "$(grep -c -- ' -> ' out)" = 100000
