@@ -1,26 +1,29 @@
 # Notes
 
 ## Open questions
-None.
+- Should the order of a transfer of only the surface and one of only the minerals be listed as uncertain? It can't change who owns what. It's listed like any other, since transfers are to be ordered as before there were two estates.
 
 ## Rules that must always hold
-1. The shares, with the unexplained remainder, add up to exactly one. Nothing is ever rounded.
+1. In each estate, the surface and the minerals, the shares and the unexplained remainder add up to exactly one. Nothing is ever rounded.
 2. A fraction of a holding is taken from what the giver holds on that date, and a fraction of the whole from the whole property. Neither is mistaken for the other.
-3. A transfer of more than its giver holds is flagged, and moves nothing. Any other moves exactly what it says.
+3. A transfer that gives or reserves more of an estate than its giver holds is flagged, and moves nothing in that estate. Any other moves exactly what it says.
 4. Nobody gains or loses a share except by a line that's drawn. No heir, equal split, date or fraction is ever assumed.
 5. Transfers are applied in date order, wherever they are on the page.
-6. No transfer is silently dropped. It's applied, or listed as a gap, or the chart is refused with the place to mend.
+6. No transfer is silently dropped. It's applied, or listed as a gap, or the chart is refused with the place to mend. It passes over an estate only if it's applied or listed in the other.
 7. Nobody whose name says "died" or "deceased" is listed as a present owner.
 8. A fraction that may be of the giver's holding is never applied to the whole property.
 9. Where the dates allow it, what a person gives follows what's drawn as leading to them, whether or not their name was carried down. But a transfer whose year or month has begun is tried now, even below one that's dated after today.
 10. Where no order is listed as uncertain, every order that the dates and lines allow gives the same owners.
 11. From the top of a chain, what its owner starts with and receives, less what they give, is exactly the share in its heading.
-12. A line to someone else whose note has one of the words that keep something back (README.md) never moves a share, and is always listed.
+12. A line to someone else whose note has one of the words that keep something back (README.md) never moves a share, and is always listed. A reservation, which is `reserving` and then a share, isn't a note.
+13. A share that names one estate never moves the other.
+14. An applied reservation leaves its giver exactly what it says.
+15. A line to someone else whose note says "mineral", "minerals" or "surface" never moves a share unless its own share names an estate.
 
 ## Other rules
 - A drawing is a plain text file, with names in brackets and lines made of characters. Scans and pictures aren't read.
 - None of a transfer of more than its giver holds is applied, and the giver keeps the share. In many places such a deed passes whatever the giver had, but that would be reducing it.
-- If the branches of one fork together give too much, all of them are flagged, since the chart doesn't say which comes first.
+- If the branches of one fork together give too much, all of them are flagged, since the chart doesn't say which comes first. In each estate, that gap names only the branches that move it and don't pass over it, and is at the first of those.
 - "Unexplained" is whatever the first owners aren't shown to hold, and whatever is left with someone who has died or isn't named.
 - Where neither dates nor lines settle the order, a year or a month counts as its first day, and ties go by the giver's place on the page, top to bottom and then left to right.
 - Where the dates won't let every transfer follow the lines, whichever goes against them is listed as uncertain. Say Ben gives to Dan in 1921-08, his name is carried down and gives to Cora in 1921, and Cora gives to Eve in 1921-03. Cora's gift follows Ben's to her (rule 9), so that goes before the one to Dan. In any other such clash, a transfer follows the one above it, and the one below goes by its date.
@@ -37,8 +40,13 @@ None.
 - A share is refused as broken across rows if the row above it ends in a word such as "of", "but", "her" or "two", or the row below it begins with one such as "of", "except" or "interest". So is a date under "before", "after", "about" or "circa", and a bare year over a month or "acres". A comma at the end of the upper row keeps the two apart.
 - The month that gets a bare year refused is its English name, its first three letters or "Sept", in any case, with or without a full stop. Words in parentheses are passed over, so `1921 (May)` is the year 1921 and `1921 (p. 9) May` is refused. A label on the other side of the line isn't the year's next word.
 - "More or less" has to be on one row, with a single space or mark between its words, as in `more-or-less`. In `more, or less`, the "less" stops the line.
-- "Has a note that may keep something back" is the last of a line's complaints. The other branches of its fork are applied without that line.
-- One line can't have two shares, or two different dates. One bar can't both join and fork, but a join can lead down to a fork, which draws a line from each giver to each recipient. Slanted lines that meet in an X do that too, and don't cross.
+- "Has a note that may keep something back" and then "has a note about surface or minerals" are the last of a line's complaints. A line with no share can get both. The other branches of its fork are applied without that line.
+- Only "the" can come between `in` and an estate, and `each` comes after it. So `all in her minerals` and `all each in minerals` are notes.
+- A reservation is refused as broken across rows where a share would be. A row that begins "in minerals" or "and the surface" is a note, which stops a line whose share names no estate. If the share does name one, that row is refused under a share or a reservation.
+- A reservation on a line to the giver's own name is ignored and isn't printed, since they keep everything anyway. If it names an estate, the report still has both.
+- `each` on a reservation makes no difference.
+- A transfer of 0 is in chains like any other, even if its recipient held nothing else then.
+- One line can't have two shares, two reservations or two different dates. One bar can't both join and fork, but a join can lead down to a fork, which draws a line from each giver to each recipient. Slanted lines that meet in an X do that too, and don't cross.
 - Below a join of someone's own carried name with one other giver's line, a share needs no `each`. It's what that giver gives.
 - Shares merge in a holder's hands. So what an owner received is traced back through all that each giver had received since last holding nothing.
-- Owners are listed by size of share, and then in the order they're drawn. Gaps are in the order they're drawn.
+- Owners are listed by size of share, and then in the order they're drawn. Gaps are in the order they're drawn. At one place, a gap that's listed once comes after each estate's refusals and before its unexplained shares.
