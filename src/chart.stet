@@ -24,7 +24,7 @@ pub data Link { from: Size, to: Size, giver: Size, recipient: Size, place: Place
 
 pub data Transfer { link: Link, date: Period, share: Share, notes: List<Text> }
 
-pub type Lack = date | share | basis | division | reservation
+pub type Lack = date | share | basis | division | reservation | estate
 
 // A line that can't be applied without a guess. With a reservation, it lacks what was kept back.
 pub data Incomplete { link: Link, lacks: List<Lack> }
@@ -301,13 +301,16 @@ fn Chart.add_lines(edit self, drawing: Drawing) {
     if link.giver == link.recipient and not is_own_share { continue }
 
     is_reserved = terms.has_reservation and link.giver != link.recipient
+    lacks_estate = terms.has_estate_note and link.giver != link.recipient
     if is_divided
         and not is_reserved
+        and not lacks_estate
         and terms.date is some(date)
         and terms.amount?.share() is some(share) {
       @transfers.push(Transfer { link, date, share, notes: terms.notes })
     } else {
-      @incomplete.push(Incomplete { link, lacks: lacks_of(terms, is_divided, is_reserved) })
+      lacks = lacks_of(terms, is_divided, is_reserved, lacks_estate)
+      @incomplete.push(Incomplete { link, lacks })
     }
   }
 }
@@ -351,6 +354,7 @@ fn Chart.read_route(self, route: Route, drawing: Drawing, labels: [Terms]) -> Re
 
     terms.notes.extend(labels[label].notes)
     if labels[label].has_reservation { terms.has_reservation = true }
+    if labels[label].has_estate_note { terms.has_estate_note = true }
   }
 
   label = amount_label else route.labels.last()
@@ -383,7 +387,7 @@ fn Reach.is_clear(self, amount: Amount) -> Bool {
   not is_forked and (@lines_to_others <= 1 or is_all)
 }
 
-fn lacks_of(terms: Terms, is_divided: Bool, is_reserved: Bool) -> List<Lack> {
+fn lacks_of(terms: Terms, is_divided: Bool, is_reserved: Bool, lacks_estate: Bool) -> List<Lack> {
   claim result.has(:reservation) == is_reserved
 
   var lacks = List<Lack>()
@@ -392,5 +396,6 @@ fn lacks_of(terms: Terms, is_divided: Bool, is_reserved: Bool) -> List<Lack> {
   if terms.amount is some(amount) and amount.of is none { lacks.push(:basis) }
   if not is_divided { lacks.push(:division) }
   if is_reserved { lacks.push(:reservation) }
+  if lacks_estate { lacks.push(:estate) }
   lacks
 }

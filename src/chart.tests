@@ -77,10 +77,30 @@ test "no other note stops a line" (capitals: u16) {
     "(80 acres, more-or-less)",
     "mortgage",
     "for life",
-    "mineral rights",
+    "mineralogy",
+    "subsurface",
+    "oil rights",
   ] {
     expect one_line("1921, all, {in_mixed_case(note, capitals)}") == "A 1; A>B 1921 1 holding"
   }
+}
+
+test "a note about surface or minerals stops a line whose share names no estate" (capitals: u16) {
+  word = in_mixed_case(each("mineral", "minerals", "surface"), capitals)
+  for label in [
+    "1921, all, {word} rights",
+    "1921 {word} deed, all",
+    "1921, all ({word})",
+    "1921, all, non-{word}",
+    "1921, all, {word}(p. 9)only",
+  ] {
+    expect one_line(label) == "A 1; A>B lacks estate"
+    expect summary(["[A]", " | {label}", "[A]"]) == "A 1; A>A 1921 1 holding"
+  }
+
+  expect one_line("all of the {word}, less a well")
+    == "A 1; A>B lacks date share reservation estate"
+  expect fork("1921 {word} deed", "all", "all") == "A 1; A>B lacks estate; A>C lacks estate"
 }
 
 // Draws one line with the rows down its left. `opposite` is on its right, beside the top row.
@@ -249,7 +269,7 @@ test "a line to the giver's own name is never listed for keeping something back"
   expect join("1921, all (less the mill)", "A") == "B>A lacks reservation"
 }
 
-test "a reservation is the last thing that a line lacks" {
+test "keeping something back comes after what a line lacks in its date and share" {
   expect fork("1/2, reserving a way", "", "")
     == "A 1; A>B lacks date basis division reservation; A>C lacks date basis division reservation"
 }

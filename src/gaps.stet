@@ -104,6 +104,7 @@ table complaint(lack: Lack) -> Str {
   :basis       => "doesn't say whether its fraction is \"of share\" or \"of whole\""
   :division    => "has one share for several lines, without \"each\""
   :reservation => "has a note that may keep something back"
+  :estate      => "has a note about surface or minerals"
 }
 
 fn incomplete_line(found: Title, line: Incomplete) -> Gap {

@@ -100,3 +100,10 @@ test "a share above a fork is never split evenly" {
   expect gaps_in(["[A]", " | 1921, all", " +--+", "[B][C]"])
     == ["2:4 incomplete: A to B {complaint}", "2:4 incomplete: A to C {complaint}"]
 }
+
+test "a note about surface or minerals is a line's last complaint" {
+  expect gaps_in(["[A]", " | 1950, all (except the minerals)", "[B]"]) == [
+    "2:4 incomplete: A to B has a note that may keep something back, and has a note about "
+      + "surface or minerals. Not applied.",
+  ]
+}

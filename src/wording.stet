@@ -13,12 +13,14 @@ pub data Amount { fraction: Fraction, of: Basis?, is_each: Bool = false }
 
 pub fn Amount.share(self) -> Share? { Share { fraction: @fraction, of: try @of } }
 
-// `has_reservation` says that one of the notes may keep something back.
+// `has_reservation` says that one of the notes may keep something back, and `has_estate_note` that
+// one is about the surface or the minerals.
 pub data Terms {
   date: Period? = none,
   amount: Amount? = none,
   notes: List<Text> = [],
   has_reservation: Bool = false,
+  has_estate_note: Bool = false,
 }
 
 pub fn read_label(label: Phrase) -> Terms {
@@ -48,7 +50,9 @@ pub fn read_label(label: Phrase) -> Terms {
     terms.notes.push(note)
 
     // The note has had its parentheses moved to the end, which can run two words together.
-    if may_keep_back(part.text) { terms.has_reservation = true }
+    runs = letter_runs(part.text)
+    if may_keep_back(runs) { terms.has_reservation = true }
+    if runs.any(word => estate_words.has(word)) { terms.has_estate_note = true }
   }
 
   terms
@@ -59,8 +63,9 @@ const reserving_words: List<Text> = [
   "reservation", "retains", "retaining", "retained", "less", "minus", "but",
 ]
 
-fn may_keep_back(text: Str) -> Bool {
-  words = letter_runs(text)
+const estate_words: List<Text> = ["mineral", "minerals", "surface"]
+
+fn may_keep_back(words: [Text]) -> Bool {
   any at, word in words {
     reserving_words.has(word) and words[..at + 1].last_items(3) != ["more", "or", "less"]
   }
