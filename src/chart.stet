@@ -22,11 +22,19 @@ pub data Opening { person: Size, fraction: Fraction, place: Place }
 // A drawn line. `from` and `to` are mentions, and `giver` and `recipient` are their people.
 pub data Link { from: Size, to: Size, giver: Size, recipient: Size, place: Place }
 
-pub data Transfer { link: Link, date: Period, share: Share, notes: List<Text> }
+// `reservation` is what the giver keeps out of the share.
+pub data Transfer {
+  link: Link,
+  date: Period,
+  share: Share,
+  reservation: Share? = none,
+  notes: List<Text>,
+} where reservation is none or (share.fraction.is_one() and link.giver != link.recipient)
 
-pub type Lack = date | share | basis | division | reservation | estate
+pub type Lack = date | share | basis | division | reservation | remainder | estate
 
-// A line that can't be applied without a guess. With a reservation, it lacks what was kept back.
+// A line that can't be applied without a guess. It lacks a reservation if a note may keep something
+// back, and a remainder if it has a reservation but what that leaves can't be worked out.
 pub data Incomplete { link: Link, lacks: List<Lack> }
 
 pub data Chart {
@@ -74,12 +82,12 @@ spec fn gives_share(label: Phrase, share: Share) -> Bool {
     and amount.of == share.of
 }
 
-spec fn gives_reservation(label: Phrase) -> Bool {
-  wording.read_label(label) returns terms and terms.has_reservation
+spec fn says_kept_back(label: Phrase) -> Bool {
+  wording.read_label(label) returns terms and terms.keeps_back
 }
 
-spec fn has_reservation(route: Route, labels: [Phrase]) -> Bool {
-  any at in route.labels { at < labels.size and gives_reservation(labels[at]) }
+spec fn keeps_back(route: Route, labels: [Phrase]) -> Bool {
+  any at in route.labels { at < labels.size and says_kept_back(labels[at]) }
 }
 
 // Whether the lines between two mentions that are listed as keeping something back are as many as
@@ -91,8 +99,7 @@ spec fn Chart.lists_reservations(
   from: Size,
   to: Size,
 ) -> Bool {
-  drawn =
-    routes.count(route => route.from == from and route.to == to and has_reservation(route, labels))
+  drawn = routes.count(route => route.from == from and route.to == to and keeps_back(route, labels))
   listed = @incomplete.count(line => {
     line.link.from == from and line.link.to == to and line.lacks.has(:reservation)
   })
@@ -105,7 +112,7 @@ spec fn is_written_on(transfer: Transfer, route: Route, labels: [Phrase]) -> Boo
     and route.to == transfer.link.to
     and (any at in route.labels { at < labels.size and gives_date(labels[at], transfer.date) })
     and (any at in route.labels { at < labels.size and gives_share(labels[at], transfer.share) })
-    and (transfer.link.giver == transfer.link.recipient or not has_reservation(route, labels))
+    and (transfer.link.giver == transfer.link.recipient or not keeps_back(route, labels))
 }
 
 pub spec fn Chart.has_distinct_openings(self) -> Bool {
@@ -232,8 +239,9 @@ fn Chart.add_openings(edit self, drawing: Drawing, captions: [Caption]) {
   @openings.push(Opening { person: head.person, fraction: Fraction(1, 1), place: head.place })
 }
 
-// What the labels along one route say between them. `amount_label` is the one with the amount.
-data Reading { link: Link, terms: Terms, amount_label: Size? }
+// What the labels along one route say between them. `amount_label` is the one with the amount, and
+// `reservation_label` the one with the reservation.
+data Reading { link: Link, terms: Terms, amount_label: Size?, reservation_label: Size? }
 
 fn Chart.add_lines(edit self, drawing: Drawing) {
   proved require @transfers.is_empty() and @incomplete.is_empty()
@@ -264,13 +272,7 @@ fn Chart.add_lines(edit self, drawing: Drawing) {
 
   labels = drawing.labels.map(label => wording.read_label(label))
   readings = drawing.routes.map(route => @read_route(route, drawing, labels))
-  var reaches = Map<Size, Reach>()
-  for reading in readings {
-    if reading.amount_label is some(label) {
-      reaches.get_or_insert(label, Reach {}).add(reading.link)
-    }
-  }
-
+  reaches = find_reaches(readings)
   for at, reading in readings {
     invariant every from: Size {
       every to: Size { @accounts_for(drawing.routes[..at], from, to) }
@@ -290,26 +292,18 @@ fn Chart.add_lines(edit self, drawing: Drawing) {
 
     link = reading.link
     terms = reading.terms
-    var is_divided = true
-    if reading.amount_label is some(label) and terms.amount is some(amount) {
-      is_divided = reaches[label].is_clear(amount)
-    }
 
     // A line to the giver's own name only carries the name down the page, unless it has a share.
     is_own_share = reading.amount_label is some(label)
       and (reaches[label].lines == 1 or terms.amount?.is_each == true)
     if link.giver == link.recipient and not is_own_share { continue }
 
-    is_reserved = terms.has_reservation and link.giver != link.recipient
-    lacks_estate = terms.has_estate_note and link.giver != link.recipient
-    if is_divided
-        and not is_reserved
-        and not lacks_estate
-        and terms.date is some(date)
-        and terms.amount?.share() is some(share) {
-      @transfers.push(Transfer { link, date, share, notes: terms.notes })
+    lacks = lacks_of(reading, reaches)
+    if lacks.is_empty() and terms.date is some(date) and terms.amount?.share() is some(share) {
+      // Whoever gives to themselves keeps everything, whatever they reserve.
+      reservation = if link.giver == link.recipient { none } else { terms.reservation?.share() }
+      @transfers.push(Transfer { link, date, share, reservation, notes: terms.notes })
     } else {
-      lacks = lacks_of(terms, is_divided, is_reserved, lacks_estate)
       @incomplete.push(Incomplete { link, lacks })
     }
   }
@@ -331,11 +325,10 @@ fn Chart.read_route(self, route: Route, drawing: Drawing, labels: [Terms]) -> Re
   }
 
   claim if succeeds {
-    result.terms.has_reservation
-      == any at in route.labels { at < labels.size and labels[at].has_reservation }
+    result.terms.keeps_back == any at in route.labels { at < labels.size and labels[at].keeps_back }
   }
 
-  var terms = Terms {}, amount_label: Size? = none
+  var terms = Terms {}, amount_label: Size? = none, reservation_label: Size? = none
   for label in route.labels {
     place = drawing.labels[label].place
     if labels[label].date is some(date) {
@@ -352,8 +345,17 @@ fn Chart.read_route(self, route: Route, drawing: Drawing, labels: [Terms]) -> Re
       amount_label = label
     }
 
+    if labels[label].reservation is some(reservation) {
+      if terms.reservation is not none {
+        fail Mistake(place, "this line already has a reservation")
+      }
+
+      terms.reservation = reservation
+      reservation_label = label
+    }
+
     terms.notes.extend(labels[label].notes)
-    if labels[label].has_reservation { terms.has_reservation = true }
+    if labels[label].keeps_back { terms.keeps_back = true }
     if labels[label].has_estate_note { terms.has_estate_note = true }
   }
 
@@ -366,11 +368,27 @@ fn Chart.read_route(self, route: Route, drawing: Drawing, labels: [Terms]) -> Re
     place: label.map(at => drawing.labels[at].place) else @mentions[route.to].place,
   }
 
-  Reading { link, terms, amount_label }
+  Reading { link, terms, amount_label, reservation_label }
 }
 
 // The lines that pass one label. A label above a fork or below a join is on several.
 data Reach { lines: Int = 0, lines_to_others: Int = 0, sources: Set<Size> = Set() }
+
+// Returns the reach of each label that has a share or a reservation.
+fn find_reaches(readings: [Reading]) -> Map<Size, Reach> {
+  var reaches = Map<Size, Reach>()
+  for reading in readings {
+    if reading.amount_label is some(label) {
+      reaches.get_or_insert(label, Reach {}).add(reading.link)
+    }
+
+    if reading.reservation_label is some(label) and reading.amount_label != label {
+      reaches.get_or_insert(label, Reach {}).add(reading.link)
+    }
+  }
+
+  reaches
+}
 
 fn Reach.add(edit self, link: Link) {
   @lines += 1
@@ -387,15 +405,38 @@ fn Reach.is_clear(self, amount: Amount) -> Bool {
   not is_forked and (@lines_to_others <= 1 or is_all)
 }
 
-fn lacks_of(terms: Terms, is_divided: Bool, is_reserved: Bool, lacks_estate: Bool) -> List<Lack> {
-  claim result.has(:reservation) == is_reserved
+fn lacks_of(reading: Reading, reaches: Map<Size, Reach>) -> List<Lack> {
+  claim result.has(:reservation)
+    == (reading.terms.keeps_back and reading.link.giver != reading.link.recipient)
 
+  terms = reading.terms
   var lacks = List<Lack>()
   if terms.date is none { lacks.push(:date) }
   if terms.amount is none { lacks.push(:share) }
-  if terms.amount is some(amount) and amount.of is none { lacks.push(:basis) }
-  if not is_divided { lacks.push(:division) }
-  if is_reserved { lacks.push(:reservation) }
-  if lacks_estate { lacks.push(:estate) }
+  if terms.amount is some(amount) {
+    if amount.of is none { lacks.push(:basis) }
+    if reading.amount_label is some(label) and not reaches[label].is_clear(amount) {
+      lacks.push(:division)
+    }
+  }
+
+  if reading.link.giver == reading.link.recipient { return lacks }
+  is_shared = reading.reservation_label is some(label) and reaches[label].lines_to_others > 1
+  if terms.keeps_back {
+    lacks.push(:reservation)
+  } else if terms.reservation is some(kept) and (is_shared or not can_reserve(kept, terms.amount)) {
+    lacks.push(:remainder)
+  }
+
+  if terms.has_estate_note { lacks.push(:estate) }
   lacks
+}
+
+// Out of less than everything, what's reserved could come from the part that passes or from the
+// part that stays.
+fn can_reserve(kept: Amount, given: Amount?) -> Bool {
+  kept.of is not none
+    and given is some(amount)
+    and amount.of is not none
+    and amount.fraction.is_one()
 }

@@ -5,7 +5,8 @@ fn summary(rows: [Str]) -> Text {
   chart = read_chart(rows.join("\n")) catch mistake { return "{mistake.place}: {mistake.message}" }
   openings = chart.openings.map(opening => "{chart.people[opening.person].name} {opening.fraction}")
   transfers = chart.transfers.map(transfer => {
-    "{chart.ends(transfer.link)} {transfer.date} {transfer.share.fraction} {transfer.share.of.name}"
+    kept = transfer.reservation.map(share => " keeps {describe(share)}") else ""
+    "{chart.ends(transfer.link)} {transfer.date} {describe(transfer.share)}{kept}"
   })
 
   incomplete = chart.incomplete.map(line => {
@@ -14,6 +15,8 @@ fn summary(rows: [Str]) -> Text {
 
   (openings + transfers + incomplete).join("; ")
 }
+
+fn describe(share: Share) -> Text { "{share.fraction} {share.of.name}" }
 
 fn Chart.ends(self, link: Link) -> Text {
   "{@people[link.giver].name}>{@people[link.recipient].name}"
@@ -272,6 +275,54 @@ test "a line to the giver's own name is never listed for keeping something back"
 test "keeping something back comes after what a line lacks in its date and share" {
   expect fork("1/2, reserving a way", "", "")
     == "A 1; A>B lacks date basis division reservation; A>C lacks date basis division reservation"
+}
+
+fn reserving(given: Str, kept: Str) -> Text {
+  one_line("1921, {given}, reserving {kept}").trim_prefix("A 1; A>B ")
+}
+
+test reserving {
+  "all", "1/2 of share"           => "1921 1 holding keeps 1/2 holding"
+  "100% of whole", "1/4 of whole" => "1921 1 whole keeps 1/4 whole"
+  "all", "1/2"                    => "lacks remainder"
+  "1/2 of share", "1/4 of share"  => "lacks remainder"
+  "3/2 of share", "1/2 of share"  => "lacks remainder"
+  "her whole", "1/2 of share"     => "lacks basis remainder"
+  "deed", "1/2 of share"          => "lacks share remainder"
+  "all, less a way", "1/2"        => "lacks reservation"
+  "all, less a way", "all"        => "lacks reservation"
+}
+
+test "a reservation can be on only one line to someone else" {
+  kept = each("reserving 1/2 of share", "reserving 1/2 of share each")
+  expect fork("1921, {kept}", "all", "all") == "A 1; A>B lacks remainder; A>C lacks remainder"
+  expect join("1921, all, {kept}", "C") == "A>C lacks remainder; B>C lacks remainder"
+  expect join("1921, all, {kept}", "A") == "B>A 1921 1 holding keeps 1/2 holding"
+  expect fork("1921, all each", kept, "")
+    == "A 1; A>B 1921 1 holding keeps 1/2 holding; A>C 1921 1 holding"
+}
+
+test "a reservation on a line to the giver's own name is ignored" {
+  kept = each("reserving 1/2 of share", "reserving 1/2")
+  expect summary(["[A]", " | {kept}", "[A]"]) == "A 1"
+  expect summary(["[A]", " | 1921, all, {kept}", "[A]"]) == "A 1; A>A 1921 1 holding"
+}
+
+fn two_rows(upper: Str, lower: Str) -> Text {
+  summary(["[A]", " | 1921, {upper}", " | {lower}", "[B]"]).trim_prefix("A 1; A>B ").cut(',').0
+}
+
+const runs_over = "3:4: this seems to go on from the row above: keep a share or a date on one row"
+
+test "a reservation can have a row to itself, but can't run over two" {
+  expect two_rows("all", "reserving 1/2 of share") == "1921 1 holding keeps 1/2 holding"
+  expect two_rows("reserving 1/2 of share", "all") == "1921 1 holding keeps 1/2 holding"
+  expect two_rows("all, reserving all", "reserving all")
+    == "3:4: this line already has a reservation"
+  expect two_rows("all", "reserving a way") == runs_over
+  expect two_rows("all, reserving", "1/2 of share") == runs_over
+  expect two_rows("all, reserving all", "of the north field") == runs_over
+  expect two_rows("all, reserving 1/2 of whole", "interest") == runs_over
 }
 
 test "each ? is someone else" {

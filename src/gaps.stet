@@ -81,11 +81,17 @@ fn refusal(found: Title, step: Step) -> Gap {
 
   act = step.act
   place = place_of(act)
-  opening = "{act.date}: {found.name(act.giver)} gives"
+  opening = "{act.date}: {found.name(act.giver)}"
   if step.held.is_zero() {
     recipients = act.transfers.map(transfer => found.name(transfer.link.recipient)).join(" and ")
-    detail = "{opening} to {recipients}, but holds nothing then. Not applied."
+    detail = "{opening} gives to {recipients}, but holds nothing then. Not applied."
     return Gap { kind: :no_title, place, detail }
+  }
+
+  ending = "but holds only {step.held}. Not applied."
+  if step.kept is some(kept) {
+    detail = "{opening} reserves {kept} of the whole, {ending}"
+    return Gap { kind: :overdrawn, place, detail }
   }
 
   var gifts = List<Text>()
@@ -94,17 +100,17 @@ fn refusal(found: Title, step: Step) -> Gap {
   }
 
   together = if gifts.size > 1 { ", which is {step.total} in all" } else { "" }
-  detail = "{opening} {gifts.join(" and ")}{together}, but holds only {step.held}. Not applied."
+  detail = "{opening} gives {gifts.join(" and ")}{together}, {ending}"
   Gap { kind: :overdrawn, place, detail }
 }
 
 table complaint(lack: Lack) -> Str {
-  :date        => "has no date"
-  :share       => "states no share, such as \"all\" or \"1/2 of share\""
-  :basis       => "doesn't say whether its fraction is \"of share\" or \"of whole\""
-  :division    => "has one share for several lines, without \"each\""
-  :reservation => "has a note that may keep something back"
-  :estate      => "has a note about surface or minerals"
+  :date                      => "has no date"
+  :share                     => "states no share, such as \"all\" or \"1/2 of share\""
+  :basis                     => "doesn't say whether its fraction is \"of share\" or \"of whole\""
+  :division                  => "has one share for several lines, without \"each\""
+  :reservation or :remainder => "has a note that may keep something back"
+  :estate                    => "has a note about surface or minerals"
 }
 
 fn incomplete_line(found: Title, line: Incomplete) -> Gap {

@@ -107,3 +107,33 @@ test "a note about surface or minerals is a line's last complaint" {
       + "surface or minerals. Not applied.",
   ]
 }
+
+// A holds half, and one line leaves A.
+fn refusal_of(label: Str) -> Text { gaps_in(["[A, holds 1/2]", " | 1925, {label}", "[B]"])[1] }
+
+test "giving too much is judged before reserving too much" {
+  ending = "but holds only 1/2. Not applied."
+  expect refusal_of("all, reserving 3/2 of share")
+    == "2:4 overdrawn: 1925: A reserves 3/4 of the whole, {ending}"
+  expect refusal_of("whole, reserving {each("1/2", "3/4")} of whole")
+    == "2:4 overdrawn: 1925: A gives 1 of the whole to B, {ending}"
+}
+
+test "what's reserved on one branch doesn't make room for another" {
+  expect gaps_in([
+    "[A]",
+    " | 1921",
+    " +---------------+",
+    " | 1/4 of whole  | all, reserving 1/2 of whole",
+    "[B]             [C]",
+  ])
+    == [
+      "4:4 overdrawn: 1921: A gives 1/4 of the whole to B and 1 of the whole to C, "
+        + "which is 5/4 in all, but holds only 1. Not applied.",
+    ]
+}
+
+test "a reservation by someone who holds nothing is a break" {
+  expect gaps_in(["[A]", "[B]", " | 1921, all, reserving all", "[C]"])
+    == ["3:4 no_title: 1921: B gives to C, but holds nothing then. Not applied."]
+}

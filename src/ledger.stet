@@ -6,7 +6,7 @@ import ./fraction { Fraction }
 // What a fraction is a fraction of: the giver's holding, or the whole property.
 pub type Basis = holding | whole
 
-pub data Share { fraction: Fraction, of: Basis }
+pub data Share { fraction: Fraction, of: Basis } where not fraction.is_zero()
 
 pub data Gift { to: Size, share: Share }
 
@@ -115,6 +115,27 @@ pub fn Ledger.give(edit self, giver: Size, gifts: [Gift]) -> Outcome {
   @units[giver] = left
   hand_out(edit @units, gifts, measure.amounts)
   Outcome { is_applied: true, measure }
+}
+
+// `kept` is what a giver reserves, once each unit is cut into `pieces`. `rest` is what that leaves
+// of their holding, and is none if they reserve more than they hold.
+pub data Split { pieces: Nat, kept: Nat, rest: Nat? }
+
+// Gives all that the giver holds but for the share that they reserve, or else nothing.
+pub fn Ledger.give_rest(edit self, giver: Size, recipient: Size, reserved: Share) -> Split {
+  require giver < @units.size
+
+  measure = measure_gifts([Gift { to: giver, share: reserved }], @units[giver], @whole)
+  kept = measure.amounts[0]
+  rest = @units[giver].mul(measure.pieces).checked_sub(kept)
+  if rest is some(passing) {
+    @whole = @whole.mul(measure.pieces)
+    multiply_all(edit @units, measure.pieces)
+    @units[giver] = kept
+    @units[recipient] = @units[recipient].add(passing)
+  }
+
+  Split { pieces: measure.pieces, kept, rest }
 }
 
 fn measure_gifts(gifts: [Gift], held: Nat, whole: Nat) -> Measure {

@@ -47,3 +47,17 @@ test "shares stay exact past the size of an Int" {
   for _ in 0..50 { _ = ledger.give(0, [gift(1, 2, 3, :holding)]) }
   expect "{ledger.holding(0)}" == "1/717897987691852588770249"
 }
+
+fn after_reserving(numerator: u64, denominator: u64, of: Basis) -> (Bool, Text) {
+  var ledger = halves()
+  split = ledger.give_rest(1, 2, Share { fraction: Fraction(numerator, denominator), of })
+  (split.rest is not none, ledger.shares())
+}
+
+test after_reserving {
+  1, 3, :holding    => (true, "1/2 1/6 1/3 0")
+  1, 3, :whole      => (true, "1/2 1/3 1/6 0")
+  1, 2, :whole      => (true, "1/2 1/2 0 0")
+  501, 1000, :whole => (false, "1/2 1/2 0 0")
+  3, 2, :holding    => (false, "1/2 1/2 0 0")
+}

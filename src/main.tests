@@ -498,6 +498,80 @@ test "a full stop doesn't make two people, and a name is printed as it's first d
   })
 }
 
+test "a reservation is kept, and the rest passes" with scenarios {
+  with_tool(() => {
+    drawing = """
+      [Ada]
+       | 1921 deed, the whole, reserving 1/4 of whole
+      [Ben]
+       | 1930, all, Reserving a third of his share
+      [Cora]
+      """
+    stdout = """
+      Present owners
+        Cora     1/2
+        Ada      1/4
+        Ben      1/4
+        (total)  1
+
+      No gaps
+
+      Chain behind the 1/4 of Ada
+        start  Ada         1    first owner                                   at 1:1
+        1921   Ada -> Ben  3/4  all of the whole, reserving 1/4 of the whole  at 2:4, deed
+
+      Chain behind the 1/4 of Ben
+        start  Ada          1    first owner                                          at 1:1
+        1921   Ada -> Ben   3/4  all of the whole, reserving 1/4 of the whole         at 2:4, deed
+        1930   Ben -> Cora  1/2  all of a holding of 3/4, reserving 1/4 of the whole  at 4:4
+
+      Chain behind the 1/2 of Cora
+        start  Ada          1    first owner                                          at 1:1
+        1921   Ada -> Ben   3/4  all of the whole, reserving 1/4 of the whole         at 2:4, deed
+        1930   Ben -> Cora  1/2  all of a holding of 3/4, reserving 1/4 of the whole  at 4:4
+
+      """
+    expect run_command("", input: drawing) == CommandResult { stdout }
+  })
+}
+
+test "a note about minerals, or a reservation that can't be worked out, stops its line"
+    with scenarios {
+  with_tool(() => {
+    drawing = """
+      [Ada]
+       | 1921 mineral deed, 1/4 of whole
+      [Ben]
+       | 1930, 1/2 of share, reserving 1/2 of share
+      [Cora]
+       | 1940, all, reserving 1/2
+      [Dan]
+       | 1950, all (except the minerals)
+      [Eve]
+      """
+    stdout = """
+      Present owners
+        Ada      1
+        (total)  1
+
+      Gaps
+        Incomplete line, at 2:4
+          Ada to Ben has a note about surface or minerals. Not applied.
+        Incomplete line, at 4:4
+          Ben to Cora has a note that may keep something back. Not applied.
+        Incomplete line, at 6:4
+          Cora to Dan has a note that may keep something back. Not applied.
+        Incomplete line, at 8:4
+          Dan to Eve has a note that may keep something back, and has a note about surface or minerals. Not applied.
+
+      Chain behind the 1 of Ada
+        start  Ada  1  first owner  at 1:1
+
+      """
+    expect run_command("", input: drawing) == CommandResult { exit_code: 1, stdout }
+  })
+}
+
 test "a chart's control characters don't reach the terminal" with scenarios {
   with_tool(() => {
     ran = run_command("", input: "[A\u{1b}[31m]")

@@ -123,6 +123,7 @@ fn chain_section(found: Title, holding: Holding, rows: [List<List<Text>>]) -> Te
 
 // Each row has a date, the parties, the part of the whole that passed, and how the chart put it.
 fn transfer_rows(found: Title, step: Step) -> List<List<Text>> {
+  reserving = step.kept.map(kept => ", reserving {kept} of the whole") else ""
   var rows = List<List<Text>>()
   for at, transfer in step.act.transfers {
     link = transfer.link
@@ -136,7 +137,7 @@ fn transfer_rows(found: Title, step: Step) -> List<List<Text>> {
       "{transfer.date}",
       "{found.name(link.giver)} -> {found.name(link.recipient)}",
       "{step.amounts[at]}",
-      "{portion} of {base}",
+      "{portion} of {base}{reserving}",
       (["at {link.place}"] + transfer.notes).join(", "),
     ])
   }

@@ -8,13 +8,15 @@ import ./mistake { Mistake }
 import ./schedule { Act, Doubt }
 
 // What came of an act. `amounts` has one for each of its transfers, and `total` is their sum.
-// Those and `held`, the giver's share beforehand, are fractions of the whole.
+// `kept` is what the giver reserves, and is none if they give more than they hold even without it.
+// All of those and `held`, the giver's share beforehand, are fractions of the whole.
 pub data Step {
   act: Act,
   is_applied: Bool,
   held: Fraction,
   amounts: List<Fraction>,
   total: Fraction,
+  kept: Fraction? = none,
   leaves_nothing: Bool,
 }
 
@@ -185,7 +187,36 @@ proof fn receives_one_gift(gifts: [Gift], amounts: [Nat], at: Int, count: Int) {
     == if at < count { amounts[at].value() } else { 0 }
 }
 
+// Only a line that gives everything has a reservation. So beside any other line it gives too much,
+// and that's judged before anything is reserved.
 fn apply(edit book: Ledger, take act: Act) -> Step {
+  held = book.holding(act.giver)
+  if act.transfers is [transfer]
+      and transfer.reservation is some(reserved)
+      and (if transfer.share.of is :whole { held.is_one() } else { not held.is_zero() }) {
+    return apply_reservation(edit book, act, reserved)
+  }
+
+  apply_shares(edit book, act)
+}
+
+fn apply_reservation(edit book: Ledger, take act: Act, reserved: Share) -> Step {
+  held = book.holding(act.giver)
+  split = book.give_rest(act.giver, act.transfers[0].link.recipient, reserved)
+  denominator = held.denominator.mul(split.pieces)
+  total = if split.rest is some(numerator) { Fraction { numerator, denominator } } else { held }
+  Step {
+    is_applied: split.rest is not none,
+    amounts: [total],
+    total,
+    kept: Fraction { numerator: split.kept, denominator },
+    leaves_nothing: book.units[act.giver].is_zero(),
+    held,
+    act,
+  }
+}
+
+fn apply_shares(edit book: Ledger, take act: Act) -> Step {
   claim identical(result.act, old act)
   claim result.leads(old book, book)
 

@@ -36,6 +36,16 @@ test resold {
   "9999, all"          => "A 1/2, B 1/2"
 }
 
+fn reserved(given: Str, kept: Str) -> Text { resold("1930, {given}, reserving {kept}") }
+
+test reserved {
+  "all", "1/4 of share"       => "A 1/2, B 1/8, C 3/8"
+  "all", "1/4 of whole"       => "A 1/2, B 1/4, C 1/4"
+  "all", "all"                => "A 1/2, B 1/2"
+  "all", "3/4 of whole"       => "A 1/2, B 1/2, B!"
+  "the whole", "1/2 of whole" => "A 1/2, B 1/2, B!"
+}
+
 test "what's left with the dead passes to no heir" {
   expect outcome(["[A, died 1920]", " | 1921 will, 2/3 of share", "[B]"]) == "B 2/3, (A 1/3)"
   expect outcome(["[A, died 1920]", " | 1921, only child", "[B]"]) == "(A 1)"

@@ -1,5 +1,5 @@
 // Reads what's written in a label or between a name's brackets. Both are lists of parts, with
-// commas between them. A part is understood whole or not at all, so that "reserving 1/4 of whole"
+// commas between them. A part is understood whole or not at all, so that "excepting 1/4 of whole"
 // can't pass for a transfer of 1/4.
 import unicode
 import ./fraction { Fraction }
@@ -13,13 +13,14 @@ pub data Amount { fraction: Fraction, of: Basis?, is_each: Bool = false }
 
 pub fn Amount.share(self) -> Share? { Share { fraction: @fraction, of: try @of } }
 
-// `has_reservation` says that one of the notes may keep something back, and `has_estate_note` that
+// `keeps_back` says that one of the notes may keep something back, and `has_estate_note` that
 // one is about the surface or the minerals.
 pub data Terms {
   date: Period? = none,
   amount: Amount? = none,
+  reservation: Amount? = none,
   notes: List<Text> = [],
-  has_reservation: Bool = false,
+  keeps_back: Bool = false,
   has_estate_note: Bool = false,
 }
 
@@ -32,11 +33,20 @@ pub fn read_label(label: Phrase) -> Terms {
       terms.date = date
     }
 
-    var note = words.join(" ")
+    var note = words.join(" "), written = part.text
     if read_amount(words) is some(amount) {
       if terms.amount is not none { fail Mistake(label.place, "this label has two shares") }
       terms.amount = amount
       note = ""
+      written = part.aside
+    } else if read_reservation(words) is some(reservation) {
+      if terms.reservation is not none {
+        fail Mistake(label.place, "this label has two reservations")
+      }
+
+      terms.reservation = reservation
+      note = ""
+      written = part.aside
     } else if has_number(note) {
       fail Mistake(
         label.place,
@@ -50,8 +60,8 @@ pub fn read_label(label: Phrase) -> Terms {
     terms.notes.push(note)
 
     // The note has had its parentheses moved to the end, which can run two words together.
-    runs = letter_runs(part.text)
-    if may_keep_back(runs) { terms.has_reservation = true }
+    runs = letter_runs(written)
+    if may_keep_back(runs) { terms.keeps_back = true }
     if runs.any(word => estate_words.has(word)) { terms.has_estate_note = true }
   }
 
@@ -145,12 +155,19 @@ fn runs_on(upper: [Text], lower: [Text]) -> Bool {
   next = telling_words(lower).first() else return false
   is_unfinished = plainly(upper).last() != "property"  // as in "sale of the property"
     and (before_a_share.has(last) or ["-", "'s", "s'"].any(end => last.ends_with(end)))
-  is_continuation = joining_words.has(next) or read_basis(next) == :holding
+  is_continuation =
+    (joining_words.has(next) or read_basis(next) == :holding) and read_reservation(lower) is none
 
   (is_unfinished and read_amount(lower) is not none)
-    or (is_continuation and read_amount(cut_date(upper).1) is not none)
+    or (is_continuation and ends_in_share(upper))
     or (before_a_date.has(last) and cut_date(lower).0 is not none)
     or (upper is [word] and is_false_year(word, lower[0]))
+}
+
+// Whether the words are a line's share or a reservation, with or without a date before it.
+fn ends_in_share(words: [Text]) -> Bool {
+  (_, rest) = cut_date(words)
+  read_amount(rest) is not none or read_reservation(rest) is not none
 }
 
 pub data Caption { name: Text, holds: Fraction? = none, has_died: Bool = false }
@@ -279,6 +296,10 @@ fn straighten_apostrophes(text: Str) -> Text {
 
 fn plainly(words: [Text]) -> List<Text> {
   words.map(word => straighten_apostrophes(unicode.lower(word)))
+}
+
+fn read_reservation(words: [Text]) -> Amount? {
+  if unicode.lower(try words.first()) == "reserving" { read_amount(words[1..]) } else { none }
 }
 
 fn read_amount(written: [Text]) -> Amount? {

@@ -2,14 +2,15 @@ import ./mistake { Place }
 
 fn phrase(text: Str) -> Phrase { Phrase { text, place: Place { line: 1, column: 1 }, end: 1 } }
 
+fn describe(amount: Amount) -> Text {
+  "{amount.fraction} {amount.of?.name else "?"}{if amount.is_each { " each" } else { "" }}"
+}
+
 // Describes a label's date, share and notes, or gives the start of the message that refuses it.
 fn label(text: Str) -> Text {
   terms = read_label(phrase(text)) catch mistake { return mistake.message.cut_text(" such as").0 }
   date = terms.date.map(period => "{period}") else "-"
-  amount = terms.amount.map(amount => {
-    "{amount.fraction} {amount.of?.name else "?"}{if amount.is_each { " each" } else { "" }}"
-  })
-
+  amount = terms.amount.map(amount => describe(amount))
   "{date}; {amount else "-"}; {terms.notes.join("+")}"
 }
 
@@ -36,13 +37,34 @@ test label {
   "half of Ben's share"                 => "-; -; half of Ben's share"
   "1921, 1922"                          => "this label has two dates"
   "all, half of share"                  => "this label has two shares"
-  "reserving 1/4 of whole"              => "\"reserving 1/4 of whole\" isn't a date"
+  "excepting 1/4 of whole"              => "\"excepting 1/4 of whole\" isn't a date"
   "Book 1234"                           => "\"Book 1234\" isn't a date"
   "before 1921"                         => "\"before 1921\" isn't a date"
   "1921-02-30"                          => "\"1921-02-30\" isn't a date"
   "1/0 of share"                        => "\"1/0 of share\" isn't a date"
   "0/2 of share"                        => "\"0/2 of share\" isn't a date"
   "1 1/2 of share"                      => "\"1 1/2 of share\" isn't a date"
+}
+
+// Describes a label's reservation and whether a note may keep something back, and then the rest.
+fn reserved(text: Str) -> Text {
+  terms = read_label(phrase(text)) catch _ { return label(text) }
+  kept = terms.reservation.map(amount => describe(amount)) else "-"
+  "{kept}; {terms.keeps_back}; {label(text)}"
+}
+
+test reserved {
+  "reserving 1/4 of whole"              => "1/4 whole; false; -; -; "
+  "all, RESERVING a third of his share" => "1/3 holding; false; -; 1 holding; "
+  "1921 reserving all (p. 9)"           => "1 holding; false; 1921; -; (p. 9)"
+  "reserving all (except the mill)"     => "1 holding; true; -; -; (except the mill)"
+  "reserving half"                      => "1/2 ?; false; -; -; "
+  "reserving half of her whole"         => "1/2 ?; false; -; -; "
+  "reserving a way"                     => "-; true; -; -; reserving a way"
+  "not reserving all"                   => "-; true; -; -; not reserving all"
+  "reserving"                           => "-; true; -; -; reserving"
+  "reserving 0/4 of whole"              => "\"reserving 0/4 of whole\" isn't a date"
+  "reserving all, reserving all"        => "this label has two reservations"
 }
 
 test "a share is of the whole only where that whole is nobody's own" (
