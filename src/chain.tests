@@ -1,4 +1,5 @@
 import time { Date }
+import ./findings
 
 // Draws deeds such as "A>B all" a year apart, below first owners A and Z, and describes the chain.
 fn chain_of(owner: Str, deeds: [Str]) -> Text {
@@ -7,7 +8,8 @@ fn chain_of(owner: Str, deeds: [Str]) -> Text {
     drawing.add("[{deed[..1]}]\n | {1900 + at}, {deed[4..]}\n[{deed[2..3]}]\n")
   }
 
-  found = title.examine(chart.read_chart(drawing), Date { year: 2027, month: 1, day: 8 })
+  today = Date { year: 2027, month: 1, day: 8 }
+  found = findings.examine(chart.read_chart(drawing), today).titles[0]
   person = found.chart.people.find_where(each => each.name == owner) else panic("no such owner")
   chain = chain_behind(found, person)
   links = chain.entries.map(entry => found.steps[entry.step].act.transfers[entry.transfer].link)

@@ -1,5 +1,6 @@
 // Everything that an examiner still has to clear up, in words.
 import ./chart { Incomplete, Lack, Link, Transfer }
+import ./findings { Findings }
 import ./mistake { Place }
 import ./schedule { Act, Doubt }
 import ./title { Holding, Step, Title }
@@ -42,29 +43,29 @@ spec fn lists_refusals(gaps: [Gap], steps: [Step]) -> Bool {
 }
 
 // Returns the gaps in reading order.
-pub fn find_gaps(found: Title) -> List<Gap> {
+pub fn find_gaps(found: Findings) -> List<Gap> {
   // Whatever wasn't applied is listed, at its place.
-  claim lists_refusals(result, found.steps)
+  claim every each in found.titles { lists_refusals(result, each.steps) }
   claim every line in found.chart.incomplete { lists(result, :incomplete, line.link.place) }
   claim every transfer in found.future { lists(result, :future, transfer.link.place) }
 
   // So is each order that was found to be in doubt, and each share that has no present owner.
   claim result.count(gap => gap.kind is :doubtful) >= found.doubts.size
-  claim lists_unexplained(result, found)
+  claim every each in found.titles { lists_unexplained(result, each) }
 
-  var gaps = refusals(found)
+  var gaps = found.titles.flat_map(each => refusals(each))
   gaps.append(found.chart.incomplete.map(line => incomplete_line(found, line)))
   gaps.append(found.future.map(transfer => future_transfer(found, transfer)))
   doubts = found.doubts.map(doubt => doubtful_order(found, doubt))
   prove doubts.count(gap => gap.kind is :doubtful) == found.doubts.size
   gaps.append(doubts)
   gaps.append(unconnected_names(found))
-  gaps.append(unexplained_shares(found))
+  gaps.append(found.titles.flat_map(each => unexplained_shares(each)))
   gaps.sort_by(gap => (gap.place.line, gap.place.column))
   gaps
 }
 
-fn ends(found: Title, link: Link) -> Text {
+fn ends(found: Findings, link: Link) -> Text {
   "{found.name(link.giver)} to {found.name(link.recipient)}"
 }
 
@@ -113,7 +114,7 @@ table complaint(lack: Lack) -> Str {
   :estate                    => "has a note about surface or minerals"
 }
 
-fn incomplete_line(found: Title, line: Incomplete) -> Gap {
+fn incomplete_line(found: Findings, line: Incomplete) -> Gap {
   claim result.kind is :incomplete and result.place == line.link.place
 
   complaints = line.lacks.map(lack => complaint(lack)).join(", and ")
@@ -121,24 +122,24 @@ fn incomplete_line(found: Title, line: Incomplete) -> Gap {
   Gap { kind: :incomplete, place: line.link.place, detail }
 }
 
-fn future_transfer(found: Title, transfer: Transfer) -> Gap {
+fn future_transfer(found: Findings, transfer: Transfer) -> Gap {
   claim result.kind is :future and result.place == transfer.link.place
 
   detail = "{ends(found, transfer.link)} is dated {transfer.date}. Not applied."
   Gap { kind: :future, place: transfer.link.place, detail }
 }
 
-fn doubtful_order(found: Title, doubt: Doubt) -> Gap {
+fn doubtful_order(found: Findings, doubt: Doubt) -> Gap {
   claim result.kind is :doubtful
 
-  earlier = found.steps[doubt.earlier].act
-  later = found.steps[doubt.later].act
+  earlier = found.acts[doubt.earlier]
+  later = found.acts[doubt.later]
   detail = "What {found.name(doubt.person)} has to give may depend on whether this ({later.date}) "
     + "came after the transfer at {place_of(earlier)} ({earlier.date}). Taken as after."
   Gap { kind: :doubtful, place: place_of(later), detail }
 }
 
-fn unconnected_names(found: Title) -> List<Gap> {
+fn unconnected_names(found: Findings) -> List<Gap> {
   var connected = Set.of(found.chart.openings.map(opening => opening.person))
   for mention in found.chart.mentions {
     for next in mention.leads_to {

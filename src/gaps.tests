@@ -1,8 +1,9 @@
 import time { Date }
 import ./chart
+import ./findings
 
 fn gaps_in(rows: [Str]) -> List<Text> {
-  found = title.examine(chart.read_chart(rows.join("\n")), Date { year: 2027, month: 1, day: 8 })
+  found = findings.examine(chart.read_chart(rows.join("\n")), Date { year: 2027, month: 1, day: 8 })
   find_gaps(found).map(gap => "{gap.place} {gap.kind.name}: {gap.detail}")
 }
 

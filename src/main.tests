@@ -592,7 +592,7 @@ test "a damaged chart is refused or reported, and never hangs" (position: u16, n
   if new_byte is some(byte) { input[index] = byte } else { input.truncate(index) }
   drawing = input.utf8_lossy()
   _ = tasks.isolated(limits: tasks.Limits { cpu: :total(1s), memory: 1 << 28 }, () => {
-    found = title.examine(chart.read_chart(drawing), Date {
+    found = findings.examine(chart.read_chart(drawing), Date {
       year: 2027,
       month: 1,
       day: 8,

@@ -4,16 +4,20 @@ import io
 import unicode
 import ./chain
 import ./chart
+import ./findings { Findings }
 import ./fraction
 import ./gaps { Gap }
 import ./ledger
 import ./title { Holding, Step, Title }
 
 // The chains together can be far longer than the chart, so the report is passed on in pieces.
-pub fn write(found: Title, all_gaps: [Gap], add: fn([u8]) fails io.Error) {
-  add(owners_section(found))
-  add("\n{gaps_section(all_gaps)}")
+pub fn write(found: Findings, all_gaps: [Gap], add: fn([u8]) fails io.Error) {
+  for each in found.titles { add("{owners_section(each)}\n") }
+  add(gaps_section(all_gaps))
+  for each in found.titles { write_chains(each, add) }
+}
 
+fn write_chains(found: Title, add: fn([u8]) fails io.Error) {
   holdings = found.holdings()
   rows = found.steps.map(step => transfer_rows(found, step))
   for holding in holdings.owned + holdings.unexplained {

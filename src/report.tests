@@ -7,7 +7,7 @@ import ./sketch { Label, Line, Portion, Sketch }
 
 // Returns the report's sections, each as a list of its rows.
 fn report_on(drawing: Str) -> List<List<Text>> {
-  found = title.examine(chart.read_chart(drawing), Date { year: 2027, month: 1, day: 8 })
+  found = findings.examine(chart.read_chart(drawing), Date { year: 2027, month: 1, day: 8 })
   var bytes = List<u8>()
   write(found, gaps.find_gaps(found), piece => bytes.extend(piece))
   bytes.utf8_lossy().split_text("\n\n").map(section => section.lines().map(row => Text(row)))

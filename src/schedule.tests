@@ -1,9 +1,9 @@
 import random
 import ./chart { Link, Mention, Opening, Person }
+import ./findings
 import ./fraction { Fraction }
 import ./ledger { Share }
 import ./mistake { Place }
-import ./title
 
 // Lists each act's giver and recipients in order, and then the people whose order is in doubt.
 fn order(rows: [Str]) -> Text {
@@ -255,8 +255,8 @@ test "transfers follow the lines wherever their dates allow it" (seed: u64) {
   var rng = random.new(seed)
   for _ in 0..50 {
     drawn = tangled_chart(edit rng)
-    found = title.examine(drawn, Date { year: 2027, month: 1, day: 8 })
-    acts = found.steps.map(step => step.act)
+    found = findings.examine(drawn, Date { year: 2027, month: 1, day: 8 })
+    acts = found.acts
     expect acts.sum(act => act.transfers.size) == drawn.transfers.size
 
     allows_arrivals = dates_allow(acts, (a, b) => drawn.leads_into(a, b))
@@ -323,15 +323,15 @@ test "where no order is uncertain, every order that's allowed gives the same own
   var rng = random.new(seed)
   for _ in 0..200 {
     drawn = tangled_chart(edit rng)
-    found = title.examine(drawn, Date { year: 2027, month: 1, day: 8 })
+    found = findings.examine(drawn, Date { year: 2027, month: 1, day: 8 })
     if not found.doubts.is_empty() { continue }
 
-    acts = found.steps.map(step => step.act)
+    acts = found.acts
     outcomes = every_outcome(acts, (a, b) => drawn.leads_into(a, b) or drawn.leaves_above(a, b))
     expect outcomes.size == 1
     for held in outcomes {
       for person, units in held {
-        expect "{found.ledger.holding(person)}" == "{Fraction(u64(units), u64(whole))}"
+        expect "{found.titles[0].ledger.holding(person)}" == "{Fraction(u64(units), u64(whole))}"
       }
     }
   }

@@ -1,11 +1,10 @@
-// Applies a chart's transfers, and keeps a record of what each one did.
+// Who holds what, with a record of what each transfer did.
 import big { Nat }
-import time { Date }
-import ./chart { Chart, Transfer }
+import ./chart { Chart }
 import ./fraction { Fraction }
 import ./ledger { Gift, Ledger, Share }
 import ./mistake { Mistake }
-import ./schedule { Act, Doubt }
+import ./schedule { Act }
 
 // What came of an act. `amounts` has one for each of its transfers, and `total` is their sum.
 // `kept` is what the giver reserves, and is none if they give more than they hold even without it.
@@ -65,14 +64,11 @@ spec fn Step.moves(self, before: Ledger, after: Ledger) -> Bool {
     }
 }
 
-// A doubt's acts are positions in `steps`. `future` has the transfers that are dated after today.
 // `history` has the ledger before each step, and then after the last.
 pub type Title {
-  pub readonly chart: Chart,
+  pub readonly chart: Frozen<Chart>,
   pub readonly ledger: Ledger,
   pub readonly steps: List<Step>,
-  pub readonly doubts: List<Doubt>,
-  pub readonly future: List<Transfer>,
   pub readonly history: ProofOnly<List<Ledger>>,
 }
   // A step's transfers are all its giver's, from one mention on one date.
@@ -82,7 +78,7 @@ pub type Title {
   claim is_history(@history, @steps, @ledger)
 
   // It began with what the first owners are shown to hold.
-  claim is_opened(@history[0], @chart) and @chart.has_distinct_openings()
+  claim is_opened(@history[0], @chart.value) and @chart.has_distinct_openings()
 
 spec fn is_opened(book: Ledger, drawn: Chart) -> Bool {
   book.units.size == drawn.people.size and every person in 1..book.units.size {
@@ -103,52 +99,18 @@ spec fn is_history(history: [Ledger], steps: [Step], last: Ledger) -> Bool {
     and every at, step in steps { step.leads(history[at], history[at + 1]) }
 }
 
-spec fn times_in(steps: [Step], transfer: Transfer) -> Int {
-  steps.sum(step => step.act.transfers.count_of(transfer))
+pub fn Title.new(take drawn: Frozen<Chart>) -> Title {
+  proved require drawn.has_distinct_openings()
+
+  book = open_ledger(drawn.value)
+  Title { chart: drawn, history: proof_only([book]), ledger: book, steps: [] }
 }
 
-pub fn examine(take drawn: Chart, today: Date) -> Title {
-  proved require drawn.has_distinct_openings()
-  claim if succeeds { identical(result.chart, old drawn) }
+pub fn Title.add_step(edit self, take act: Act) {
+  proved require act.is_one_event()
 
-  // Each of the chart's transfers is in just one step, or else is put off as dated after today.
-  claim if succeeds {
-    every transfer: Transfer {
-      drawn_times = result.chart.transfers.count_of(transfer)
-      is_future = transfer.date.first > today
-      times_in(result.steps, transfer) == (if is_future { 0 } else { drawn_times })
-        and result.future.count_of(transfer) == (if is_future { drawn_times } else { 0 })
-    }
-  }
-
-  // No two steps leave one mention on one date, and none follows one that's dated later.
-  claim if succeeds {
-    every i in 0..result.steps.size {
-      every j in i + 1..result.steps.size {
-        result.steps[i].act.is_apart_from(result.steps[j].act)
-          and not (result.steps[j].act.date.last < result.steps[i].act.date.first)
-      }
-    }
-  }
-
-  past = drawn.transfers.filter(transfer => transfer.date.first <= today)
-  acts = schedule.acts_in_order(drawn, past)
-  future = drawn.transfers.filter(transfer => transfer.date.first > today)
-  doubts = schedule.find_doubts(drawn, acts)
-  var book = open_ledger(drawn), steps = List<Step>()
-  spec scheduled = acts
-  spec var history: List<Ledger> = [book]
-  for at, act in take acts {
-    invariant steps.size == at and every i in 0..at { identical(steps[i].act, scheduled[i]) }
-
-    // Each step carries the history on from where the last one left it.
-    invariant is_history(history, steps, book) and is_opened(history[0], drawn)
-
-    steps.push(apply(edit book, act))
-    spec history = history + [book]
-  }
-
-  Title { chart: drawn, ledger: book, steps, doubts, future, history: proof_only(history) }
+  @steps.push(apply(edit @ledger, act))
+  @history = proof_only(@history + [@ledger])
 }
 
 fn open_ledger(drawn: Chart) -> Ledger {

@@ -1,10 +1,12 @@
+import time { Date }
+import ./findings
 import ./ledger { Basis }
 
 const today = Date { year: 2027, month: 1, day: 8 }
 
 // Lists the present owners, the unexplained shares, and the givers whose acts were refused.
 fn outcome(rows: [Str]) -> Text {
-  found = examine(chart.read_chart(rows.join("\n")), today)
+  found = findings.examine(chart.read_chart(rows.join("\n")), today).titles[0]
   holdings = found.holdings()
   refused = found.steps.filter(step => not step.is_applied)
   (
