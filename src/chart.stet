@@ -1,4 +1,5 @@
 // What a drawing says: who is in it, what they start with, and what each line transfers.
+import ./estate { Estate }
 import ./fraction { Fraction }
 import ./ledger { Basis, Share }
 import ./mistake { Mistake, Place }
@@ -22,14 +23,22 @@ pub data Opening { person: Size, fraction: Fraction, place: Place }
 // A drawn line. `from` and `to` are mentions, and `giver` and `recipient` are their people.
 pub data Link { from: Size, to: Size, giver: Size, recipient: Size, place: Place }
 
-// `reservation` is what the giver keeps out of the share.
+// What a giver keeps out of the share that they give.
+pub data Reservation { share: Share, estate: Estate? }
+
 pub data Transfer {
   link: Link,
   date: Period,
   share: Share,
-  reservation: Share? = none,
+  estate: Estate? = none,
+  reservation: Reservation? = none,
   notes: List<Text>,
 } where reservation is none or (share.fraction.is_one() and link.giver != link.recipient)
+
+pub fn Transfer.reserved_in(self, which: Estate?) -> Share? {
+  reservation = try @reservation
+  if estate.covers(reservation.estate, which) { reservation.share } else { none }
+}
 
 pub type Lack = date | share | basis | division | reservation | remainder | estate
 
@@ -37,12 +46,14 @@ pub type Lack = date | share | basis | division | reservation | remainder | esta
 // back, and a remainder if it has a reservation but what that leaves can't be worked out.
 pub data Incomplete { link: Link, lacks: List<Lack> }
 
+// `names_estate` says that some share or reservation does, on whatever kind of line.
 pub data Chart {
   people: List<Person>,
   mentions: List<Mention> = [],
   openings: List<Opening> = [],
   transfers: List<Transfer> = [],
   incomplete: List<Incomplete> = [],
+  names_estate: Bool = false,
 }
 
 // Returns the mentions of the same person that this one's lines reach.
@@ -243,6 +254,13 @@ fn Chart.add_openings(edit self, drawing: Drawing, captions: [Caption]) {
 // `reservation_label` the one with the reservation.
 data Reading { link: Link, terms: Terms, amount_label: Size?, reservation_label: Size? }
 
+// Whoever gives to themselves keeps everything, whatever they reserve.
+fn Reading.reservation(self) -> Reservation? {
+  if @link.giver == @link.recipient { return none }
+  amount = try @terms.reservation
+  Reservation { share: try amount.share(), estate: amount.estate }
+}
+
 fn Chart.add_lines(edit self, drawing: Drawing) {
   proved require @transfers.is_empty() and @incomplete.is_empty()
   claim @mentions == old @mentions
@@ -271,6 +289,7 @@ fn Chart.add_lines(edit self, drawing: Drawing) {
   }
 
   labels = drawing.labels.map(label => wording.read_label(label))
+  @names_estate = labels.any(terms => terms.names_estate())
   readings = drawing.routes.map(route => @read_route(route, drawing, labels))
   reaches = find_reaches(readings)
   for at, reading in readings {
@@ -300,9 +319,14 @@ fn Chart.add_lines(edit self, drawing: Drawing) {
 
     lacks = lacks_of(reading, reaches)
     if lacks.is_empty() and terms.date is some(date) and terms.amount?.share() is some(share) {
-      // Whoever gives to themselves keeps everything, whatever they reserve.
-      reservation = if link.giver == link.recipient { none } else { terms.reservation?.share() }
-      @transfers.push(Transfer { link, date, share, reservation, notes: terms.notes })
+      @transfers.push(Transfer {
+        link,
+        date,
+        share,
+        estate: terms.amount?.estate,
+        reservation: reading.reservation(),
+        notes: terms.notes,
+      })
     } else {
       @incomplete.push(Incomplete { link, lacks })
     }
@@ -428,15 +452,15 @@ fn lacks_of(reading: Reading, reaches: Map<Size, Reach>) -> List<Lack> {
     lacks.push(:remainder)
   }
 
-  if terms.has_estate_note { lacks.push(:estate) }
+  if terms.has_estate_note and terms.amount?.estate is none { lacks.push(:estate) }
   lacks
 }
 
 // Out of less than everything, what's reserved could come from the part that passes or from the
 // part that stays.
 fn can_reserve(kept: Amount, given: Amount?) -> Bool {
-  kept.of is not none
-    and given is some(amount)
-    and amount.of is not none
-    and amount.fraction.is_one()
+  amount = given else return false
+  is_all = amount.of is not none and amount.fraction.is_one()
+  is_moved = kept.estate is none or estate.covers(amount.estate, kept.estate)
+  is_all and is_moved and kept.of is not none
 }

@@ -5,8 +5,8 @@ fn summary(rows: [Str]) -> Text {
   chart = read_chart(rows.join("\n")) catch mistake { return "{mistake.place}: {mistake.message}" }
   openings = chart.openings.map(opening => "{chart.people[opening.person].name} {opening.fraction}")
   transfers = chart.transfers.map(transfer => {
-    kept = transfer.reservation.map(share => " keeps {describe(share)}") else ""
-    "{chart.ends(transfer.link)} {transfer.date} {describe(transfer.share)}{kept}"
+    kept = transfer.reservation.map(it => " keeps {describe(it.share, it.estate)}") else ""
+    "{chart.ends(transfer.link)} {transfer.date} {describe(transfer.share, transfer.estate)}{kept}"
   })
 
   incomplete = chart.incomplete.map(line => {
@@ -16,7 +16,9 @@ fn summary(rows: [Str]) -> Text {
   (openings + transfers + incomplete).join("; ")
 }
 
-fn describe(share: Share) -> Text { "{share.fraction} {share.of.name}" }
+fn describe(share: Share, named: Estate?) -> Text {
+  estate.heading("{share.fraction} {share.of.name}", named)
+}
 
 fn Chart.ends(self, link: Link) -> Text {
   "{@people[link.giver].name}>{@people[link.recipient].name}"
@@ -291,6 +293,23 @@ test reserving {
   "deed", "1/2 of share"          => "lacks share remainder"
   "all, less a way", "1/2"        => "lacks reservation"
   "all, less a way", "all"        => "lacks reservation"
+}
+
+test "a reservation can name only an estate that its line moves" {
+  expect reserving("all", "all in surface") == "1921 1 holding keeps 1 holding (surface)"
+  expect reserving("all in surface", "all") == "1921 1 holding (surface) keeps 1 holding"
+  expect reserving("all in surface", "all in surface")
+    == "1921 1 holding (surface) keeps 1 holding (surface)"
+  expect reserving("all in surface", "all in minerals") == "lacks remainder"
+  expect reserving("all", "1/2 in minerals") == "lacks remainder"
+}
+
+test "only a line's own share lets a note about surface or minerals through" {
+  expect one_line("1921 mineral deed, all in minerals") == "A 1; A>B 1921 1 holding (minerals)"
+  expect reserving("all", "all in minerals (p. 9)") == "1921 1 holding keeps 1 holding (minerals)"
+  expect reserving("all", "all in minerals, surface deed") == "lacks estate"
+  expect fork("1921 mineral deed", "all in minerals", "all")
+    == "A 1; A>B 1921 1 holding (minerals); A>C lacks estate"
 }
 
 test "a reservation can be on only one line to someone else" {

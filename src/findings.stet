@@ -1,11 +1,13 @@
-// Applies a chart's transfers in order.
+// Applies a chart's transfers in order, to each estate.
 import time { Date }
 import ./chart { Chart, Transfer }
+import ./estate { Estate }
 import ./schedule { Act, Doubt }
 import ./title { Title }
 
 // `acts` are in the order they're tried, and a doubt's acts are positions in it. `future` has the
-// transfers that are dated after today. A title has a step for each act.
+// transfers that are dated after today. A title has a step for each act. There's one for the
+// surface and one for the minerals, or a single one for both if the chart names neither.
 pub data Findings {
   chart: Frozen<Chart>,
   acts: List<Act>,
@@ -44,9 +46,17 @@ pub fn examine(take drawn: Chart, today: Date) -> Findings {
   acts = schedule.acts_in_order(drawn, past)
   future = drawn.transfers.filter(transfer => transfer.date.first > today)
   doubts = schedule.find_doubts(drawn, acts)
-  whole_chart = Frozen.of(drawn)
-  var only = Title(whole_chart)
-  for act in acts { only.add_step(act) }
+  frozen = Frozen.of(drawn)
+  titles = trace_titles(frozen, acts)
+  Findings { chart: frozen, acts, doubts, future, titles }
+}
 
-  Findings { chart: whole_chart, acts, doubts, future, titles: [only] }
+fn trace_titles(drawn: Frozen<Chart>, acts: [Act]) -> List<Title> {
+  estates: List<Estate?> = if drawn.names_estate { [:surface, :minerals] } else { [none] }
+  var titles = estates.map(which => Title(drawn, which))
+  for act in acts {
+    for edit each in titles { each.add_step(act) }
+  }
+
+  titles
 }

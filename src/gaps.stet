@@ -1,5 +1,6 @@
 // Everything that an examiner still has to clear up, in words.
 import ./chart { Incomplete, Lack, Link, Transfer }
+import ./estate { Estate }
 import ./findings { Findings }
 import ./mistake { Place }
 import ./schedule { Act, Doubt }
@@ -15,7 +16,8 @@ pub table Kind | heading: Str {
   unexplained  | "Unexplained share"
 }
 
-pub data Gap { kind: Kind, place: Place, detail: Text }
+// `estate` is none for a gap that's listed once.
+pub data Gap { kind: Kind, estate: Estate? = none, place: Place, detail: Text }
 
 spec fn lists(gaps: [Gap], kind: Kind, place: Place) -> Bool {
   any gap in gaps { gap.kind == kind and gap.place == place }
@@ -42,7 +44,7 @@ spec fn lists_refusals(gaps: [Gap], steps: [Step]) -> Bool {
   }
 }
 
-// Returns the gaps in reading order.
+// Returns the gaps in reading order. The sort keeps the surface's before the minerals'.
 pub fn find_gaps(found: Findings) -> List<Gap> {
   // Whatever wasn't applied is listed, at its place.
   claim every each in found.titles { lists_refusals(result, each.steps) }
@@ -74,7 +76,7 @@ fn place_of(act: Act) -> Place { act.transfers[0].link.place }
 fn refusals(found: Title) -> List<Gap> {
   claim lists_refusals(result, found.steps)
 
-  found.steps.filter(step => not step.is_applied).map(step => refusal(found, step))
+  found.steps.filter(step => step.is_refused()).map(step => refusal(found, step))
 }
 
 fn refusal(found: Title, step: Step) -> Gap {
@@ -86,13 +88,13 @@ fn refusal(found: Title, step: Step) -> Gap {
   if step.held.is_zero() {
     recipients = act.transfers.map(transfer => found.name(transfer.link.recipient)).join(" and ")
     detail = "{opening} gives to {recipients}, but holds nothing then. Not applied."
-    return Gap { kind: :no_title, place, detail }
+    return Gap { kind: :no_title, estate: found.estate, place, detail }
   }
 
   ending = "but holds only {step.held}. Not applied."
   if step.kept is some(kept) {
     detail = "{opening} reserves {kept} of the whole, {ending}"
-    return Gap { kind: :overdrawn, place, detail }
+    return Gap { kind: :overdrawn, estate: found.estate, place, detail }
   }
 
   var gifts = List<Text>()
@@ -102,7 +104,7 @@ fn refusal(found: Title, step: Step) -> Gap {
 
   together = if gifts.size > 1 { ", which is {step.total} in all" } else { "" }
   detail = "{opening} gives {gifts.join(" and ")}{together}, {ending}"
-  Gap { kind: :overdrawn, place, detail }
+  Gap { kind: :overdrawn, estate: found.estate, place, detail }
 }
 
 table complaint(lack: Lack) -> Str {
@@ -171,5 +173,5 @@ fn unexplained_share(found: Title, holding: Holding) -> Gap {
     :living => panic("a living person's share is never unexplained")
   }
 
-  Gap { kind: :unexplained, place: person.place, detail }
+  Gap { kind: :unexplained, estate: found.estate, place: person.place, detail }
 }

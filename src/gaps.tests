@@ -4,7 +4,8 @@ import ./findings
 
 fn gaps_in(rows: [Str]) -> List<Text> {
   found = findings.examine(chart.read_chart(rows.join("\n")), Date { year: 2027, month: 1, day: 8 })
-  find_gaps(found).map(gap => "{gap.place} {gap.kind.name}: {gap.detail}")
+  find_gaps(found)
+    .map(gap => "{gap.place} {estate.heading(gap.kind.name, gap.estate)}: {gap.detail}")
 }
 
 test "a complete chart has no gaps" {
@@ -137,4 +138,41 @@ test "what's reserved on one branch doesn't make room for another" {
 test "a reservation by someone who holds nothing is a break" {
   expect gaps_in(["[A]", "[B]", " | 1921, all, reserving all", "[C]"])
     == ["3:4 no_title: 1921: B gives to C, but holds nothing then. Not applied."]
+}
+
+test "a refused fork has only that estate's branches, and is at the first of them" {
+  expect gaps_in([
+    "[A]",
+    " | 1921",
+    " +-----------------+------------------+",
+    " | all in surface  | all in minerals  | half of share in minerals",
+    "[B]               [C]                [D]",
+  ])
+    == [
+      "4:22 overdrawn (minerals): 1921: A gives 1 of the whole to C and 1/2 of the whole to D, "
+        + "which is 3/2 in all, but holds only 1. Not applied.",
+    ]
+}
+
+test "only a refusal or an unexplained share is listed for each estate" {
+  expect gaps_in([
+    "[A, holds 1/2, died]  [E]",
+    " | 1921, whole",
+    "[B]",
+    " | 2999, all in surface",
+    "[C]",
+    " | all",
+    "[D]",
+  ]).map(gap => Text(gap.cut_text(": ").0))
+    == [
+      "1:1 unexplained (surface)",
+      "1:1 unexplained (surface)",
+      "1:1 unexplained (minerals)",
+      "1:1 unexplained (minerals)",
+      "1:23 unconnected",
+      "2:4 overdrawn (surface)",
+      "2:4 overdrawn (minerals)",
+      "4:4 future",
+      "6:4 incomplete",
+    ]
 }

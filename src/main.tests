@@ -572,6 +572,150 @@ test "a note about minerals, or a reservation that can't be worked out, stops it
   })
 }
 
+test "reserving all of the minerals is a transfer of 0" with scenarios {
+  with_tool(() => {
+    drawing = """
+      [Ada, died 1950]
+       | 1921, all, reserving all in the Minerals
+      [Ben]
+       | 1930, 1/4 of whole
+      [Cora]
+       | 1940, 1/2 of share in minerals
+      [Dan]
+      """
+    stdout = """
+      Present owners (surface)
+        Ben      3/4
+        Cora     1/4
+        (total)  1
+
+      Present owners (minerals)
+        (unexplained)  1
+        (total)        1
+
+      Gaps
+        Unexplained share (minerals), at 1:1
+          Ada has died, and nothing applied passes on 1 of the whole. No heir is assumed.
+        Break in the chain (minerals), at 4:4
+          1930: Ben gives to Cora, but holds nothing then. Not applied.
+        Break in the chain (minerals), at 6:4
+          1940: Cora gives to Dan, but holds nothing then. Not applied.
+
+      Chain behind the 3/4 of Ben (surface)
+        start  Ada          1    first owner            at 1:1
+        1921   Ada -> Ben   1    all of a holding of 1  at 2:4
+        1930   Ben -> Cora  1/4  1/4 of the whole       at 4:4
+
+      Chain behind the 1/4 of Cora (surface)
+        start  Ada          1    first owner            at 1:1
+        1921   Ada -> Ben   1    all of a holding of 1  at 2:4
+        1930   Ben -> Cora  1/4  1/4 of the whole       at 4:4
+
+      Chain behind the unexplained 1 left with Ada (minerals)
+        start  Ada         1  first owner                                      at 1:1
+        1921   Ada -> Ben  0  all of a holding of 1, reserving 1 of the whole  at 2:4
+
+      """
+    expect run_command("", input: drawing) == CommandResult { exit_code: 1, stdout }
+  })
+}
+
+test "a reservation of too much is flagged in just its own estate" with scenarios {
+  with_tool(() => {
+    drawing = """
+      [Ben, holds 1/2]
+       | 1925, all, reserving 3/4 of whole in minerals
+      [Cora]
+      """
+    stdout = """
+      Present owners (surface)
+        Cora           1/2
+        (unexplained)  1/2
+        (total)        1
+
+      Present owners (minerals)
+        Ben            1/2
+        (unexplained)  1/2
+        (total)        1
+
+      Gaps
+        Unexplained share (surface), at 1:1
+          No first owner is shown for 1/2 of the whole.
+        Unexplained share (minerals), at 1:1
+          No first owner is shown for 1/2 of the whole.
+        More than the giver holds (minerals), at 2:4
+          1925: Ben reserves 3/4 of the whole, but holds only 1/2. Not applied.
+
+      Chain behind the 1/2 of Cora (surface)
+        start  Ben          1/2  first owner              at 1:1
+        1925   Ben -> Cora  1/2  all of a holding of 1/2  at 2:4
+
+      Chain behind the 1/2 of Ben (minerals)
+        start  Ben  1/2  first owner  at 1:1
+
+      """
+    expect run_command("", input: drawing) == CommandResult { exit_code: 1, stdout }
+  })
+}
+
+test "each estate of a fork is judged by itself" with scenarios {
+  with_tool(() => {
+    drawing = """
+      [Ada]
+       | 1921 will
+       +------------------------+
+       | all in surface         | 1/2 of share in minerals each
+      [Ben]               +-----+-----+
+                          |           |
+                       [Cora]       [Dan]
+      """
+    stdout = """
+      Present owners (surface)
+        Ben      1
+        (total)  1
+
+      Present owners (minerals)
+        Cora     1/2
+        Dan      1/2
+        (total)  1
+
+      No gaps
+
+      Chain behind the 1 of Ben (surface)
+        start  Ada         1  first owner            at 1:1
+        1921   Ada -> Ben  1  all of a holding of 1  at 4:4, will
+
+      Chain behind the 1/2 of Cora (minerals)
+        start  Ada          1    first owner            at 1:1
+        1921   Ada -> Cora  1/2  1/2 of a holding of 1  at 4:29, will
+
+      Chain behind the 1/2 of Dan (minerals)
+        start  Ada         1    first owner            at 1:1
+        1921   Ada -> Dan  1/2  1/2 of a holding of 1  at 4:29, will
+
+      """
+    expect run_command("", input: drawing) == CommandResult { stdout }
+  })
+}
+
+test "two reservations on one line are refused" with scenarios {
+  with_tool(() => {
+    label = "1921, all, reserving half of share in surface, reserving all in minerals"
+    expect run_command("", input: "[Ada]\n | {label}\n[Ben]\n")
+      == refused("2:4: this label has two reservations\n   | {label}\n     ^")
+  })
+}
+
+test "an estate that's named on any line gets the report both" with scenarios {
+  with_tool(() => {
+    label = each("all in surface", "1/2 in minerals", "reserving half in minerals")
+    drawing = "[Ada]\n | {label}\n[{each("Ada", "Ben")}]"
+    owners = "  Ada      1\n  (total)  1\n\n"
+    expect run_command("", input: drawing).stdout
+      .starts_with("Present owners (surface)\n{owners}Present owners (minerals)\n{owners}")
+  })
+}
+
 test "a chart's control characters don't reach the terminal" with scenarios {
   with_tool(() => {
     ran = run_command("", input: "[A\u{1b}[31m]")

@@ -4,6 +4,7 @@ import io
 import unicode
 import ./chain
 import ./chart
+import ./estate
 import ./findings { Findings }
 import ./fraction
 import ./gaps { Gap }
@@ -26,7 +27,8 @@ fn write_chains(found: Title, add: fn([u8]) fails io.Error) {
 }
 
 fn owners_section(found: Title) -> Text {
-  "Present owners\n{indented_table(owner_rows(found) + total_rows(found))}"
+  heading = estate.heading("Present owners", found.estate)
+  "{heading}\n{indented_table(owner_rows(found) + total_rows(found))}"
 }
 
 // Whether the row has the name, and the fraction of the property that the ledger's units come to.
@@ -93,7 +95,7 @@ fn gaps_section(all_gaps: [Gap]) -> Text {
   if all_gaps.is_empty() { return "No gaps\n" }
   var text = "Gaps\n"
   for gap in all_gaps {
-    text.add("  {gap.kind.heading}, at {gap.place}\n    {gap.detail}\n")
+    text.add("  {estate.heading(gap.kind.heading, gap.estate)}, at {gap.place}\n    {gap.detail}\n")
   }
 
   text
@@ -122,7 +124,7 @@ fn chain_section(found: Title, holding: Holding, rows: [List<List<Text>>]) -> Te
     "Chain behind the unexplained {share} left with {person.name}"
   }
 
-  "{heading}\n{indented_table(shown)}"
+  "{estate.heading(heading, found.estate)}\n{indented_table(shown)}"
 }
 
 // Each row has a date, the parties, the part of the whole that passed, and how the chart put it.

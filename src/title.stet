@@ -1,12 +1,14 @@
-// Who holds what, with a record of what each transfer did.
+// Who holds one estate, with a record of what each transfer did to it.
 import big { Nat }
 import ./chart { Chart }
+import ./estate { Estate }
 import ./fraction { Fraction }
 import ./ledger { Gift, Ledger, Share }
 import ./mistake { Mistake }
 import ./schedule { Act }
 
-// What came of an act. `amounts` has one for each of its transfers, and `total` is their sum.
+// What came of an act in one estate. It has only the transfers that were tried there, which may be
+// none. `amounts` has one for each of its transfers, and `total` is their sum.
 // `kept` is what the giver reserves, and is none if they give more than they hold even without it.
 // All of those and `held`, the giver's share beforehand, are fractions of the whole.
 pub data Step {
@@ -18,6 +20,8 @@ pub data Step {
   kept: Fraction? = none,
   leaves_nothing: Bool,
 }
+
+pub fn Step.is_refused(self) -> Bool { not @is_applied and not @act.transfers.is_empty() }
 
 // The numerator of what the first `count` of the step's transfers give to a person.
 pub spec fn Step.given_to(self, person: Int, count: Int) -> Int {
@@ -67,6 +71,7 @@ spec fn Step.moves(self, before: Ledger, after: Ledger) -> Bool {
 // `history` has the ledger before each step, and then after the last.
 pub type Title {
   pub readonly chart: Frozen<Chart>,
+  pub readonly estate: Estate?,
   pub readonly ledger: Ledger,
   pub readonly steps: List<Step>,
   pub readonly history: ProofOnly<List<Ledger>>,
@@ -99,17 +104,18 @@ spec fn is_history(history: [Ledger], steps: [Step], last: Ledger) -> Bool {
     and every at, step in steps { step.leads(history[at], history[at + 1]) }
 }
 
-pub fn Title.new(take drawn: Frozen<Chart>) -> Title {
+pub fn Title.new(take drawn: Frozen<Chart>, which: Estate?) -> Title {
   proved require drawn.has_distinct_openings()
 
   book = open_ledger(drawn.value)
-  Title { chart: drawn, history: proof_only([book]), ledger: book, steps: [] }
+  Title { chart: drawn, estate: which, history: proof_only([book]), ledger: book, steps: [] }
 }
 
-pub fn Title.add_step(edit self, take act: Act) {
+pub fn Title.add_step(edit self, act: Act) {
   proved require act.is_one_event()
 
-  @steps.push(apply(edit @ledger, act))
+  transfers = act.transfers.filter(transfer => estate.covers(transfer.estate, @estate))
+  @steps.push(apply(edit @ledger, Act { ..act, transfers }, @estate))
   @history = proof_only(@history + [@ledger])
 }
 
@@ -151,10 +157,10 @@ proof fn receives_one_gift(gifts: [Gift], amounts: [Nat], at: Int, count: Int) {
 
 // Only a line that gives everything has a reservation. So beside any other line it gives too much,
 // and that's judged before anything is reserved.
-fn apply(edit book: Ledger, take act: Act) -> Step {
+fn apply(edit book: Ledger, take act: Act, which: Estate?) -> Step {
   held = book.holding(act.giver)
   if act.transfers is [transfer]
-      and transfer.reservation is some(reserved)
+      and transfer.reserved_in(which) is some(reserved)
       and (if transfer.share.of is :whole { held.is_one() } else { not held.is_zero() }) {
     return apply_reservation(edit book, act, reserved)
   }

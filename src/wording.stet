@@ -2,6 +2,7 @@
 // commas between them. A part is understood whole or not at all, so that "excepting 1/4 of whole"
 // can't pass for a transfer of 1/4.
 import unicode
+import ./estate { Estate }
 import ./fraction { Fraction }
 import ./ledger { Basis, Share }
 import ./mistake { Mistake }
@@ -9,7 +10,7 @@ import ./page { Phrase }
 import ./period { Period }
 
 // A share as it's written. `of` is none if it doesn't say what it's a fraction of.
-pub data Amount { fraction: Fraction, of: Basis?, is_each: Bool = false }
+pub data Amount { fraction: Fraction, of: Basis?, estate: Estate? = none, is_each: Bool = false }
 
 pub fn Amount.share(self) -> Share? { Share { fraction: @fraction, of: try @of } }
 
@@ -22,6 +23,10 @@ pub data Terms {
   notes: List<Text> = [],
   keeps_back: Bool = false,
   has_estate_note: Bool = false,
+}
+
+pub fn Terms.names_estate(self) -> Bool {
+  @amount?.estate is not none or @reservation?.estate is not none
 }
 
 pub fn read_label(label: Phrase) -> Terms {
@@ -250,7 +255,8 @@ fn letter_runs(text: Str) -> List<Text> {
 fn read_holding(words: [Text]) -> Fraction? {
   if words.size == 1 and unicode.lower(words[0]) == "all" { return Fraction(1, 1) }
   amount = try read_amount(words)
-  if amount.of == :holding or amount.is_each { none } else { amount.fraction }
+  if amount.of == :holding or amount.estate is not none or amount.is_each { return none }
+  amount.fraction
 }
 
 // `words` are those outside parentheses, and `aside` is the rest.
@@ -303,12 +309,13 @@ fn read_reservation(words: [Text]) -> Amount? {
 }
 
 fn read_amount(written: [Text]) -> Amount? {
-  lowered = plainly(written)
+  (lowered, estate) = cut_estate(plainly(written))
   var words = lowered.filter(word => not filler_words.has(word))
   is_each = words.last() == "each"
   if is_each { _ = words.pop() }
   var amount = try read_bare_amount(words.join(" "))
   amount.is_each = is_each
+  amount.estate = estate
 
   // "Her whole property" may be just what she holds, though "her half of the whole" is clear.
   basis_words = lowered[(lowered.find("of") else 0)..]
@@ -316,7 +323,18 @@ fn read_amount(written: [Text]) -> Amount? {
   amount
 }
 
-// Reads a share that has no filler words, and no "each".
+// Takes out an estate that ends the words, as in "all in the minerals", or that only "each"
+// follows.
+fn cut_estate(take words: List<Text>) -> (List<Text>, Estate?) {
+  at = words.find("in") else return (words, none)
+  ending = words[at + 1..].join(" ")
+  named = Estate.from_name(ending.trim_prefix("the ").trim_suffix(" each"))
+  if named is none or words[..at].has("each") { return (words, none) }
+  words.remove_range(at, if words.last() == "each" { words.size - 1 } else { words.size })
+  (words, named)
+}
+
+// Reads a share that has no filler words, no estate and no "each".
 fn read_bare_amount(text: Str) -> Amount? {
   if text == "all" { return Amount { fraction: Fraction(1, 1), of: :holding } }
   if read_basis(text) == :whole { return Amount { fraction: Fraction(1, 1), of: :whole } }

@@ -3,7 +3,8 @@ import ./mistake { Place }
 fn phrase(text: Str) -> Phrase { Phrase { text, place: Place { line: 1, column: 1 }, end: 1 } }
 
 fn describe(amount: Amount) -> Text {
-  "{amount.fraction} {amount.of?.name else "?"}{if amount.is_each { " each" } else { "" }}"
+  named = amount.estate.map(which => " {which.name}") else ""
+  "{amount.fraction} {amount.of?.name else "?"}{named}{if amount.is_each { " each" } else { "" }}"
 }
 
 // Describes a label's date, share and notes, or gives the start of the message that refuses it.
@@ -44,6 +45,41 @@ test label {
   "1/0 of share"                        => "\"1/0 of share\" isn't a date"
   "0/2 of share"                        => "\"0/2 of share\" isn't a date"
   "1 1/2 of share"                      => "\"1 1/2 of share\" isn't a date"
+}
+
+test "a share can end with an estate, before any each" (is_upper: Bool) {
+  name = each("surface", "minerals")
+  suffix = each("", " each")
+  for (wording, meaning) in [
+    ("all", "1 holding"),
+    ("the whole property", "1 whole"),
+    ("her half of the whole", "1/2 whole"),
+    ("half of her whole", "1/2 ?"),
+    ("25%", "1/4 ?"),
+  ] {
+    for article in ["", "the "] {
+      text = "{wording} in {article}{name}{suffix}"
+      typed = if is_upper { text.upper_ascii() } else { text }
+      expect label(typed) == "-; {meaning} {name}{suffix}; "
+      expect reserved("reserving {typed}") == "{meaning} {name}{suffix}; false; -; -; "
+    }
+  }
+}
+
+test "anything else about an estate is a note" {
+  text = each(
+    "in minerals",
+    "all in",
+    "all minerals",
+    "all in mineral",
+    "all in her minerals",
+    "all each in minerals",
+    "all in minerals each each",
+    "all in surface and minerals",
+    "all in surface in minerals",
+    "all in minerals of the whole",
+  )
+  expect label(text) == "-; -; {text}"
 }
 
 // Describes a label's reservation and whether a note may keep something back, and then the rest.
@@ -132,6 +168,11 @@ test caption {
   "Ada Holdsworth"                => "Ada Holdsworth; -; false"
   "Ben, dec'd"                    => "Ben, dec'd; -; false"
   "the late Ben"                  => "the late Ben; -; false"
+}
+
+test "a first owner's holding can't name an estate" {
+  expect caption("Ada, holds {each("1/2", "all", "1/2 of whole")} in {each("surface", "minerals")}")
+    == "\"holds\" needs a fraction of the whole, such as 1/2"
 }
 
 type Keyword = died | deceased | holds
