@@ -40,6 +40,11 @@ pub fn Transfer.reserved_in(self, which: Estate?) -> Share? {
   if estate.covers(reservation.estate, which) { reservation.share } else { none }
 }
 
+// A line that's only of whatever its giver has asks for nothing in an estate that they don't hold.
+pub fn Transfer.can_pass_over(self, which: Estate?) -> Bool {
+  @share.of is :holding and @estate is none and @reservation?.estate != which
+}
+
 pub type Lack = date | share | basis | division | reservation | remainder | estate
 
 // A line that can't be applied without a guess. It lacks a reservation if a note may keep something

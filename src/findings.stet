@@ -55,7 +55,8 @@ fn trace_titles(drawn: Frozen<Chart>, acts: [Act]) -> List<Title> {
   estates: List<Estate?> = if drawn.names_estate { [:surface, :minerals] } else { [none] }
   var titles = estates.map(which => Title(drawn, which))
   for act in acts {
-    for edit each in titles { each.add_step(act) }
+    holds_either = titles.any(each => each.is_held_by(act.giver))
+    for edit each in titles { each.add_step(act, holds_either) }
   }
 
   titles

@@ -176,3 +176,34 @@ test "only a refusal or an unexplained share is listed for each estate" {
       "6:4 incomplete",
     ]
 }
+
+// B has been given only the surface, or only the minerals, and one line leaves B.
+fn after_only(held: Str, label: Str) -> Text {
+  gaps = gaps_in(["[A]", " | 1921, all in {held}", "[B]", " | {label}", "[C]"])
+  gaps.map(gap => Text(gap.cut_text(": ").0)).join(", ")
+}
+
+test after_only {
+  "surface", "1930, all"                            => ""
+  "minerals", "1930, half of share"                 => ""
+  "surface", "1930, 1/4 of whole in surface"        => ""
+  "surface", "1930, all, reserving 1/4 of whole"    => ""
+  "surface", "1930, all, reserving all in surface"  => ""
+  "surface", "1930, 1/4 of whole"                   => "4:4 no_title (minerals)"
+  "minerals", "1930, all in surface"                => "4:4 no_title (surface)"
+  "surface", "1930, all, reserving all in minerals" => "4:4 no_title (minerals)"
+  "surface", "1930, 3/2 of share"                   => "4:4 overdrawn (surface)"
+  "surface", "1920, all"                            => "4:4 no_title (surface), 4:4 no_title (minerals)"
+}
+
+test "a branch that passes over an estate is left out of its fork's break there" {
+  expect gaps_in([
+    "[A]",
+    " | 1921, all in surface",
+    "[B]",
+    " | 1930",
+    " +----------------+",
+    " | half of share  | 1/4 of whole",
+    "[C]              [D]",
+  ]) == ["6:21 no_title (minerals): 1930: B gives to D, but holds nothing then. Not applied."]
+}

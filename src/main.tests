@@ -716,6 +716,118 @@ test "an estate that's named on any line gets the report both" with scenarios {
   })
 }
 
+test "a farm is followed on after its minerals are reserved" with scenarios {
+  with_tool(() => {
+    drawing = """
+      [Amos]
+       | 1919 deed, all
+       | reserving 1/2 of share in minerals
+      [Carl, died 1958]
+       |
+       +------------------+
+       |                  | 1931 mineral deed
+       |                  | 1/4 of whole in the minerals
+      [Carl]           [Plains Oil]
+       | 1959 will
+       +------------------+
+       | 1/2 of share     | 1/2 of share
+      [Dora]            [Emil]
+       | 1974 deed, all   | 1980 deed, all in surface
+       +--------+---------+
+                |
+              [Fay]
+      """
+    stdout = """
+      Present owners (surface)
+        Fay      1
+        (total)  1
+
+      Present owners (minerals)
+        Amos        1/2
+        Plains Oil  1/4
+        Emil        1/8
+        Fay         1/8
+        (total)     1
+
+      No gaps
+
+      Chain behind the 1 of Fay (surface)
+        start  Amos          1    first owner              at 1:1
+        1919   Amos -> Carl  1    all of a holding of 1    at 2:4, deed
+        1959   Carl -> Dora  1/2  1/2 of a holding of 1    at 12:4, will
+        1959   Carl -> Emil  1/2  1/2 of a holding of 1    at 12:23, will
+        1974   Dora -> Fay   1/2  all of a holding of 1/2  at 14:4, deed
+        1980   Emil -> Fay   1/2  all of a holding of 1/2  at 14:23, deed
+
+      Chain behind the 1/2 of Amos (minerals)
+        start  Amos          1    first owner                                        at 1:1
+        1919   Amos -> Carl  1/2  all of a holding of 1, reserving 1/2 of the whole  at 2:4, deed
+
+      Chain behind the 1/4 of Plains Oil (minerals)
+        start  Amos                1    first owner                                        at 1:1
+        1919   Amos -> Carl        1/2  all of a holding of 1, reserving 1/2 of the whole  at 2:4, deed
+        1931   Carl -> Plains Oil  1/4  1/4 of the whole                                   at 8:23, mineral deed
+
+      Chain behind the 1/8 of Emil (minerals)
+        start  Amos          1    first owner                                        at 1:1
+        1919   Amos -> Carl  1/2  all of a holding of 1, reserving 1/2 of the whole  at 2:4, deed
+        1959   Carl -> Emil  1/8  1/2 of a holding of 1/4                            at 12:23, will
+
+      Chain behind the 1/8 of Fay (minerals)
+        start  Amos          1    first owner                                        at 1:1
+        1919   Amos -> Carl  1/2  all of a holding of 1, reserving 1/2 of the whole  at 2:4, deed
+        1959   Carl -> Dora  1/8  1/2 of a holding of 1/4                            at 12:4, will
+        1974   Dora -> Fay   1/8  all of a holding of 1/8                            at 14:4, deed
+
+      """
+    expect run_command("", input: drawing) == CommandResult { stdout }
+  })
+}
+
+test "an owner of half the minerals can't give the whole and reserve half" with scenarios {
+  with_tool(() => {
+    drawing = """
+      [Ada]
+       | 1921, all, reserving 1/2 of whole in minerals
+      [Ben]
+       | 1930, whole, reserving 1/2 of whole in minerals
+      [Cora]
+       | 1940, all
+      [Dan]
+      """
+    stdout = """
+      Present owners (surface)
+        Dan      1
+        (total)  1
+
+      Present owners (minerals)
+        Ada      1/2
+        Ben      1/2
+        (total)  1
+
+      Gaps
+        More than the giver holds (minerals), at 4:4
+          1930: Ben gives 1 of the whole to Cora, but holds only 1/2. Not applied.
+
+      Chain behind the 1 of Dan (surface)
+        start  Ada          1  first owner            at 1:1
+        1921   Ada -> Ben   1  all of a holding of 1  at 2:4
+        1930   Ben -> Cora  1  all of the whole       at 4:4
+        1940   Cora -> Dan  1  all of a holding of 1  at 6:4
+
+      Chain behind the 1/2 of Ada (minerals)
+        start  Ada         1    first owner                                        at 1:1
+        1921   Ada -> Ben  1/2  all of a holding of 1, reserving 1/2 of the whole  at 2:4
+
+      Chain behind the 1/2 of Ben (minerals)
+        start  Ada         1    first owner                                        at 1:1
+        1921   Ada -> Ben  1/2  all of a holding of 1, reserving 1/2 of the whole  at 2:4
+
+      """
+    expect run_command("", input: drawing) == CommandResult { exit_code: 1, stdout }
+  })
+}
+
 test "a chart's control characters don't reach the terminal" with scenarios {
   with_tool(() => {
     ran = run_command("", input: "[A\u{1b}[31m]")

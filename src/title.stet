@@ -111,10 +111,18 @@ pub fn Title.new(take drawn: Frozen<Chart>, which: Estate?) -> Title {
   Title { chart: drawn, estate: which, history: proof_only([book]), ledger: book, steps: [] }
 }
 
-pub fn Title.add_step(edit self, act: Act) {
+pub fn Title.is_held_by(self, person: Size) -> Bool { not @ledger.units[person].is_zero() }
+
+// `holds_either` says whether the giver held any of either estate before the act.
+pub fn Title.add_step(edit self, act: Act, holds_either: Bool) {
   proved require act.is_one_event()
 
-  transfers = act.transfers.filter(transfer => estate.covers(transfer.estate, @estate))
+  holds_only_other = holds_either and not @is_held_by(act.giver)
+  transfers = act.transfers.filter(transfer => {
+    estate.covers(transfer.estate, @estate)
+      and not (holds_only_other and transfer.can_pass_over(@estate))
+  })
+
   @steps.push(apply(edit @ledger, Act { ..act, transfers }, @estate))
   @history = proof_only(@history + [@ledger])
 }
