@@ -118,10 +118,12 @@ fn down_the_left(rows: [Text], opposite: Str) -> List<Text> {
   drawing + ["[B]".pad_start(63)]
 }
 
-// Returns the date and share of each transfer, and none if the chart is refused.
-fn transferred(drawing: [Text]) -> List<(Period, Share)> {
+// Returns the terms of each transfer, and none if the chart is refused.
+fn transferred(drawing: [Text]) -> List<(Period, Share, Estate?, Reservation?)> {
   chart = read_chart(drawing.join("\n")) catch _ { return [] }
-  chart.transfers.map(transfer => (transfer.date, transfer.share))
+  chart.transfers.map(
+    transfer => (transfer.date, transfer.share, transfer.estate, transfer.reservation)
+  )
 }
 
 // Starts a new row after each space or hyphen whose bit is set in `breaks`.
@@ -161,6 +163,9 @@ test "breaking a share across rows never makes it another share" (breaks: u16, i
     " of the north field",
     " of (see p.9) the whole",
     " of the whole less the mill",
+    " in minerals",
+    " of the whole in the surface",
+    " of share in surface and minerals",
   ] {
     text = "{lead}{quantity}{base}"
     expect_wrapping_is_harmless(
@@ -168,6 +173,15 @@ test "breaking a share across rows never makes it another share" (breaks: u16, i
       "1921",
       Int(breaks),
     )
+  }
+}
+
+test "breaking a reservation across rows never makes it another" (breaks: u16) {
+  given = each("all", "all in surface", "the whole in minerals")
+  for kept in ["all", "half of share", "1/4 of the whole", "half of her whole", "all of the mill"] {
+    for named in ["", " in minerals", " in the surface", " in minerals and the surface"] {
+      expect_wrapping_is_harmless("reserving {kept}{named}", "1921, {given}", Int(breaks))
+    }
   }
 }
 
@@ -342,6 +356,15 @@ test "a reservation can have a row to itself, but can't run over two" {
   expect two_rows("all, reserving", "1/2 of share") == runs_over
   expect two_rows("all, reserving all", "of the north field") == runs_over
   expect two_rows("all, reserving 1/2 of whole", "interest") == runs_over
+}
+
+test "an estate on the row below its share is never passed over" {
+  expect two_rows("all", "in minerals") == "lacks estate"
+  expect two_rows("all, reserving all", "in minerals") == "lacks estate"
+  expect two_rows("all in surface, reserving all", "in the minerals") == runs_over
+  expect two_rows("all in surface, reserving all", "in the") == runs_over
+  expect two_rows("all in surface", "and minerals") == runs_over
+  expect two_rows("all in minerals", "mineral deed") == "1921 1 holding (minerals)"
 }
 
 test "each ? is someone else" {

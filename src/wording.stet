@@ -121,7 +121,8 @@ pub fn check_row_breaks(labels: [Phrase]) {
     for upper in rows[at - 1] {
       for lower in rows[at] {
         above = split_parts(upper)
-        if runs_on(above[above.size - 1].words, split_parts(lower)[0].words) {
+        (ending, beginning) = (above[above.size - 1].words, split_parts(lower)[0].words)
+        if runs_on(ending, beginning) or hides_estate(ending, beginning, labels) {
           fail Mistake(
             lower.place,
             "this seems to go on from the row above: "
@@ -167,6 +168,16 @@ fn runs_on(upper: [Text], lower: [Text]) -> Bool {
     or (is_continuation and ends_in_share(upper))
     or (before_a_date.has(last) and cut_date(lower).0 is not none)
     or (upper is [word] and is_false_year(word, lower[0]))
+}
+
+// Whether a share or a reservation goes on with "in minerals" or "and the surface". As a note, that
+// would stop the line, but not if the line's share already names an estate.
+fn hides_estate(upper: [Text], lower: [Text], labels: [Phrase]) -> Bool {
+  words = telling_words(lower)
+  words is ["in" | "and", ..]
+    and (words.size == 1 or estate_words.has(words[1]))
+    and ends_in_share(upper)
+    and labels.any(label => read_label(label).amount?.estate is not none)
 }
 
 // Whether the words are a line's share or a reservation, with or without a date before it.
