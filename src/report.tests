@@ -3,7 +3,7 @@
 import random
 import time { Date }
 import ./mistake { Place }
-import ./sketch { Label, Line, Portion, Sketch }
+import ./sketch { Label, Layer, Line, Portion, Sketch }
 
 // Returns the report's sections, each as a list of its rows.
 fn report_on(drawing: Str) -> List<List<Text>> {
@@ -46,9 +46,27 @@ fn Sketch.continues(self, upper: Int, lower: Int) -> Bool {
   })
 }
 
+fn Sketch.is_to_other(self, line: Line) -> Bool { @person(line.from) != @person(line.to) }
+
+fn Sketch.has_layers(self) -> Bool {
+  any at in 0..@lines.size {
+    @labels_on(at)
+      .any(((label, _)) => (label.portion?.layer else label.reserved?.layer) is not none)
+  }
+}
+
+// The model always follows both layers. Where the chart names neither, it reports just the first.
+fn Sketch.reported_layers(self) -> List<Layer> {
+  if @has_layers() { [:surface, :minerals] } else { [:surface] }
+}
+
+fn Sketch.heading(self, text: Str, layer: Layer) -> Text {
+  if @has_layers() { "{text} ({layer.name})" } else { text }
+}
+
 fn gap(heading: Str, place: Place) -> Text { "{heading}, at {place}" }
 
-data Gift { to: Int, portion: Portion, place: Place, notes: List<Text> }
+data Gift { to: Int, portion: Portion, reserved: Portion?, place: Place, notes: List<Text> }
 
 // The gifts that leave one drawn name on one date.
 data Deed { from: Int, date: Text, gifts: List<Gift> }
@@ -60,14 +78,23 @@ fn Sketch.read_lines(self) -> Reading {
   var reading = Reading {}
   for at, line in @lines {
     var date: Text? = none, portion: Portion? = none, place = sketch.name_place(line.to)
-    var sharing: List<Line> = [line]
+    var sharing: List<Line> = [line], reserved: Portion? = none, reserving = List<Line>()
     for level, (label, start) in @labels_on(at) {
       if label.date is not none { date = label.date }
       if portion is none and label != Label {} { place = start }
-      if label.portion is none { continue }
-      portion = label.portion
-      if level == 0 { sharing = @lines.filter(other => other.from == line.from) }
-      if level == 2 { sharing = @lines.filter(other => other.to == line.to) }
+      passing = @lines.filter(other => {
+        [other.from == line.from, other == line, other.to == line.to][level]
+      })
+
+      if label.portion is not none {
+        portion = label.portion
+        sharing = passing
+      }
+
+      if label.reserved is not none and @is_to_other(line) {
+        reserved = label.reserved
+        reserving = passing
+      }
     }
 
     is_its_own = portion is some(stated) and (stated.is_each or sharing.size == 1)
@@ -76,21 +103,33 @@ fn Sketch.read_lines(self) -> Reading {
     // Below a join, "all" is clear, and so is a share that only one other person could be giving.
     is_clear_join = sharing.all(other => other.to == line.to)
       and ((portion?.sixths == 6 and portion?.of == :holding)
-        or sharing.count(other => @person(other.from) != @person(other.to)) == 1)
+        or sharing.count(other => @is_to_other(other)) == 1)
     (some(day), some(share)) = (date, portion) else {
       reading.gaps.push(gap("Incomplete line", place))
       continue
     }
 
     notes = @labels_on(at).filter_map(((label, _)) => label.note)
-    is_reserved = notes.any(note => note.keeps_back) and @person(line.from) != @person(line.to)
-    if share.of is :bare or not (is_its_own or is_clear_join) or is_reserved {
+    is_noted = @is_to_other(line)
+      and notes.any(note => note.keeps_back or (note.names_layer and share.layer is none))
+    is_reserved = reserved is some(kept)
+      and (share.sixths != 6
+        or kept.of is :bare
+        or (kept.layer is some(layer) and share.layer is some(moved) and layer != moved)
+        or reserving.count(other => @is_to_other(other)) > 1)
+    if share.of is :bare or not (is_its_own or is_clear_join) or is_noted or is_reserved {
       reading.gaps.push(gap("Incomplete line", place))
     } else if day > "2027" {
       reading.gaps.push(gap("Dated after today", place))
     } else {
       words = notes.map(note => Text(note.words))
-      reading.add(line.from, day, Gift { to: line.to, portion: share, place, notes: words })
+      reading.add(line.from, day, Gift {
+        to: line.to,
+        portion: share,
+        reserved,
+        place,
+        notes: words,
+      })
     }
   }
 
@@ -127,13 +166,12 @@ data History { behind: List<ChainRow> = [], chain: List<ChainRow> = [] }
 
 fn union(a: [ChainRow], b: [ChainRow]) -> List<ChainRow> { Set.of(a + b).keys().sorted() }
 
-// `held` has each person's units, and `refused` has a gap for each deed that couldn't be applied.
-data State {
-  is_done: List<Bool>,
-  held: List<Int>,
-  histories: List<History>,
-  refused: List<Text> = [],
-}
+// `held` has each person's units of one layer, and `refused` has the heading and place of each deed
+// that couldn't be applied to it.
+data Book { held: List<Int>, histories: List<History>, refused: List<Text> = [] }
+
+// There's a book for the surface, and then one for the minerals.
+data State { is_done: List<Bool>, books: List<Book> }
 
 fn Sketch.start(self, deeds: [Deed]) -> State {
   held = @first_holdings()
@@ -146,28 +184,50 @@ fn Sketch.start(self, deeds: [Deed]) -> State {
     histories[@person(at)] = History { behind: [(row, at, at)], chain: [(row, at, at)] }
   }
 
-  State { is_done: deeds.map(_ => false), held, histories }
+  State { is_done: deeds.map(_ => false), books: List.filled(2, Book { held, histories }) }
 }
 
 fn Sketch.apply(self, edit state: State, deed: Deed) {
+  had = state.books.map(book => book.held[@person(deed.from)])
+  for at, layer in Layer.all {
+    has_only_other = had[at] == 0 and had[1 - at] > 0
+    gifts = deed.gifts.filter(gift => match gift.portion.layer {
+      some(named) => named == layer
+      none => not has_only_other or gift.portion.of is :whole or gift.reserved?.layer == layer
+    })
+
+    if not gifts.is_empty() {
+      @apply_to(edit state.books[at], layer, Deed { ..deed, gifts })
+    }
+  }
+}
+
+fn measure(portion: Portion, had: Int) -> Int {
+  (if portion.of is :whole { whole } else { had }) / 6 * portion.sixths
+}
+
+fn Sketch.apply_to(self, edit book: Book, layer: Layer, deed: Deed) {
   giver = @person(deed.from)
-  had = state.held[giver]
-  amounts = deed.gifts.map(gift => {
-    (if gift.portion.of is :whole { whole } else { had }) / 6 * gift.portion.sixths
+  had = book.held[giver]
+  amounts = deed.gifts.map(gift => measure(gift.portion, had))
+  kept: List<Int?> = deed.gifts.map(gift => {
+    portion = try gift.reserved
+    if (portion.layer else layer) == layer { measure(portion, had) } else { none }
   })
 
-  if had == 0 or amounts.sum() > had {
+  if had == 0 or amounts.sum() > had or kept.any(units => (units else 0) > had) {
     heading = if had == 0 { "Break in the chain" } else { "More than the giver holds" }
-    state.refused.push(gap(heading, deed.gifts[0].place))
-    state.refused.sort()
+    book.refused.push(gap(@heading(heading, layer), deed.gifts[0].place))
+    book.refused.sort()
     return
   }
 
-  behind = copy state.histories[giver].behind
+  behind = copy book.histories[giver].behind
   for at, gift in deed.gifts {
     recipient = @person(gift.to)
-    state.held[giver] -= amounts[at]
-    state.held[recipient] += amounts[at]
+    passed = amounts[at] - (kept[at] else 0)
+    book.held[giver] -= passed
+    book.held[recipient] += passed
 
     portion = if gift.portion.sixths == 6 {
       "all"
@@ -176,21 +236,22 @@ fn Sketch.apply(self, edit state: State, deed: Deed) {
     }
 
     base = if gift.portion.of is :whole { "the whole" } else { "a holding of {fraction(had)}" }
+    reserving = kept[at].map(units => ", reserving {fraction(units)} of the whole") else ""
     parties = "{@printed_name(giver)} -> {@printed_name(recipient)}"
     row: Cells = [
       deed.date,
       parties,
-      fraction(amounts[at]),
-      "{portion} of {base}",
+      fraction(passed),
+      "{portion} of {base}{reserving}",
       (["at {gift.place}"] + gift.notes).join(", "),
     ]
     traced = behind + [(row, deed.from, gift.to)]
-    state.histories[recipient].behind = union(state.histories[recipient].behind, traced)
-    state.histories[recipient].chain = union(state.histories[recipient].chain, traced)
-    state.histories[giver].chain = union(state.histories[giver].chain, [(row, deed.from, gift.to)])
+    book.histories[recipient].behind = union(book.histories[recipient].behind, traced)
+    book.histories[recipient].chain = union(book.histories[recipient].chain, traced)
+    book.histories[giver].chain = union(book.histories[giver].chain, [(row, deed.from, gift.to)])
   }
 
-  if state.held[giver] == 0 { state.histories[giver].behind.clear() }
+  if book.held[giver] == 0 { book.histories[giver].behind.clear() }
 }
 
 // Two dates overlap just when one starts with the other.
@@ -226,58 +287,67 @@ fn Sketch.endings(self, deeds: [Deed], by_lines: Bool) -> Set<State> {
   states
 }
 
-// The owners' rows, the headings of all gaps but an uncertain order, and each chain's heading and
-// rows. The gaps and the chains are sorted.
-data Summary { owners: List<Cells>, gaps: List<Text>, chains: List<(Text, List<Cells>)> }
+// A heading, and the rows below it.
+type Section = (Text, List<Cells>)
+
+// The owners' tables, the headings of all gaps but an uncertain order, and the chains. The gaps,
+// the chains and each chain's rows are sorted.
+data Summary { owners: List<Section> = [], gaps: List<Text>, chains: List<Section> = [] }
 
 fn Sketch.summary(self, reading: Reading, ending: State) -> Summary {
-  held = ending.held
-  var owners = List<Int>(), all_gaps = reading.gaps + ending.refused
-  var chains = List<(Text, List<Cells>)>()
-  if held.sum() < whole {
-    all_gaps.push(gap("Unexplained share", sketch.name_place(0)))
-  }
-
-  for at, units in held {
+  var summary = Summary { gaps: reading.gaps }
+  for at in 0..@names.size {
     person = @person(at)
     has_line = @lines.any(line => @person(line.from) == person or @person(line.to) == person)
     if not has_line and @first_holdings()[person] == 0 {
-      all_gaps.push(gap("Unconnected name", sketch.name_place(at)))
+      summary.gaps.push(gap("Unconnected name", sketch.name_place(at)))
     }
+  }
 
+  for layer in @reported_layers() { @summarize(edit summary, ending.books[Int(layer)], layer) }
+  summary.gaps.sort()
+  summary.chains.sort()
+  summary
+}
+
+fn Sketch.summarize(self, edit summary: Summary, book: Book, layer: Layer) {
+  held = book.held
+  unexplained = @heading("Unexplained share", layer)
+  summary.gaps.extend(book.refused)
+  if held.sum() < whole { summary.gaps.push(gap(unexplained, sketch.name_place(0))) }
+
+  var owners = List<Int>()
+  for at, units in held {
     if units == 0 { continue }
-    chain = ending.histories[at].chain.map(row => row.0)
+    var heading = "Chain behind the {fraction(units)} of {@printed_name(at)}"
     if @is_owner(at) {
       owners.push(at)
-      chains.push(("Chain behind the {fraction(units)} of {@printed_name(at)}", chain))
     } else {
-      all_gaps.push(gap("Unexplained share", sketch.name_place(at)))
-      share = "unexplained {fraction(units)}"
-      chains.push(("Chain behind the {share} left with {@printed_name(at)}", chain))
+      summary.gaps.push(gap(unexplained, sketch.name_place(at)))
+      heading = "Chain behind the unexplained {fraction(units)} left with {@printed_name(at)}"
     }
+
+    summary.chains.push((@heading(heading, layer), book.histories[at].chain.map(row => row.0)))
   }
 
   owners.sort_by(person => -held[person])
   var rows = owners.map(person => row_of(@names[person].text, held[person]))
   remainder = whole - owners.sum(person => held[person])
   if remainder > 0 { rows.push(row_of("(unexplained)", remainder)) }
-  Summary {
-    owners: rows + [row_of("(total)", whole)],
-    gaps: all_gaps.sorted(),
-    chains: chains.sorted(),
-  }
+  summary.owners.push((@heading("Present owners", layer), rows + [row_of("(total)", whole)]))
 }
 
 fn row_of(name: Str, units: Int) -> Cells { [name, fraction(units)] }
 
 fn expect_model_agrees(sketch: Sketch) {
   sections = report_on(sketch.draw())
-  headings = sections[1][1..].chunks(2).map(rows => Text(rows[0].trim()))
+  tables = sketch.reported_layers().size
+  headings = sections[tables][1..].chunks(2).map(rows => Text(rows[0].trim()))
   certain = headings.filter(heading => not heading.starts_with("Uncertain order"))
   printed = Summary {
-    owners: sections[0][1..].map(row => cells(row)),
+    owners: sections[..tables].map(rows => (rows[0], rows[1..].map(row => cells(row)))),
     gaps: certain.sorted(),
-    chains: sections[2..]
+    chains: sections[tables + 1..]
       .map(rows => (rows[0], rows[1..].map(row => cells(row)).sorted()))
       .sorted(),
   }
@@ -299,6 +369,19 @@ test "the owners, gaps and chains that are printed for a drawn chart are a plain
   for _ in 0..30 { expect_model_agrees(Sketch(edit rng)) }
 }
 
+// Draws a chart that has reservations, and usually names the surface or the minerals.
+fn sketch_with_terms(edit rng: random.Rng) -> Sketch {
+  var made = Sketch(edit rng)
+  has_layers = rng.chance(0.8)
+  made.add_terms(edit rng, has_layers)
+  made
+}
+
+test "so are those of a chart with reservations, surface and minerals" (seed: u64) {
+  var rng = random.new(seed)
+  for _ in 0..30 { expect_model_agrees(sketch_with_terms(edit rng)) }
+}
+
 fn units_in(text: Str) -> Int {
   (above, below) = text.cut('/')
   number = above.to_int() else panic("not a fraction")
@@ -309,7 +392,11 @@ fn units_in(text: Str) -> Int {
 fn expect_chain_adds_up(heading: Str, rows: [Cells]) {
   words = heading.trim_prefix("Chain behind the ").trim_prefix("unexplained ")
   (share, some(rest)) = words.cut(' ') else panic("no owner")
-  owner = rest.trim_prefix("of ").trim_prefix("left with ")
+  owner = rest
+    .trim_prefix("of ")
+    .trim_prefix("left with ")
+    .trim_suffix(" (surface)")
+    .trim_suffix(" (minerals)")
 
   var shown = Map<Text, Int>()
   for at, row in rows {
@@ -335,8 +422,9 @@ fn expect_chain_adds_up(heading: Str, rows: [Cells]) {
 
 test "each printed chain accounts for the share above it" (seed: u64) {
   var rng = random.new(seed)
-  for _ in 0..30 {
-    for section in report_on(Sketch(edit rng).draw())[2..] {
+  for at in 0..60 {
+    made = if at < 30 { Sketch(edit rng) } else { sketch_with_terms(edit rng) }
+    for section in report_on(made.draw())[made.reported_layers().size + 1..] {
       expect_chain_adds_up(section[0], section[1..].map(row => cells(row)))
     }
   }

@@ -9,16 +9,24 @@ pub table Base | words: Str {
   bare         | ""
 }
 
-pub data Portion { sixths: Int, of: Base, is_each: Bool = false }
+pub type Layer = surface | minerals
 
-pub table Note | words: Str       | keeps_back: Bool {
-  exception    | "(Except mill)"  | true
-  retention    | "retains a way"  | true
-  acreage      | "(more or less)" | false
-  lease        | "deed to lessee" | false
+pub data Portion { sixths: Int, of: Base, layer: Layer? = none, is_each: Bool = false }
+
+pub table Note | words: Str       | keeps_back: Bool | names_layer: Bool {
+  exception    | "(Except mill)"  | true             | false
+  retention    | "retains a way"  | true             | false
+  acreage      | "(more or less)" | false            | false
+  lease        | "deed to lessee" | false            | false
+  mineral      | "Mineral deed"   | false            | true
 }
 
-pub data Label { date: Text? = none, portion: Portion? = none, note: Note? = none }
+pub data Label {
+  date: Text? = none,
+  portion: Portion? = none,
+  reserved: Portion? = none,
+  note: Note? = none,
+}
 
 // A drawn name. `above` is on all the lines that join into it, and `below` on all that fork from
 // it.
@@ -116,29 +124,74 @@ fn fill_in(
   }
 
   if others.all(other => other.portion is none) and rng.chance(portion_chance) {
-    of = if rng.chance(0.04) { Base.bare } else if rng.chance(0.3) { :whole } else { :holding }
-    sixths = if of is :whole {
-      rng.between(1, 2)
-    } else {
-      [1, 2, 2, 3, 3, 3, 6, 6, 6, 7][rng.below(10)]
-    }
-
-    label.portion = Portion { sixths, of, is_each: rng.chance(0.5) }
+    label.portion = any_portion(edit rng)
   }
 
   if rng.chance(0.04) { label.note = Note.all[rng.below(Note.all.size)] }
   label
 }
 
+fn any_portion(edit rng: random.Rng) -> Portion {
+  of = if rng.chance(0.04) { Base.bare } else if rng.chance(0.3) { :whole } else { :holding }
+  sixths = if of is :whole {
+    rng.between(1, 2)
+  } else {
+    [1, 2, 2, 3, 3, 3, 6, 6, 6, 7][rng.below(10)]
+  }
+
+  Portion { sixths, of, is_each: rng.chance(0.5) }
+}
+
+// Gives some lines a reservation, though none gets two. With `has_layers`, some shares and
+// reservations name the surface or the minerals.
+pub fn Sketch.add_terms(edit self, edit rng: random.Rng, has_layers: Bool) {
+  layer_chance = if has_layers { 0.4 } else { 0.0 }
+  for edit name in @names {
+    name.above.vary_portion(edit rng, layer_chance)
+    name.below.vary_portion(edit rng, layer_chance)
+  }
+
+  for at in 0..@lines.size {
+    @lines[at].label.vary_portion(edit rng, layer_chance)
+    Line { from, to, .. } = @lines[at]
+    is_all = @labels_on(at).any(((label, _)) => label.portion?.sixths == 6)
+    if not rng.chance(if is_all { 0.6 } else { 0.05 }) { continue }
+
+    var reserved = any_portion(edit rng)
+    if rng.chance(layer_chance) { reserved.layer = Layer.all[rng.below(2)] }
+    var next = copy self
+    match rng.below(6) {
+      0 => next.names[from].below.reserved = reserved
+      1 => next.names[to].above.reserved = reserved
+      else => next.lines[at].label.reserved = reserved
+    }
+
+    if every line in 0..@lines.size { next.reservations_on(line) <= 1 } { self = next }
+  }
+}
+
+fn Sketch.reservations_on(self, line: Size) -> Int {
+  @labels_on(line).count(((label, _)) => label.reserved is not none)
+}
+
+// Only a line that gives everything can reserve, so this makes more of those.
+fn Label.vary_portion(edit self, edit rng: random.Rng, layer_chance: F64) {
+  edit portion = @portion else return
+  if rng.chance(0.3) { portion.sixths = 6 }
+  if rng.chance(layer_chance) { portion.layer = Layer.all[rng.below(2)] }
+}
+
+fn Portion.text(self) -> Text {
+  share = if @sixths == 6 and @of is :holding { "all" } else { "{@sixths}/6{@of.words}" }
+  layer = @layer.map(named => " in {named.name}") else ""
+  "{share}{layer}{if @is_each { " each" } else { "" }}"
+}
+
 fn Label.text(self) -> Text {
   var parts = List<Text>()
   if @date is some(date) { parts.push(date) }
-  if @portion is some(portion) {
-    is_all = portion.sixths == 6 and portion.of is :holding
-    share = if is_all { "all" } else { "{portion.sixths}/6{portion.of.words}" }
-    parts.push(if portion.is_each { "{share} each" } else { share })
-  }
-
+  if @portion is some(portion) { parts.push(portion.text()) }
+  if @reserved is some(portion) { parts.push("reserving {portion.text()}") }
   if @note is some(note) { parts.push(note.words) }
   parts.join(", ")
 }
@@ -154,7 +207,7 @@ type Row = join | above | name | below | fork | lanes
 
 const trunk = 2
 
-fn lane(line: Int) -> Int { 52 * (line + 1) }
+fn lane(line: Int) -> Int { 108 * (line + 1) }
 
 fn place(name: Int, row: Row, column: Int) -> Place {
   Place { line: 6 * name + Int(row) + 1, column }
