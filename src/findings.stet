@@ -1,7 +1,6 @@
 // Applies a chart's transfers in order, to each estate.
 import time { Date }
 import ./chart { Chart, Transfer }
-import ./estate { Estate }
 import ./schedule { Act, Doubt }
 import ./title { Title }
 
@@ -52,12 +51,18 @@ pub fn examine(take drawn: Chart, today: Date) -> Findings {
 }
 
 fn trace_titles(drawn: Frozen<Chart>, acts: [Act]) -> List<Title> {
-  estates: List<Estate?> = if drawn.names_estate { [:surface, :minerals] } else { [none] }
-  var titles = estates.map(which => Title(drawn, which))
-  for act in acts {
-    holds_either = titles.any(each => each.is_held_by(act.giver))
-    for edit each in titles { each.add_step(act, holds_either) }
+  if not drawn.names_estate {
+    var both = Title(drawn, none)
+    for act in acts { both.add_step(act, holds_other: false) }
+    return [both]
   }
 
-  titles
+  var surface = Title(drawn, :surface), minerals = Title(drawn, :minerals)
+  for act in acts {
+    had_surface = surface.is_held_by(act.giver)
+    surface.add_step(act, holds_other: minerals.is_held_by(act.giver))
+    minerals.add_step(act, holds_other: had_surface)
+  }
+
+  [surface, minerals]
 }

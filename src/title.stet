@@ -113,11 +113,11 @@ pub fn Title.new(take drawn: Frozen<Chart>, which: Estate?) -> Title {
 
 pub fn Title.is_held_by(self, person: Size) -> Bool { not @ledger.units[person].is_zero() }
 
-// `holds_either` says whether the giver held any of either estate before the act.
-pub fn Title.add_step(edit self, act: Act, holds_either: Bool) {
+// `holds_other` says whether the giver held any of the other estate before the act.
+pub fn Title.add_step(edit self, act: Act, holds_other: Bool) {
   proved require act.is_one_event()
 
-  holds_only_other = holds_either and not @is_held_by(act.giver)
+  holds_only_other = holds_other and not @is_held_by(act.giver)
   transfers = act.transfers.filter(transfer => {
     estate.covers(transfer.estate, @estate)
       and not (holds_only_other and transfer.can_pass_over(@estate))
