@@ -129,7 +129,7 @@ proof fn step_balances(
   pieces: Int,
   scale: Int,
 ) {
-  require step.leads(before, after), step.is_applied, step.act.is_one_event()
+  require step.is_recorded(before, after), step.is_applied, step.act.has_one_source()
   require 0 <= person < after.units.size
   require scale > 0, after.whole.value() == before.whole.value() * pieces
 
@@ -153,7 +153,7 @@ proof fn step_balances(
 }
 
 proof fn transfers_balance(step: Step, count: Int, person: Int, whole: Int, scale: Int) {
-  require step.act.is_one_event(), step.amounts.size == step.act.transfers.size
+  require step.act.has_one_source(), step.amounts.size == step.act.transfers.size
   require 0 <= count <= step.amounts.size
   require every amount in step.amounts {
     amount.units_of(whole) == amount.numerator.value() * scale

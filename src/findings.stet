@@ -17,6 +17,27 @@ pub data Findings {
 
 pub fn Findings.name(self, person: Size) -> Str { @chart.people[person].name }
 
+// Whether the title has a step for each act, given what the giver then held in the `other` title.
+spec fn follows(each: Title, acts: [Act], other: Title?) -> Bool {
+  each.steps.size == acts.size and every at, step in each.steps {
+    holds_other = other?.steps.get(at) is some(beside) and beside.held.numerator.value() > 0
+    step.is_of(acts[at], each.estate, holds_other)
+  }
+}
+
+spec fn are_traced(titles: [Title], drawn: Chart, acts: [Act]) -> Bool {
+  (every each in titles { identical(each.chart.value, drawn) })
+    and if drawn.names_estate {
+      titles.size == 2
+        and titles[0].estate == :surface
+        and titles[1].estate == :minerals
+        and follows(titles[0], acts, titles[1])
+        and follows(titles[1], acts, titles[0])
+    } else {
+      titles.size == 1 and titles[0].estate is none and follows(titles[0], acts, none)
+    }
+}
+
 pub fn examine(take drawn: Chart, today: Date) -> Findings {
   proved require drawn.has_distinct_openings()
   claim if succeeds { identical(result.chart.value, old drawn) }
@@ -29,6 +50,12 @@ pub fn examine(take drawn: Chart, today: Date) -> Findings {
       schedule.times_in(result.acts, transfer) == (if is_future { 0 } else { drawn_times })
         and result.future.count_of(transfer) == (if is_future { drawn_times } else { 0 })
     }
+  }
+
+  // Each act is tried in each estate, in the same order.
+  claim if succeeds { are_traced(result.titles, result.chart.value, result.acts) }
+  claim if succeeds {
+    every act in result.acts { act.is_one_event() }
   }
 
   // No two acts leave one mention on one date, and none follows one that's dated later.
@@ -51,14 +78,25 @@ pub fn examine(take drawn: Chart, today: Date) -> Findings {
 }
 
 fn trace_titles(drawn: Frozen<Chart>, acts: [Act]) -> List<Title> {
+  proved require drawn.has_distinct_openings()
+  proved require every act in acts { act.is_one_event() }
+  claim if succeeds { are_traced(result, drawn.value, acts) }
+
   if not drawn.names_estate {
     var both = Title(drawn, none)
-    for act in acts { both.add_step(act, holds_other: false) }
+    for at, act in acts {
+      invariant follows(both, acts[..at], none)
+
+      both.add_step(act, holds_other: false)
+    }
+
     return [both]
   }
 
   var surface = Title(drawn, :surface), minerals = Title(drawn, :minerals)
-  for act in acts {
+  for at, act in acts {
+    invariant follows(surface, acts[..at], minerals) and follows(minerals, acts[..at], surface)
+
     had_surface = surface.is_held_by(act.giver)
     surface.add_step(act, holds_other: minerals.is_held_by(act.giver))
     minerals.add_step(act, holds_other: had_surface)

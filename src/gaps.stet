@@ -19,8 +19,10 @@ pub table Kind | heading: Str {
 // `estate` is none for a gap that's listed once.
 pub data Gap { kind: Kind, estate: Estate? = none, place: Place, detail: Text }
 
-spec fn lists(gaps: [Gap], kind: Kind, place: Place) -> Bool {
-  any gap in gaps { gap.kind == kind and gap.place == place }
+spec fn lists(gaps: [Gap], kind: Kind, which: Estate?, place: Place) -> Bool {
+  any gap in gaps {
+    gap.kind == kind and gap.estate == which and gap.place == place
+  }
 }
 
 spec fn lists_unexplained(gaps: [Gap], found: Title) -> Bool {
@@ -28,7 +30,7 @@ spec fn lists_unexplained(gaps: [Gap], found: Title) -> Bool {
     units.value() == 0
       or found.is_living(person)
       or (found.chart.people.get(person) is some(holder)
-        and lists(gaps, :unexplained, holder.place))
+        and lists(gaps, :unexplained, found.estate, holder.place))
   }
 }
 
@@ -36,33 +38,33 @@ spec fn refusal_kind(step: Step) -> Kind {
   if step.held.numerator.value() == 0 { :no_title } else { :overdrawn }
 }
 
-spec fn lists_refusals(gaps: [Gap], steps: [Step]) -> Bool {
-  every step in steps {
-    step.is_applied
-      or (step.act.transfers.first() is some(first)
-        and lists(gaps, refusal_kind(step), first.link.place))
+spec fn lists_refusals(gaps: [Gap], found: Title) -> Bool {
+  every step in found.steps {
+    if not step.is_applied and step.act.transfers.first() is some(first) {
+      lists(gaps, refusal_kind(step), found.estate, first.link.place)
+    }
   }
 }
 
 // Returns the gaps in reading order. The sort keeps the surface's before the minerals'.
 pub fn find_gaps(found: Findings) -> List<Gap> {
   // Whatever wasn't applied is listed, at its place.
-  claim every each in found.titles { lists_refusals(result, each.steps) }
-  claim every line in found.chart.incomplete { lists(result, :incomplete, line.link.place) }
-  claim every transfer in found.future { lists(result, :future, transfer.link.place) }
+  claim every each in found.titles { lists_refusals(result, each) }
+  claim every line in found.chart.incomplete { lists(result, :incomplete, none, line.link.place) }
+  claim every transfer in found.future { lists(result, :future, none, transfer.link.place) }
 
   // So is each order that was found to be in doubt, and each share that has no present owner.
   claim result.count(gap => gap.kind is :doubtful) >= found.doubts.size
   claim every each in found.titles { lists_unexplained(result, each) }
 
-  var gaps = found.titles.flat_map(each => refusals(each))
+  var gaps = refusals(found.titles)
   gaps.append(found.chart.incomplete.map(line => incomplete_line(found, line)))
   gaps.append(found.future.map(transfer => future_transfer(found, transfer)))
   doubts = found.doubts.map(doubt => doubtful_order(found, doubt))
   prove doubts.count(gap => gap.kind is :doubtful) == found.doubts.size
   gaps.append(doubts)
   gaps.append(unconnected_names(found))
-  gaps.append(found.titles.flat_map(each => unexplained_shares(each)))
+  gaps.append(unexplained_shares(found.titles))
   gaps.sort_by(gap => (gap.place.line, gap.place.column))
   gaps
 }
@@ -73,14 +75,21 @@ fn ends(found: Findings, link: Link) -> Text {
 
 fn place_of(act: Act) -> Place { act.transfers[0].link.place }
 
-fn refusals(found: Title) -> List<Gap> {
-  claim lists_refusals(result, found.steps)
+fn refusals(titles: [Title]) -> List<Gap> {
+  claim every each in titles { lists_refusals(result, each) }
+
+  titles.flat_map(each => refusals_in(each))
+}
+
+fn refusals_in(found: Title) -> List<Gap> {
+  claim lists_refusals(result, found)
 
   found.steps.filter(step => step.is_refused()).map(step => refusal(found, step))
 }
 
 fn refusal(found: Title, step: Step) -> Gap {
   claim result.kind == refusal_kind(step) and result.place == step.act.transfers[0].link.place
+  claim result.estate == found.estate
 
   act = step.act
   place = place_of(act)
@@ -117,7 +126,7 @@ table complaint(lack: Lack) -> Str {
 }
 
 fn incomplete_line(found: Findings, line: Incomplete) -> Gap {
-  claim result.kind is :incomplete and result.place == line.link.place
+  claim result.kind is :incomplete and result.estate is none and result.place == line.link.place
 
   complaints = line.lacks.map(lack => complaint(lack)).join(", and ")
   detail = "{ends(found, line.link)} {complaints}. Not applied."
@@ -125,7 +134,7 @@ fn incomplete_line(found: Findings, line: Incomplete) -> Gap {
 }
 
 fn future_transfer(found: Findings, transfer: Transfer) -> Gap {
-  claim result.kind is :future and result.place == transfer.link.place
+  claim result.kind is :future and result.estate is none and result.place == transfer.link.place
 
   detail = "{ends(found, transfer.link)} is dated {transfer.date}. Not applied."
   Gap { kind: :future, place: transfer.link.place, detail }
@@ -155,7 +164,13 @@ fn unconnected_names(found: Findings) -> List<Gap> {
   })
 }
 
-fn unexplained_shares(found: Title) -> List<Gap> {
+fn unexplained_shares(titles: [Title]) -> List<Gap> {
+  claim every each in titles { lists_unexplained(result, each) }
+
+  titles.flat_map(each => unexplained_in(each))
+}
+
+fn unexplained_in(found: Title) -> List<Gap> {
   claim lists_unexplained(result, found)
 
   found.holdings().unexplained.map(holding => unexplained_share(found, holding))
@@ -163,6 +178,7 @@ fn unexplained_shares(found: Title) -> List<Gap> {
 
 fn unexplained_share(found: Title, holding: Holding) -> Gap {
   claim result.kind is :unexplained and result.place == found.chart.people[holding.person].place
+  claim result.estate == found.estate
 
   person = found.chart.people[holding.person]
   share = "{found.ledger.fraction(holding.units)} of the whole"

@@ -123,7 +123,28 @@ pub data Split { pieces: Nat, kept: Nat, rest: Nat? }
 
 // Gives all that the giver holds but for the share that they reserve, or else nothing.
 pub fn Ledger.give_rest(edit self, giver: Size, recipient: Size, reserved: Share) -> Split {
-  require giver < @units.size
+  require giver < @units.size, recipient != giver
+
+  // What's kept is measured exactly, and they're refused just when it's more than they hold.
+  spec pieces = result.pieces.value()
+  spec held = (old @units)[giver].value() * pieces
+  claim pieces > 0
+  claim is_exactly(result.kept.value(), reserved, held, (old @whole).value() * pieces)
+  claim (result.rest is none) == (result.kept.value() > held)
+  claim if result.rest is none { identical(self, old self) }
+
+  // Otherwise the giver has just that, the recipient gains the rest, and nothing else changes.
+  claim @units.size == (old @units).size
+  claim if result.rest is some(rest) {
+    rest.value() == held - result.kept.value()
+      and @whole.value() == (old @whole).value() * pieces
+      and every holder in 0..@units.size {
+        @units[holder].value()
+          == (old @units)[holder].value() * pieces
+            - (if holder == giver { rest.value() } else { 0 })
+            + (if holder == recipient { rest.value() } else { 0 })
+      }
+  }
 
   measure = measure_gifts([Gift { to: giver, share: reserved }], @units[giver], @whole)
   kept = measure.amounts[0]

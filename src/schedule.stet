@@ -9,10 +9,11 @@ import ./period { Period }
 pub data Act { mention: Size, giver: Size, date: Period, day: Date, transfers: List<Transfer> }
   where date.first <= day <= date.last
 
-// Whether the act has some transfers, and all of them are its giver's, from its mention on its
-// date.
-pub spec fn Act.is_one_event(self) -> Bool {
-  @transfers.size > 0 and every transfer in @transfers {
+pub spec fn Act.is_one_event(self) -> Bool { @transfers.size > 0 and @has_one_source() }
+
+// Whether all of the act's transfers are its giver's, from its mention on its date.
+pub spec fn Act.has_one_source(self) -> Bool {
+  every transfer in @transfers {
     transfer.link.from == @mention and transfer.link.giver == @giver and transfer.date == @date
   }
 }

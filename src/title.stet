@@ -1,6 +1,6 @@
 // Who holds one estate, with a record of what each transfer did to it.
 import big { Nat }
-import ./chart { Chart }
+import ./chart { Chart, Transfer }
 import ./estate { Estate }
 import ./fraction { Fraction }
 import ./ledger { Gift, Ledger, Share }
@@ -8,9 +8,9 @@ import ./mistake { Mistake }
 import ./schedule { Act }
 
 // What came of an act in one estate. It has only the transfers that were tried there, which may be
-// none. `amounts` has one for each of its transfers, and `total` is their sum.
-// `kept` is what the giver reserves, and is none if they give more than they hold even without it.
-// All of those and `held`, the giver's share beforehand, are fractions of the whole.
+// none. `amounts` has one for each of them, and `total` is their sum. `kept` is what the giver
+// reserves, unless they give more than they hold anyway, and once it's applied `amounts` has only
+// what passed. Those and `held`, the giver's share beforehand, are fractions of the whole.
 pub data Step {
   act: Act,
   is_applied: Bool,
@@ -30,30 +30,64 @@ pub spec fn Step.given_to(self, person: Int, count: Int) -> Int {
   @given_to(person, count - 1) + (if is_theirs { @amounts[count - 1].numerator.value() } else { 0 })
 }
 
-// Whether each amount is just what its transfer says, of the giver's holding or of the whole.
-spec fn Step.is_measured(self) -> Bool {
-  @amounts.size == @act.transfers.size
-    and @total.numerator.value() == @amounts.sum(amount => amount.numerator.value())
-    and every at, amount in @amounts {
-      share = @act.transfers[at].share
-      amount.denominator == @total.denominator and match share.of {
-        :holding => amount.is_product_of(share.fraction, @held)
-        :whole => amount.has_value_of(share.fraction)
-      }
-    }
+// Whether the amount is just what the share says, of the giver's holding or of the whole.
+spec fn Step.measures(self, amount: Fraction, share: Share) -> Bool {
+  match share.of {
+    :holding => amount.is_product_of(share.fraction, @held)
+    :whole => amount.has_value_of(share.fraction)
+  }
 }
 
-// Whether the step is a true record of what its act does to the ledger `before`.
-pub spec fn Step.leads(self, before: Ledger, after: Ledger) -> Bool {
+spec fn reserved_by(transfer: Transfer, which: Estate?) -> Share? {
+  reservation = transfer.reservation else return none
+  if reservation.estate is none or reservation.estate == which { reservation.share } else { none }
+}
+
+// Whether each amount is its transfer's share, and they're refused just when the giver holds
+// nothing, or less than they come to. No reservation is ever passed over in applying them.
+spec fn Step.is_judged_by_shares(self, which: Estate?) -> Bool {
+  @amounts.size == @act.transfers.size
+    and (every at, amount in @amounts { @measures(amount, @act.transfers[at].share) })
+    and @is_applied == (@held.numerator.value() > 0 and @total.is_at_most(@held))
+    and every transfer in @act.transfers { not @is_applied or reserved_by(transfer, which) is none }
+}
+
+// Whether one transfer gives just what's held, `kept` is what it reserves, and it's refused just
+// when that's more.
+spec fn Step.is_judged_by_reservation(self, kept: Fraction, which: Estate?) -> Bool {
+  @act.transfers.size == 1
+    and @held.numerator.value() > 0
+    and @measures(@held, @act.transfers[0].share)
+    and reserved_by(@act.transfers[0], which) is some(share)
+    and @measures(kept, share)
+    and @is_applied == kept.is_at_most(@held)
+}
+
+// Whether the step is a true record of how the ledger `before` became `after`.
+pub spec fn Step.is_recorded(self, before: Ledger, after: Ledger) -> Bool {
   giver = @act.giver
   giver < before.units.size
     and after.units.size == before.units.size
     and @held.numerator == before.units[giver]
     and @held.denominator == before.whole
-    and @is_measured()
-    and @is_applied == (@held.numerator.value() > 0 and @total.is_at_most(@held))
+    and @amounts.size == @act.transfers.size
+    and @total.numerator.value() == @amounts.sum(amount => amount.numerator.value())
+    and (every amount in @amounts { amount.denominator == @total.denominator })
     and @leaves_nothing == (after.units[giver].value() == 0)
     and if @is_applied { @moves(before, after) } else { identical(after, before) }
+}
+
+// Whether that's also what the step's transfers say to do in the estate. An applied reservation
+// leaves its giver exactly what's kept.
+spec fn Step.leads(self, before: Ledger, after: Ledger, which: Estate?) -> Bool {
+  @is_recorded(before, after) and match @kept {
+    none => @is_judged_by_shares(which)
+    some(kept) => {
+      @is_judged_by_reservation(kept, which)
+        and (not @is_applied
+          or (kept.numerator == after.units[@act.giver] and kept.denominator == after.whole))
+    }
+  }
 }
 
 // Whether each person gains what's given to them, and only the giver loses, by the total.
@@ -77,10 +111,15 @@ pub type Title {
   pub readonly history: ProofOnly<List<Ledger>>,
 }
   // A step's transfers are all its giver's, from one mention on one date.
-  claim every step in @steps { step.act.is_one_event() }
+  claim every step in @steps { step.act.has_one_source() }
+
+  // A share that names one estate never moves the other.
+  claim every step in @steps {
+    every transfer in step.act.transfers { transfer.estate is none or transfer.estate == @estate }
+  }
 
   // The ledger is what the steps leave, one after another, and nothing else has changed it.
-  claim is_history(@history, @steps, @ledger)
+  claim is_history(@history, @steps, @ledger, @estate)
 
   // It began with what the first owners are shown to hold.
   claim is_opened(@history[0], @chart.value) and @chart.has_distinct_openings()
@@ -98,14 +137,17 @@ spec fn is_opened(book: Ledger, drawn: Chart) -> Bool {
   }
 }
 
-spec fn is_history(history: [Ledger], steps: [Step], last: Ledger) -> Bool {
+spec fn is_history(history: [Ledger], steps: [Step], last: Ledger, which: Estate?) -> Bool {
   history.size == steps.size + 1
     and identical(history[steps.size], last)
-    and every at, step in steps { step.leads(history[at], history[at + 1]) }
+    and every at, step in steps { step.leads(history[at], history[at + 1], which) }
 }
 
 pub fn Title.new(take drawn: Frozen<Chart>, which: Estate?) -> Title {
   proved require drawn.has_distinct_openings()
+  claim if succeeds {
+    identical(result.chart, old drawn) and result.estate == which and result.steps.is_empty()
+  }
 
   book = open_ledger(drawn.value)
   Title { chart: drawn, estate: which, history: proof_only([book]), ledger: book, steps: [] }
@@ -113,9 +155,33 @@ pub fn Title.new(take drawn: Frozen<Chart>, which: Estate?) -> Title {
 
 pub fn Title.is_held_by(self, person: Size) -> Bool { not @ledger.units[person].is_zero() }
 
+// A line is tried in the estate that its share names, or else in both. But where its giver holds
+// only the other, it's tried only if its share is of the whole, or its reservation names this one.
+spec fn is_tried(transfer: Transfer, which: Estate?, holds_only_other: Bool) -> Bool {
+  if transfer.estate is some(named) { return which == named }
+  not holds_only_other or transfer.share.of is :whole or transfer.reservation?.estate == which
+}
+
+// Whether the step is of that act, with just those of its transfers that are tried in the estate.
+pub spec fn Step.is_of(self, act: Act, which: Estate?, holds_other: Bool) -> Bool {
+  holds_only_other = holds_other and @held.numerator.value() == 0
+  not @act.is_apart_from(act) and every transfer: Transfer {
+    @act.transfers.count_of(transfer)
+      == if is_tried(transfer, which, holds_only_other) {
+        act.transfers.count_of(transfer)
+      } else {
+        0
+      }
+  }
+}
+
 // `holds_other` says whether the giver held any of the other estate before the act.
 pub fn Title.add_step(edit self, act: Act, holds_other: Bool) {
   proved require act.is_one_event()
+  claim identical(@chart, old @chart) and @estate == old @estate
+  claim @steps.size == (old @steps).size + 1 and (old @steps).is_prefix_of(@steps)
+  claim @steps[@steps.size - 1].is_of(act, @estate, holds_other)
+  claim (old self).is_held_by(act.giver) == (@steps[@steps.size - 1].held.numerator.value() > 0)
 
   holds_only_other = holds_other and not @is_held_by(act.giver)
   transfers = act.transfers.filter(transfer => {
@@ -166,6 +232,10 @@ proof fn receives_one_gift(gifts: [Gift], amounts: [Nat], at: Int, count: Int) {
 // Only a line that gives everything has a reservation. So beside any other line it gives too much,
 // and that's judged before anything is reserved.
 fn apply(edit book: Ledger, take act: Act, which: Estate?) -> Step {
+  proved require act.has_one_source()
+  claim identical(result.act, old act)
+  claim result.leads(old book, book, which)
+
   held = book.holding(act.giver)
   if act.transfers is [transfer]
       and transfer.reserved_in(which) is some(reserved)
@@ -173,10 +243,53 @@ fn apply(edit book: Ledger, take act: Act, which: Estate?) -> Step {
     return apply_reservation(edit book, act, reserved)
   }
 
-  apply_shares(edit book, act)
+  step = apply_shares(edit book, act)
+  prove every at, transfer in step.act.transfers {
+    if step.is_applied and transfer.share.fraction.is_one() {
+      step.act.transfers.size == 1 and (transfer.share.of is :holding or held.is_one())
+    }
+  } by {
+    leaves_no_room(step, at)
+  }
+
+  step
+}
+
+// A transfer of everything fits in a holding only if it's alone, and is of no more than that.
+proof fn leaves_no_room(step: Step, at: Int) {
+  require 0 <= at < step.amounts.size, step.amounts.size == step.act.transfers.size
+  require every i, amount in step.amounts {
+    step.measures(amount, step.act.transfers[i].share)
+      and amount.denominator == step.total.denominator
+  }
+
+  require step.total.numerator.value() == step.amounts.sum(amount => amount.numerator.value())
+  require step.act.transfers[at].share.fraction.is_one()
+  require 0 < step.held.numerator.value() <= step.held.denominator.value()
+  require step.total.is_at_most(step.held)
+  claim step.amounts.size == 1
+    and (step.act.transfers[at].share.of is :holding or step.held.is_one())
+
+  spec given = step.amounts[at]
+  prove step.held.is_at_most(given)
+  prove given.numerator.value() >= step.total.numerator.value()
+  prove every amount in step.amounts { amount.numerator.value() > 0 }
+  if step.act.transfers[at].share.of is :whole {
+    prove given.numerator.value() == given.denominator.value()
+    prove step.total.numerator.value() >= step.total.denominator.value()
+    step.held.numerator.equals_by_value(step.held.denominator)
+  }
 }
 
 fn apply_reservation(edit book: Ledger, take act: Act, reserved: Share) -> Step {
+  proved require act.transfers.size == 1
+  claim identical(result.act, old act) and result.is_recorded(old book, book)
+  claim result.kept is some(kept)
+    and result.measures(kept, reserved)
+    and result.is_applied == kept.is_at_most(result.held)
+    and (not result.is_applied
+      or (kept.numerator == book.units[result.act.giver] and kept.denominator == book.whole))
+
   held = book.holding(act.giver)
   split = book.give_rest(act.giver, act.transfers[0].link.recipient, reserved)
   denominator = held.denominator.mul(split.pieces)
@@ -193,8 +306,14 @@ fn apply_reservation(edit book: Ledger, take act: Act, reserved: Share) -> Step 
 }
 
 fn apply_shares(edit book: Ledger, take act: Act) -> Step {
-  claim identical(result.act, old act)
-  claim result.leads(old book, book)
+  claim identical(result.act, old act) and result.is_recorded(old book, book)
+  claim result.kept is none
+  claim every at, amount in result.amounts {
+    result.measures(amount, result.act.transfers[at].share)
+  }
+
+  claim result.is_applied
+    == (result.held.numerator.value() > 0 and result.total.is_at_most(result.held))
 
   held = book.holding(act.giver)
   gifts = act.transfers.map(transfer => Gift { to: transfer.link.recipient, share: transfer.share })
