@@ -91,11 +91,33 @@ spec fn gives_date(label: Phrase, date: Period) -> Bool {
   wording.read_label(label) returns terms and terms.date == date
 }
 
-spec fn gives_share(label: Phrase, share: Share) -> Bool {
+spec fn is_read_as(amount: Amount?, share: Share, named: Estate?) -> Bool {
+  amount is some(written)
+    and written.fraction == share.fraction
+    and written.of == share.of
+    and written.estate == named
+}
+
+spec fn gives_share(label: Phrase, transfer: Transfer) -> Bool {
   wording.read_label(label) returns terms
-    and terms.amount is some(amount)
-    and amount.fraction == share.fraction
-    and amount.of == share.of
+    and is_read_as(terms.amount, transfer.share, transfer.estate)
+}
+
+spec fn gives_reservation(label: Phrase, reservation: Reservation) -> Bool {
+  wording.read_label(label) returns terms
+    and is_read_as(terms.reservation, reservation.share, reservation.estate)
+}
+
+// Whether a line to someone else can be that transfer, for all that one of its labels says.
+spec fn allows(label: Phrase, transfer: Transfer) -> Bool {
+  wording.read_label(label) returns terms
+    and (terms.reservation is none or transfer.reservation is not none)
+    and (not terms.has_estate_note or transfer.estate is not none)
+}
+
+spec fn gives_estate(label: Phrase) -> Bool {
+  wording.read_label(label) returns terms
+    and (terms.amount?.estate is not none or terms.reservation?.estate is not none)
 }
 
 spec fn says_kept_back(label: Phrase) -> Bool {
@@ -127,8 +149,22 @@ spec fn is_written_on(transfer: Transfer, route: Route, labels: [Phrase]) -> Boo
   route.from == transfer.link.from
     and route.to == transfer.link.to
     and (any at in route.labels { at < labels.size and gives_date(labels[at], transfer.date) })
-    and (any at in route.labels { at < labels.size and gives_share(labels[at], transfer.share) })
-    and (transfer.link.giver == transfer.link.recipient or not keeps_back(route, labels))
+    and (any at in route.labels { at < labels.size and gives_share(labels[at], transfer) })
+    and (if transfer.reservation is some(reservation) {
+      any at in route.labels {
+        at < labels.size and gives_reservation(labels[at], reservation)
+      }
+    })
+    and (transfer.link.giver == transfer.link.recipient
+      or (not keeps_back(route, labels)
+        and every at in route.labels { at < labels.size and allows(labels[at], transfer) }))
+}
+
+// Whether a single title can stand for both estates wherever the chart says that it names neither.
+pub spec fn Chart.declares_estates(self) -> Bool {
+  @names_estate or every transfer in @transfers {
+    transfer.estate is none and transfer.reservation?.estate is none
+  }
 }
 
 pub spec fn Chart.has_distinct_openings(self) -> Bool {
@@ -138,7 +174,7 @@ pub spec fn Chart.has_distinct_openings(self) -> Bool {
 }
 
 pub fn read_chart(text: Str) -> Chart {
-  claim if succeeds { result.has_distinct_openings() }
+  claim if succeeds { result.has_distinct_openings() and result.declares_estates() }
 
   read_drawing(tracing.trace_lines(text))
 }
@@ -156,21 +192,29 @@ fn read_drawing(drawing: Drawing) -> Chart {
     every transfer in result.transfers { result.has_right_people(transfer.link) }
   }
 
-  // No date, fraction or basis is assumed. Each was read from a label on the transfer's own line,
-  // and if that leads to someone else, it has no note that may keep something back.
+  // No date, fraction, basis, estate or reservation is assumed. Each was read from a label on the
+  // transfer's own line. If that leads to someone else, no reservation on it is ignored, and it has
+  // no note that may keep something back, nor one about an estate unless its share names one.
   claim if succeeds {
     every transfer in result.transfers {
       any route in drawing.routes { is_written_on(transfer, route, drawing.labels) }
     }
   }
 
-  // A line to someone else that has such a note is always listed for it, and no other line is.
+  // A line to someone else whose note may keep something back is always listed for it, and no
+  // other line is.
   claim if succeeds {
     every from: Size {
       every to: Size {
         result.lists_reservations(drawing.routes, drawing.labels, from, to)
       }
     }
+  }
+
+  // The estates are told apart just when a share or a reservation names one, on any line.
+  claim if succeeds {
+    result.declares_estates()
+      and result.names_estate == any label in drawing.labels { gives_estate(label) }
   }
 
   // A death counts for the person, at whichever of their mentions it's written.
@@ -293,6 +337,10 @@ fn Chart.add_lines(edit self, drawing: Drawing) {
     }
   }
 
+  claim if succeeds {
+    @declares_estates() and @names_estate == any label in drawing.labels { gives_estate(label) }
+  }
+
   labels = drawing.labels.map(label => wording.read_label(label))
   @names_estate = labels.any(terms => terms.names_estate())
   readings = drawing.routes.map(route => @read_route(route, drawing, labels))
@@ -313,6 +361,8 @@ fn Chart.add_lines(edit self, drawing: Drawing) {
       @has_right_people(transfer.link)
         and any route in drawing.routes { is_written_on(transfer, route, drawing.labels) }
     }
+
+    invariant @declares_estates()
 
     link = reading.link
     terms = reading.terms
@@ -355,6 +405,23 @@ fn Chart.read_route(self, route: Route, drawing: Drawing, labels: [Terms]) -> Re
 
   claim if succeeds {
     result.terms.keeps_back == any at in route.labels { at < labels.size and labels[at].keeps_back }
+  }
+
+  claim if succeeds {
+    result.terms.has_estate_note
+      == any at in route.labels { at < labels.size and labels[at].has_estate_note }
+  }
+
+  claim if succeeds and result.terms.reservation is not none {
+    any at in route.labels {
+      at < labels.size and labels[at].reservation == result.terms.reservation
+    }
+  }
+
+  claim if succeeds {
+    every at in route.labels {
+      at < labels.size and (labels[at].reservation is none or result.terms.reservation is not none)
+    }
   }
 
   var terms = Terms {}, amount_label: Size? = none, reservation_label: Size? = none
@@ -437,6 +504,10 @@ fn Reach.is_clear(self, amount: Amount) -> Bool {
 fn lacks_of(reading: Reading, reaches: Map<Size, Reach>) -> List<Lack> {
   claim result.has(:reservation)
     == (reading.terms.keeps_back and reading.link.giver != reading.link.recipient)
+  claim if result.is_empty() and reading.link.giver != reading.link.recipient {
+    (reading.terms.reservation is none or reading.terms.reservation?.of is not none)
+      and (not reading.terms.has_estate_note or reading.terms.amount?.estate is not none)
+  }
 
   terms = reading.terms
   var lacks = List<Lack>()

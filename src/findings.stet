@@ -38,8 +38,18 @@ spec fn are_traced(titles: [Title], drawn: Chart, acts: [Act]) -> Bool {
     }
 }
 
+spec fn are_tried(acts: [Act], titles: [Title]) -> Bool {
+  every at, act in acts {
+    every transfer in act.transfers {
+      any each in titles {
+        each.steps.get(at) is some(step) and step.act.transfers.has(transfer)
+      }
+    }
+  }
+}
+
 pub fn examine(take drawn: Chart, today: Date) -> Findings {
-  proved require drawn.has_distinct_openings()
+  proved require drawn.has_distinct_openings() and drawn.declares_estates()
   claim if succeeds { identical(result.chart.value, old drawn) }
 
   // Each of the chart's transfers is in just one act, or else is put off as dated after today.
@@ -57,6 +67,9 @@ pub fn examine(take drawn: Chart, today: Date) -> Findings {
   claim if succeeds {
     every act in result.acts { act.is_one_event() }
   }
+
+  // No transfer passes over both estates, or is left out because only one was traced.
+  claim if succeeds { are_tried(result.acts, result.titles) }
 
   // No two acts leave one mention on one date, and none follows one that's dated later.
   claim if succeeds {
