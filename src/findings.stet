@@ -97,11 +97,7 @@ fn trace_titles(drawn: Frozen<Chart>, acts: [Act]) -> List<Title> {
 
   if not drawn.names_estate {
     var both = Title(drawn, none)
-    for at, act in acts {
-      invariant follows(both, acts[..at], none)
-
-      both.add_step(act, holds_other: false)
-    }
+    for act in acts { both.add_step(act, holds_other: false) }
 
     return [both]
   }

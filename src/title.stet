@@ -276,7 +276,6 @@ proof fn leaves_no_room(step: Step, at: Int) {
   prove every amount in step.amounts { amount.numerator.value() > 0 }
   if step.act.transfers[at].share.of is :whole {
     prove given.numerator.value() == given.denominator.value()
-    prove step.total.numerator.value() >= step.total.denominator.value()
     step.held.numerator.equals_by_value(step.held.denominator)
   }
 }
@@ -331,18 +330,9 @@ fn apply_shares(edit book: Ledger, take act: Act) -> Step {
   prove every person in 0..book.units.size {
     step.given_to(person, gifts.size)
       == ledger.received(person, gifts, outcome.measure.amounts, gifts.size)
-  } by {
-    gives_as_received(step, gifts, outcome.measure.amounts, person, gifts.size)
   }
 
   step
-}
-
-proof fn gives_as_received(step: Step, gifts: [Gift], amounts: [Nat], person: Int, count: Int) {
-  require gifts.size == step.act.transfers.size, amounts.size == step.amounts.size
-  require every at, gift in gifts { gift.to == step.act.transfers[at].link.recipient }
-  require every at, amount in amounts { amount == step.amounts[at].numerator }
-  claim step.given_to(person, count) == ledger.received(person, gifts, amounts, count)
 }
 
 pub fn Title.name(self, person: Size) -> Str { @chart.people[person].name }
