@@ -61,3 +61,18 @@ awk 'BEGIN {
 "$PROGRAM" chart > out
 expect_row 'Ben Jr\.' 1
 test "$(grep -c -- ' -> ' out)" = 100000
+
+# Ben sells the surface and buys it back 50,000 times. He reserves the minerals at each sale, so
+# each repurchase passes over them, and his chain for them has 50,000 transfers of 0.
+awk 'BEGIN {
+  for (i = 0; i < 50000; i++) {
+    year = 1000 + i / 50
+    printf "[Ben]\n | %d, all\n | reserving all in minerals\n[P%d]\n | %d, all\n", year, i, year
+  }
+  print "[Ben]\n | 2001, all, reserving 1/3 of share in minerals\n[Last]"
+}' > chart
+"$PROGRAM" chart > out
+expect_row Last 1
+expect_row Last 2/3
+expect_row Ben 1/3
+test "$(grep -c -- 'reserving 1 of the whole' out)" = 50000
