@@ -42,7 +42,7 @@
 - "More or less" has to be on one row, with a single space or mark between its words, as in `more-or-less`. In `more, or less`, the "less" stops the line.
 - "Has a note that may keep something back" and then "has a note about surface or minerals" are the last of a line's complaints. A line with no share can get both. The other branches of its fork are applied without that line.
 - Only "the" can come between `in` and an estate, and `each` comes after it. So `all in her minerals` and `all each in minerals` are notes.
-- A reservation is refused as broken across rows where a share would be. A row that begins "in minerals" or "and the surface" is a note, which stops a line whose share names no estate. If the share does name one, that row is refused under a share or a reservation.
+- A reservation is refused as broken across rows where a share would be. A row that begins "in minerals" or "and the surface" is a note, which stops a line whose share names no estate. If the share does name one, that row is refused under a share or a reservation, and so is a row of just "in" or "and".
 - A reservation on a line to the giver's own name is ignored and isn't printed, since they keep everything anyway. If it names an estate, the report still has both.
 - `each` on a reservation makes no difference.
 - A transfer of 0 is in chains like any other, even if its recipient held nothing else then.
