@@ -378,6 +378,7 @@ fn sketch_with_terms(edit rng: random.Rng) -> Sketch {
 }
 
 test "so are those of a chart with reservations, surface and minerals" (seed: u64) {
+  set_time_limit(120s)
   var rng = random.new(seed)
   for _ in 0..200 { expect_model_agrees(sketch_with_terms(edit rng)) }
 }
