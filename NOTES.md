@@ -1,7 +1,7 @@
 # Notes
 
 ## Open questions
-- Should the order of a transfer of only the surface and one of only the minerals be listed as uncertain? It can't change who owns what. It's listed like any other, since transfers are to be ordered as before there were two estates.
+- How should acres be written when their decimal never ends, as with a third of 160? The ticket for `--acres` shows only decimals that end, and rule 1 forbids rounding. So they're written exactly, as `53 1/3 acres`. If leases should have a rounded figure, to how many places, and may the rows then miss the total?
 
 ## Rules that must always hold
 1. In each estate, the surface and the minerals, the shares and the unexplained remainder add up to exactly one. Nothing is ever rounded.
@@ -19,6 +19,8 @@
 13. A share that names one estate never moves the other.
 14. An applied reservation leaves its giver exactly what it says.
 15. A line to someone else whose note says "mineral", "minerals" or "surface" never moves a share unless its own share names an estate.
+16. A row's acres are exactly its share of the tract, so a table's rows add up to the size that was given.
+17. `--acres` only adds a column to the tables of present owners. The owners, their order, their fractions, the gaps, the chains and the exit code are the same with it and without it.
 
 ## Other rules
 - A drawing is a plain text file, with names in brackets and lines made of characters. Scans and pictures aren't read.
@@ -28,6 +30,7 @@
 - Where neither dates nor lines settle the order, a year or a month counts as its first day, and ties go by the giver's place on the page, top to bottom and then left to right.
 - Where the dates won't let every transfer follow the lines, whichever goes against them is listed as uncertain. Say Ben gives to Dan in 1921-08, his name is carried down and gives to Cora in 1921, and Cora gives to Eve in 1921-03. Cora's gift follows Ben's to her (rule 9), so that goes before the one to Dan. In any other such clash, a transfer follows the one above it, and the one below goes by its date.
 - A line between two transfers settles their order only if it's itself scheduled between them. One that's dated before or after both, or is incomplete, settles nothing. Two transfers whose own dates overlap are listed as uncertain unless a run of such lines joins them, even if a third transfer's date would decide it.
+- The order of a transfer of only the surface and one of only the minerals is listed as uncertain like any other, though it can't change who owns what.
 - Any line to the giver's own name carries it down, even one with a share on it.
 - "Today" is the machine's local date. A year or a month that has begun isn't in the future.
 - The date after `died` is only for the reader. Lines to or from someone who has died are applied whatever their dates, since estates are settled later.
@@ -50,3 +53,5 @@
 - Below a join of someone's own carried name with one other giver's line, a share needs no `each`. It's what that giver gives.
 - Shares merge in a holder's hands. So what an owner received is traced back through all that each giver had received since last holding nothing.
 - Owners are listed by size of share, and then in the order they're drawn. Gaps are in the order they're drawn. At one place, a gap that's listed once comes after each estate's refusals and before its unexplained shares.
+- The size after `--acres` needs a digit on each side of its point, so `.5` and `5.` are refused. Zeros in front are allowed, and aren't printed.
+- Only exactly one is an `acre`. Less than one is plural as a fraction too, as in `1/3 acres`.
