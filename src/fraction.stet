@@ -36,6 +36,13 @@ pub spec fn Fraction.splits_no_unit(self, whole: Int) -> Bool {
   @units_of(whole) * @denominator.value() == @numerator.value() * whole
 }
 
+pub fn Fraction.times(self, other: Fraction) -> Fraction {
+  Fraction {
+    numerator: @numerator.mul(other.numerator),
+    denominator: @denominator.mul(other.denominator),
+  }
+}
+
 pub fn Fraction.in_lowest_terms(self) -> Fraction {
   claim result.has_value_of(self)
 
@@ -96,4 +103,4 @@ fn parse_percentage(text: Str) -> Fraction? {
   }
 }
 
-fn parse_digits(text: Str) -> Nat? { Nat.parse_decimal(text, max_digits: text.size) }
+pub fn parse_digits(text: Str) -> Nat? { Nat.parse_decimal(text, max_digits: text.size) }
