@@ -54,4 +54,5 @@
 - Shares merge in a holder's hands. So what an owner received is traced back through all that each giver had received since last holding nothing.
 - Owners are listed by size of share, and then in the order they're drawn. Gaps are in the order they're drawn. At one place, a gap that's listed once comes after each estate's refusals and before its unexplained shares.
 - The size after `--acres` needs a digit on each side of its point, so `.5` and `5.` are refused. Zeros in front are allowed, and aren't printed.
+- `--acres` given twice is refused, with exit 2.
 - Only exactly one is an `acre`. Less than one is plural as a fraction too, as in `1/3 acres`.

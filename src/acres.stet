@@ -4,6 +4,14 @@ import ./fraction { Fraction }
 
 pub data Tract { acres: Fraction } where not acres.is_zero()
 
+pub Tract is Shown, FromText {
+  misfit = "must be a number above zero, such as 160 or 39.5"
+
+  fn text(self) -> Text { figure(@acres) }
+
+  fn read(text: Str) -> Tract? { Tract.parse(text) }
+}
+
 // Reads "160" or "39.50".
 pub fn Tract.parse(text: Str) -> Tract? {
   (whole, after_point) = text.cut('.')

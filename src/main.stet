@@ -1,10 +1,11 @@
-// title-chart [FILE]
+// title-chart [--acres N] [FILE]
 import cli
 import io
 import printf
 import system
 import time { Date }
 import zone
+import ./acres { Tract }
 import ./chart
 import ./findings
 import ./gaps
@@ -21,9 +22,13 @@ import ./report
 // [Ben Miller]     [Cora Hale]
 //
 // Exits with 0 if there are no gaps, 1 if there are, and 2 if the chart can't be read.
-data Options { file: cli.FileOrDash? }
+data Options {
+  file: cli.FileOrDash?,
+  // also show each share in acres, where the whole property has N, as in 160 or 39.5
+  acres: Tract?,
+}
 
-Options is cli.Cli { file as "FILE" }
+Options is cli.Cli { file as "FILE", acres as "--acres N" }
 
 table Exit    | code: u8 {
   complete    | 0
@@ -33,7 +38,7 @@ table Exit    | code: u8 {
 }
 
 fn main() -> u8 {
-  options = cli.read<Options>("title-chart") catch e { return cli.report(e) }
+  options = cli.read<Options>("title-chart", reject_repeats: true) catch e { return cli.report(e) }
   run(options).code
 }
 
@@ -49,7 +54,7 @@ fn run(options: Options) -> Exit {
   }
 
   all_gaps = gaps.find_gaps(found)
-  io.with_stdout(add => report.write(found, all_gaps, add)) catch e {
+  io.with_stdout(add => report.write(found, all_gaps, options.acres, add)) catch e {
     return complain(:output_lost, "the report is incomplete: {e}")
   }
 

@@ -2,6 +2,7 @@
 import big { Nat }
 import io
 import unicode
+import ./acres { Tract }
 import ./chain
 import ./chart
 import ./estate
@@ -12,8 +13,8 @@ import ./ledger
 import ./title { Holding, Step, Title }
 
 // The chains together can be far longer than the chart, so the report is passed on in pieces.
-pub fn write(found: Findings, all_gaps: [Gap], add: fn([u8]) fails io.Error) {
-  for each in found.titles { add("{owners_section(each)}\n") }
+pub fn write(found: Findings, all_gaps: [Gap], tract: Tract?, add: fn([u8]) fails io.Error) {
+  for each in found.titles { add("{owners_section(each, tract)}\n") }
   add(gaps_section(all_gaps))
   for each in found.titles { write_chains(each, add) }
 }
@@ -26,63 +27,73 @@ fn write_chains(found: Title, add: fn([u8]) fails io.Error) {
   }
 }
 
-fn owners_section(found: Title) -> Text {
+fn owners_section(found: Title, tract: Tract?) -> Text {
   heading = estate.heading("Present owners", found.estate)
-  "{heading}\n{indented_table(owner_rows(found) + total_rows(found))}"
+  "{heading}\n{indented_table(owner_rows(found, tract) + total_rows(found, tract))}"
 }
 
 // Whether the row has the name, and the fraction of the property that the ledger's units come to.
-spec fn shows(row: [Text], found: Title, name: Str, units: Int) -> Bool {
-  row.size == 2 and row[0] == name and fraction.spells(row[1], units, found.ledger.whole.value())
+spec fn shows(row: [Text], found: Title, tract: Tract?, name: Str, units: Int) -> Bool {
+  row.size == (if tract is none { 2 } else { 3 })
+    and row[0] == name
+    and fraction.spells(row[1], units, found.ledger.whole.value())
 }
 
-spec fn shows_owner(row: [Text], found: Title, person: Int) -> Bool {
+spec fn shows_owner(row: [Text], found: Title, tract: Tract?, person: Int) -> Bool {
   found.is_owner(person)
-    and shows(row, found, found.chart.people[person].name, found.ledger.units[person].value())
+    and shows(
+      row,
+      found,
+      tract,
+      found.chart.people[person].name,
+      found.ledger.units[person].value(),
+    )
 }
 
-fn owner_rows(found: Title) -> List<List<Text>> {
+fn owner_rows(found: Title, tract: Tract?) -> List<List<Text>> {
   // There's one row for each present owner, and no other.
   claim result.size
     == range_list(0, found.ledger.units.size).count(person => found.is_owner(person))
   claim every row in result {
-    any person in 0..found.ledger.units.size { shows_owner(row, found, person) }
+    any person in 0..found.ledger.units.size { shows_owner(row, found, tract, person) }
   }
 
   claim every person in 0..found.ledger.units.size {
-    not found.is_owner(person) or any row in result { shows_owner(row, found, person) }
+    not found.is_owner(person) or any row in result { shows_owner(row, found, tract, person) }
   }
 
   var largest_first = found.holdings().owned
   largest_first.sort_with((a, b) => a.units.compare(b.units) > 0)
-  rows =
-    largest_first.map(holding => { share_row(found, found.name(holding.person), holding.units) })
+  rows = largest_first.map(holding => {
+    share_row(found, tract, found.name(holding.person), holding.units)
+  })
 
-  prove every at, holding in largest_first { shows_owner(rows[at], found, holding.person) }
+  prove every at, holding in largest_first { shows_owner(rows[at], found, tract, holding.person) }
   rows
 }
 
-fn total_rows(found: Title) -> List<List<Text>> {
+fn total_rows(found: Title, tract: Tract?) -> List<List<Text>> {
   // Whatever the present owners don't hold is shown as unexplained, and the total is the whole.
   spec remainder = found.ledger.whole.value() - found.owned_units()
   claim result.size == if remainder == 0 { 1 } else { 2 }
-  claim remainder == 0 or shows(result[0], found, "(unexplained)", remainder)
-  claim shows(result[result.size - 1], found, "(total)", found.ledger.whole.value())
+  claim remainder == 0 or shows(result[0], found, tract, "(unexplained)", remainder)
+  claim shows(result[result.size - 1], found, tract, "(total)", found.ledger.whole.value())
 
   holdings = found.holdings()
   unexplained = total_of(holdings.unexplained)
-  total = share_row(found, "(total)", total_of(holdings.owned).add(unexplained))
+  total = share_row(found, tract, "(total)", total_of(holdings.owned).add(unexplained))
   if unexplained.is_zero() {
     [total]
   } else {
-    [share_row(found, "(unexplained)", unexplained), total]
+    [share_row(found, tract, "(unexplained)", unexplained), total]
   }
 }
 
-fn share_row(found: Title, name: Str, units: Nat) -> List<Text> {
-  claim shows(result, found, name, units.value())
+fn share_row(found: Title, tract: Tract?, name: Str, units: Nat) -> List<Text> {
+  claim shows(result, found, tract, name, units.value())
 
-  [name, "{found.ledger.fraction(units)}"]
+  share = found.ledger.fraction(units)
+  if tract is some(land) { [name, "{share}", land.part(share)] } else { [name, "{share}"] }
 }
 
 fn total_of(holdings: [Holding]) -> Nat {

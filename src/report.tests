@@ -9,7 +9,7 @@ import ./sketch { Label, Layer, Line, Portion, Sketch }
 fn report_on(drawing: Str) -> List<List<Text>> {
   found = findings.examine(chart.read_chart(drawing), Date { year: 2027, month: 1, day: 8 })
   var bytes = List<u8>()
-  write(found, gaps.find_gaps(found), piece => bytes.extend(piece))
+  write(found, gaps.find_gaps(found), none, piece => bytes.extend(piece))
   bytes.utf8_lossy().split_text("\n\n").map(section => section.lines().map(row => Text(row)))
 }
 
