@@ -6,10 +6,10 @@ import ./mistake { Place }
 import ./sketch { Label, Layer, Line, Portion, Sketch }
 
 // Returns the report's sections, each as a list of its rows.
-fn report_on(drawing: Str) -> List<List<Text>> {
+fn report_on(drawing: Str, tract: Tract? = none) -> List<List<Text>> {
   found = findings.examine(chart.read_chart(drawing), Date { year: 2027, month: 1, day: 8 })
   var bytes = List<u8>()
-  write(found, gaps.find_gaps(found), none, piece => bytes.extend(piece))
+  write(found, gaps.find_gaps(found), tract, piece => bytes.extend(piece))
   bytes.utf8_lossy().split_text("\n\n").map(section => section.lines().map(row => Text(row)))
 }
 
@@ -427,6 +427,55 @@ test "each printed chain accounts for the share above it" (seed: u64) {
     made = if at < 30 { Sketch(edit rng) } else { sketch_with_terms(edit rng) }
     for section in report_on(made.draw())[made.reported_layers().size + 1..] {
       expect_chain_adds_up(section[0], section[1..].map(row => cells(row)))
+    }
+  }
+}
+
+// Reads "40 acres", "13.25 acres" or "53 1/3 acres" back, as a number of hundredths of an acre
+// that are each cut into the model's units.
+fn area_in(cell: Str) -> i128 {
+  acre = i128(whole) * 100
+  if cell == "1 acre" { return acre }
+  figure = cell.strip_suffix(" acres") else panic("not in acres")
+
+  var area: i128 = 0
+  for word in figure.words() {
+    (above, below) = match (word.cut('/'), word.cut('.')) {
+      ((top, some(bottom)), _) => (Text(top), Text(bottom))
+      (_, (ones, some(places))) => ("{ones}{places}", "1" + "0".repeat(places.size))
+      else => (Text(word), "1")
+    }
+
+    scaled = acre * (above.to_int() else panic("not a number"))
+    divisor = i128(below.to_int() else panic("not a number"))
+    expect scaled % divisor == 0
+    area += scaled / divisor
+  }
+
+  area
+}
+
+test "a tract adds each row's exact acres to the tables of owners, and changes nothing else" (
+  seed: u64,
+) {
+  var rng = random.new(seed)
+  for _ in 0..30 {
+    made = sketch_with_terms(edit rng)
+    hundredths = 1 + rng.below(100_000)
+    plain = report_on(made.draw())
+    measured =
+      report_on(made.draw(), Tract.parse("{hundredths / 100}.{(hundredths % 100).zero_pad(2)}"))
+    tables = made.reported_layers().size
+    expect measured[tables..] == plain[tables..]
+
+    for at, rows in plain[..tables] {
+      expect measured[at].size == rows.size and measured[at][0] == rows[0]
+      width = rows[1..].map(row => row.size).max() else panic("there's always a total")
+      for line in 1..rows.size {
+        area = cells(measured[at][line])[2]
+        expect measured[at][line] == "{rows[line].pad_end(width)}  {area}"
+        expect area_in(area) == i128(units_in(cells(rows[line])[1])) * hundredths
+      }
     }
   }
 }
