@@ -26,6 +26,8 @@ awk 'BEGIN {
 "$PROGRAM" chart > out
 expect_row P9999 1/10000
 expect_row '\(total\)' 1
+"$PROGRAM" --acres 39.5 chart > out
+expect_row P9999 '1/10000  0\.00395 acres'
 
 # Each of 300 owners keeps a tenth of what they got, so the last has 9^300 / 10^300.
 awk 'BEGIN {
@@ -35,6 +37,15 @@ awk 'BEGIN {
 "$PROGRAM" chart > out
 expect_row Last '[0-9]{287}/10{300}'
 expect_row '\(total\)' 1
+"$PROGRAM" --acres 1 chart > out
+expect_row Last '([0-9]{287})/10{300} +0\.0{13}\1 acres'
+expect_row '\(total\)' '1 +1 acre'
+
+# A tract's size has 10,000 places, and half of it needs one more.
+printf '[Ada]\n | 1921, 1/2 of share\n[Ben]\n' > chart
+zeros=$(printf '%09999d' 0)
+"$PROGRAM" --acres "2.${zeros}1" chart > out
+grep -qxF "  Ben      1/2  1.${zeros}05 acres" out
 
 # Ben's name is carried down 50,000 times, and he gives on a different day at each of them. His
 # last gift is dated only by its year, and has to follow all the others.
