@@ -37,6 +37,8 @@ pub spec fn Fraction.splits_no_unit(self, whole: Int) -> Bool {
 }
 
 pub fn Fraction.times(self, other: Fraction) -> Fraction {
+  claim result.is_product_of(self, other)
+
   Fraction {
     numerator: @numerator.mul(other.numerator),
     denominator: @denominator.mul(other.denominator),

@@ -33,10 +33,12 @@ fn owners_section(found: Title, tract: Tract?) -> Text {
 }
 
 // Whether the row has the name, and the fraction of the property that the ledger's units come to.
+// With a tract, it also has that fraction of its acres.
 spec fn shows(row: [Text], found: Title, tract: Tract?, name: Str, units: Int) -> Bool {
   row.size == (if tract is none { 2 } else { 3 })
     and row[0] == name
     and fraction.spells(row[1], units, found.ledger.whole.value())
+    and if tract is some(land) { land.is_part(row[2], units, found.ledger.whole.value()) }
 }
 
 spec fn shows_owner(row: [Text], found: Title, tract: Tract?, person: Int) -> Bool {
