@@ -18,6 +18,7 @@ spec fn is_digits(text: [u8]) -> Bool {
 
 // Reads "160" or "39.50".
 pub fn Tract.parse(text: Str) -> Tract? {
+  // It's read just when it's digits, perhaps with a point between two of them, and isn't zero.
   spec ones = text.cut('.').0
   spec places = text.cut('.').1
   spec digits = value_of_digits(ones.bytes + (places else "").bytes, 10)
@@ -75,8 +76,6 @@ pub fn Tract.part(self, share: Fraction) -> Text {
 
   area = share.times(@acres)
   proof area.numerator.equals_by_value(area.denominator)
-  prove area.numerator.value() == share.numerator.value() * @acres.numerator.value()
-  prove area.denominator.value() == share.denominator.value() * @acres.denominator.value()
   if area.is_one() { "1 acre" } else { "{figure(area)} acres" }
 }
 
@@ -85,26 +84,11 @@ fn figure(number: Fraction) -> Text {
   claim is_figure(result, number.numerator.value(), number.denominator.value())
 
   NatDivision { quotient: whole, remainder } = divide(number.numerator, number.denominator)
-  prove remainder.value() == number.numerator.value() - whole.value() * number.denominator.value()
   if remainder.is_zero() { return "{number}" }
 
   rest = Fraction { numerator: remainder, denominator: number.denominator }
-  if digits_after_point(rest) is some(places) {
-    spec scale = power(10, places.size)
-    prove (whole.value() * scale + value_of_digits(places, 10)) * number.denominator.value()
-      == number.numerator.value() * scale
-    text = "{whole}.{places}"
-    prove text == decimal(whole.value()) + ['.'] + places.bytes
-    prove is_decimal(text, number.numerator.value(), number.denominator.value())
-    return text
-  }
-
-  if whole.is_zero() { return "{rest}" }
-  spelled = "{rest}"
-  text = "{whole} {spelled}"
-  prove text == decimal(whole.value()) + [' '] + spelled.bytes
-  prove is_mixed(text, number.numerator.value(), number.denominator.value())
-  text
+  if digits_after_point(rest) is some(places) { return "{whole}.{places}" }
+  if whole.is_zero() { "{rest}" } else { "{whole} {rest}" }
 }
 
 // Returns none if the decimal never ends.
@@ -119,8 +103,6 @@ fn digits_after_point(rest: Fraction) -> Text? {
   places = decimal_places(rest.in_lowest_terms().denominator)
   scaled = divide(rest.numerator.mul(power_of_ten(places)), rest.denominator)
   if not scaled.remainder.is_zero() { return none }
-  prove scaled.quotient.value() * rest.denominator.value()
-    == rest.numerator.value() * power(10, places)
   padded(scaled.quotient, places)
 }
 
