@@ -54,7 +54,7 @@ Each follows README.md or NOTES.md, but could mislead an examiner with no warnin
 
 1. **A reservation that's drawn on the seller's own branch is ignored.** Amos's 1919 deed forks, with `all` to Carl and `reserving 1/2 of share in minerals` down to `[Amos]`. Carl gets all of the minerals, and the reservation isn't even printed. NOTES.md's reason, that "they keep everything anyway", isn't true at a fork. `retains the minerals` there is ignored too.
 2. **Once a share names one estate, a note about the other does nothing.** `all in surface, and half of the minerals` leaves all of the minerals with the seller. So do `all in surface (and minerals)`, and `all in surface` over `and all in minerals`.
-3. **A note that narrows a reservation does nothing.** After `all`, `reserving 1/2 of share (oil and gas)` keeps half of the surface too, and so does `in the oil and gas` on the row below the reservation. With `all, reserving all, for life`, the seller stays sole owner and the buyer is nowhere in the report.
+3. **A note that narrows a reservation does nothing.** After `all`, `reserving 1/2 of share (oil and gas)` keeps half of the surface too, and so does `in the oil and gas` on the row below the reservation. With `all, reserving all, for life`, the seller stays sole owner, and the buyer shows only as a transfer of 0 in her chain.
 4. **A remark on `holds` is dropped, and isn't printed.** `[Ada, holds 1/2 (minerals only)]` starts her with half of the surface too.
 5. **A label on the left that begins with `#` makes its row a comment.** With `#4411 (except the mill) |` below `1921, all`, everything passes and the note isn't printed.
 6. **A share can run across its line, or on into a note.** `half of | the whole` passes the whole. `half of the whole property` over `that she owns` passes half of the whole, though she owns only half.
