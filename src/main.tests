@@ -828,6 +828,71 @@ test "an owner of half the minerals can't give the whole and reserve half" with 
   })
 }
 
+test "a share that wraps after any word isn't applied" with scenarios {
+  with_tool(() => {
+    drawing = """
+      [Ada]
+       | 1910 deed to Halford (north half of Lot 7), all
+      [Ben]
+       | 1921 deed, an undivided one-half interest in
+       | the whole property
+      [Cora]
+      """
+    stdout = """
+      Present owners
+        Ben      1
+        (total)  1
+
+      Gaps
+        Incomplete line, at 5:4
+          Ben to Cora has a note that may be part of its share. Not applied.
+
+      Chain behind the 1 of Ben
+        start  Ada         1  first owner            at 1:1
+        1910   Ada -> Ben  1  all of a holding of 1  at 2:4, deed to Halford (north half of Lot 7)
+
+      """
+    expect run_command("", input: drawing) == CommandResult { exit_code: 1, stdout }
+  })
+}
+
+test "all save a quarter doesn't pass the quarter" with scenarios {
+  with_tool(() => {
+    drawing = """
+      [Ada]
+       | 1919 deed
+       +-----------------+
+       | all in surface  | retains the minerals
+      [Ben]             [Ada]
+       | 1930 deed, All save
+       | 1/4 of whole
+      [Cora]
+      """
+    stdout = """
+      Present owners (surface)
+        Ben      1
+        (total)  1
+
+      Present owners (minerals)
+        Ada      1
+        (total)  1
+
+      Gaps
+        Incomplete line, at 7:4
+          Ben to Cora has a note that may be part of its share. Not applied.
+
+      Chain behind the 1 of Ben (surface)
+        start  Ada         1  first owner            at 1:1
+        1919   Ada -> Ben  1  all of a holding of 1  at 4:4, deed
+
+      Chain behind the 1 of Ada (minerals)
+        start  Ada  1  first owner  at 1:1
+
+      """
+    expect run_command("", input: drawing) == CommandResult { exit_code: 1, stdout }
+  })
+}
+
 test "--acres gives each share in acres" with scenarios {
   with_tool(() => {
     drawing = """
