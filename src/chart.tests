@@ -108,6 +108,42 @@ test "a note about surface or minerals stops a line whose share names no estate"
   expect fork("1921 {word} deed", "all", "all") == "A 1; A>B lacks estate; A>C lacks estate"
 }
 
+const words_of_a_share: List<Text> = [
+  "all", "half", "halves", "percent", "third", "thirds", "quarter", "quarters", "fourth", "fourths",
+  "fifth", "fifths", "sixth", "sixths", "seventh", "sevenths", "eighth", "eighths", "ninth",
+  "ninths", "tenth", "tenths",
+]
+
+test "a word of a share stops its line, wherever it is outside a note's parentheses" (
+  capitals: u16,
+) {
+  word = in_mixed_case(words_of_a_share[each(0..words_of_a_share.size)], capitals)
+  for label in [
+    "1921, the whole, {word} brother",
+    "1921 deed of one-{word}, the whole",
+    "\"{word}\": see will, 1921, the whole",
+    "1921, the whole, deed (p. 9) {word}'s",
+    "1921, the whole, north(p. 9){word}(p. 10)only",
+  ] {
+    expect one_line(label) == "A 1; A>B lacks quantity"
+    expect summary(["[A]", " | {label}", "[A]"]) == "A 1; A>A 1921 1 whole"
+  }
+
+  for note in ["(north {word} of Lot 7)", "deed (p. 9, {word})", "sm{word}", "{word}ord"] {
+    expect one_line("1921, all, {note}") == "A 1; A>B 1921 1 holding"
+  }
+
+  expect fork("1921, {word} brother", "all", "all") == "A 1; A>B lacks quantity; A>C lacks quantity"
+}
+
+test "a word of a share is never listed beside another complaint" {
+  expect one_line("all, half brother") == "A 1; A>B lacks date"
+  expect one_line("1921, half brother") == "A 1; A>B lacks share"
+  expect one_line("1921, all, less a half") == "A 1; A>B lacks reservation"
+  expect one_line("1921, all, half the minerals") == "A 1; A>B lacks estate"
+  expect reserving("all", "half, to a half brother") == "lacks remainder"
+}
+
 // Draws one line with the rows down its left. `opposite` is on its right, beside the top row.
 fn down_the_left(rows: [Text], opposite: Str) -> List<Text> {
   var drawing: List<Text> = ["[A]".pad_start(63)]
@@ -176,6 +212,15 @@ test "breaking a share across rows never makes it another share" (breaks: u16, i
   }
 }
 
+test "nor does a break after any other word" (breaks: u16) {
+  lead = each("all", "an undivided one-half", "a third", "two fifths", "ten percent")
+  for link in ["save", "interest in", "of her entire", "of Ada's remaining", "out of", "and then"] {
+    for rest in ["1/4 of whole", "half of the whole property", "all in minerals"] {
+      expect_wrapping_is_harmless("{lead} {link} {rest}", "1921", Int(breaks))
+    }
+  }
+}
+
 test "breaking a reservation across rows never makes it another" (breaks: u16) {
   given = each("all", "all in surface", "the whole in minerals")
   for kept in ["all", "half of share", "1/4 of the whole", "half of her whole", "all of the mill"] {
@@ -239,7 +284,7 @@ test "a date, a share and a note can each have a row, in any order" {
       "Exhibit A",
       "the will of Ada",
       "sale of the property",
-      "half brother",
+      "(half brother)",
       "(Book 3)",
       "gift, of record, one of,",
     ),

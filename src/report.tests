@@ -110,8 +110,10 @@ fn Sketch.read_lines(self) -> Reading {
     }
 
     notes = @labels_on(at).filter_map(((label, _)) => label.note)
-    is_noted = @is_to_other(line)
-      and notes.any(note => note.keeps_back or (note.names_layer and share.layer is none))
+    is_noted = @is_to_other(line) and notes.any(note => {
+      note.keeps_back or note.may_be_share or (note.names_layer and share.layer is none)
+    })
+
     is_reserved = reserved is some(kept)
       and (share.sixths != 6
         or kept.of is :bare

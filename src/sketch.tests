@@ -13,12 +13,14 @@ pub type Layer = surface | minerals
 
 pub data Portion { sixths: Int, of: Base, layer: Layer? = none, is_each: Bool = false }
 
-pub table Note | words: Str       | keeps_back: Bool | names_layer: Bool {
-  exception    | "(Except mill)"  | true             | false
-  retention    | "retains a way"  | true             | false
-  acreage      | "(more or less)" | false            | false
-  lease        | "deed to lessee" | false            | false
-  mineral      | "Mineral deed"   | false            | true
+pub table Note | words: Str       | keeps_back: Bool | names_layer: Bool | may_be_share: Bool {
+  exception    | "(Except mill)"  | true             | false             | false
+  retention    | "retains a way"  | true             | false             | false
+  acreage      | "(more or less)" | false            | false             | false
+  lease        | "deed to lessee" | false            | false             | false
+  mineral      | "Mineral deed"   | false            | true              | false
+  kin          | "Half brother"   | false            | false             | true
+  aside        | "(north half)"   | false            | false             | false
 }
 
 pub data Label {
