@@ -21,6 +21,7 @@
 15. A line to someone else whose note says "mineral", "minerals" or "surface" never moves a share unless its own share names an estate.
 16. A row's acres are exactly its share of the tract, so a table's rows add up to the size that was given.
 17. `--acres` only adds a column to the tables of present owners. The owners, their order, their fractions, the gaps, the chains and the exit code are the same with it and without it.
+18. A line to someone else never moves a share if a note on it has one of the words of a share (README.md) outside parentheses.
 
 ## Other rules
 - A drawing is a plain text file, with names in brackets and lines made of characters. Scans and pictures aren't read.

@@ -45,10 +45,11 @@ pub fn Transfer.can_pass_over(self, which: Estate?) -> Bool {
   @share.of is :holding and @estate is none and @reservation?.estate != which
 }
 
-pub type Lack = date | share | basis | division | reservation | remainder | estate
+pub type Lack = date | share | basis | division | reservation | remainder | estate | quantity
 
 // A line that can't be applied without a guess. It lacks a reservation if a note may keep something
-// back, and a remainder if it has a reservation but what that leaves can't be worked out.
+// back, a remainder if it has a reservation but what that leaves can't be worked out, and a
+// quantity if a note may be the rest of its share.
 pub data Incomplete { link: Link, lacks: List<Lack> }
 
 // `names_estate` says that some share or reservation does, on whatever kind of line.
@@ -453,6 +454,7 @@ fn Chart.read_route(self, route: Route, drawing: Drawing, labels: [Terms]) -> Re
     terms.notes.extend(labels[label].notes)
     if labels[label].keeps_back { terms.keeps_back = true }
     if labels[label].has_estate_note { terms.has_estate_note = true }
+    if labels[label].has_share_note { terms.has_share_note = true }
   }
 
   label = amount_label else route.labels.last()
@@ -529,6 +531,7 @@ fn lacks_of(reading: Reading, reaches: Map<Size, Reach>) -> List<Lack> {
   }
 
   if terms.has_estate_note and terms.amount?.estate is none { lacks.push(:estate) }
+  if terms.has_share_note and lacks.is_empty() { lacks.push(:quantity) }
   lacks
 }
 

@@ -123,6 +123,7 @@ table complaint(lack: Lack) -> Str {
   :division                  => "has one share for several lines, without \"each\""
   :reservation or :remainder => "has a note that may keep something back"
   :estate                    => "has a note about surface or minerals"
+  :quantity                  => "has a note that may be part of its share"
 }
 
 fn incomplete_line(found: Findings, line: Incomplete) -> Gap {

@@ -14,8 +14,8 @@ pub data Amount { fraction: Fraction, of: Basis?, estate: Estate? = none, is_eac
 
 pub fn Amount.share(self) -> Share? { Share { fraction: @fraction, of: try @of } }
 
-// `keeps_back` says that one of the notes may keep something back, and `has_estate_note` that
-// one is about the surface or the minerals.
+// `keeps_back` says that one of the notes may keep something back, `has_estate_note` that one is
+// about the surface or the minerals, and `has_share_note` that one may be part of a share.
 pub data Terms {
   date: Period? = none,
   amount: Amount? = none,
@@ -23,6 +23,7 @@ pub data Terms {
   notes: List<Text> = [],
   keeps_back: Bool = false,
   has_estate_note: Bool = false,
+  has_share_note: Bool = false,
 }
 
 pub fn Terms.names_estate(self) -> Bool {
@@ -58,6 +59,8 @@ pub fn read_label(label: Phrase) -> Terms {
         "\"{note}\" isn't a date such as 1921-03-04 or a share such as 1/2 of share: "
           + "put commas between the parts of a label, and any other number in parentheses",
       )
+    } else if part.outside_runs().any(word => is_share_word(word)) {
+      terms.has_share_note = true
     }
 
     note = "{note} {part.aside}".trim()
@@ -79,6 +82,11 @@ const reserving_words: List<Text> = [
 ]
 
 const estate_words: List<Text> = ["mineral", "minerals", "surface"]
+
+fn is_share_word(word: Str) -> Bool {
+  word is "all" | "half" | "halves" | "percent"
+    or (denominator_named(word.trim_suffix("s")) is some(below) and below > 2)
+}
 
 fn may_keep_back(words: [Text]) -> Bool {
   any at, word in words {
@@ -270,28 +278,36 @@ fn read_holding(words: [Text]) -> Fraction? {
   amount.fraction
 }
 
-// `words` are those outside parentheses, and `aside` is the rest.
-data Part { text: Text, words: List<Text>, aside: Text }
+// `words` are those outside parentheses, and `aside` is the rest. `pieces` is the text outside
+// them, cut at each pair.
+data Part { text: Text, words: List<Text>, aside: Text, pieces: List<Text> }
+
+fn Part.outside_runs(self) -> List<Text> { letter_runs(@pieces.join(" ")) }
 
 fn split_parts(phrase: Phrase) -> List<Part> {
-  var parts = List<Part>(), written = "", outside = "", aside = "", is_aside = false
+  var parts = List<Part>(), written = "", pieces: List<Text> = [""], aside = "", is_aside = false
   for character in "{phrase.text},".chars {
     if character == ',' and not is_aside {
       parts.push(Part {
         text: written.trim(),
-        words: outside.words().map(word => Text(word)),
+        words: pieces.join("").words().map(word => Text(word)),
         aside,
+        pieces,
       })
 
       written = ""
-      outside = ""
+      pieces = [""]
       aside = ""
       continue
     }
 
     written.push_char(character)
-    if character == '(' { is_aside = true }
-    if is_aside { aside.push_char(character) } else { outside.push_char(character) }
+    if character == '(' and not is_aside {
+      is_aside = true
+      pieces.push("")
+    }
+
+    if is_aside { aside.push_char(character) } else { pieces[pieces.size - 1].push_char(character) }
     if character == ')' { is_aside = false }
   }
 
