@@ -893,6 +893,20 @@ test "all save a quarter doesn't pass the quarter" with scenarios {
   })
 }
 
+test "a reservation on the seller's own branch is refused" with scenarios {
+  with_tool(() => {
+    for (label, what) in [
+      ("reserving 1/2 of share in minerals", "reservation"),
+      ("retains the minerals", "note about surface or minerals"),
+    ] {
+      row = " | all       | {label}"
+      drawing = "[Amos]\n | 1919 deed\n +-----------+\n{row}\n[Carl]     [Amos]\n"
+      message = "4:16: this {what} is on the giver's own line: put it on the buyer's line"
+      expect run_command("", input: drawing) == refused("{message}\n  {row}\n  {"^".pad_start(16)}")
+    }
+  })
+}
+
 test "--acres gives each share in acres" with scenarios {
   with_tool(() => {
     drawing = """
