@@ -146,6 +146,17 @@ spec fn Chart.lists_reservations(
   listed == if @person_at(from) == @person_at(to) { 0 } else { drawn }
 }
 
+// Whether each label that has a reservation is on a line to someone other than its giver.
+spec fn Chart.heeds_reservations(self, drawing: Drawing) -> Bool {
+  every at, label in drawing.labels {
+    if wording.read_label(label) returns terms and terms.reservation is not none {
+      any route in drawing.routes {
+        route.labels.has(at) and @person_at(route.from) != @person_at(route.to)
+      }
+    }
+  }
+}
+
 spec fn is_written_on(transfer: Transfer, route: Route, labels: [Phrase]) -> Bool {
   route.from == transfer.link.from
     and route.to == transfer.link.to
@@ -201,6 +212,9 @@ fn read_drawing(drawing: Drawing) -> Chart {
       any route in drawing.routes { is_written_on(transfer, route, drawing.labels) }
     }
   }
+
+  // Every reservation is on such a line, so none is ignored anywhere.
+  claim if succeeds { result.heeds_reservations(drawing) }
 
   // A line to someone else whose note may keep something back is always listed for it, and no
   // other line is.

@@ -380,10 +380,32 @@ test "a reservation can be on only one line to someone else" {
     == "A 1; A>B 1921 1 holding keeps 1/2 holding; A>C 1921 1 holding"
 }
 
-test "a reservation on a line to the giver's own name is ignored" {
+const on_own_line = "is on the giver's own line: put it on the buyer's line"
+
+test "a reservation that's only on lines to the giver's own name is refused" {
   kept = each("reserving 1/2 of share", "reserving 1/2")
-  expect summary(["[A]", " | {kept}", "[A]"]) == "A 1"
-  expect summary(["[A]", " | 1921, all, {kept}", "[A]"]) == "A 1; A>A 1921 1 holding"
+  refusal = "2:4: this reservation {on_own_line}"
+  expect summary(["[A]", " | {kept}", "[A]"]) == refusal
+  expect summary(["[A]", " | 1921, all, {kept}", "[A]"]) == refusal
+  expect summary(["[A]", " | {kept}", " +--+", "[A][A]"]) == refusal
+}
+
+// A fork leads down to A's own name, and to B.
+fn beside_sale(trunk: Str, own: Str, sale: Str) -> Text {
+  summary(["[A]", " | 1921 {trunk}", " +---+", " |   | {sale}", " |  [B]", " | {own}", "[A]"])
+    .trim_prefix("A 1; A>B ")
+    .trim_suffix(" {on_own_line}")
+}
+
+test beside_sale {
+  "", "reserving all in minerals", "all in surface"      => "6:4: this reservation"
+  "reserving half of share", "", "all"                   => "1921 1 holding keeps 1/2 holding"
+  "", "retains the rest", "half of share"                => "1921 1/2 holding"
+  "", "(Surface only)", "half of share"                  => "6:4: this note about surface or minerals"
+  "", "keeps minerals", ""                               => "6:4: this note about surface or minerals"
+  "", "keeps minerals", "all in surface"                 => "1921 1 holding (surface)"
+  "", "keeps minerals", "all, reserving all in minerals" => "1921 1 holding keeps 1 holding (minerals)"
+  "mineral deed", "", "all"                              => "lacks estate"
 }
 
 fn two_rows(upper: Str, lower: Str) -> Text {

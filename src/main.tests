@@ -708,8 +708,14 @@ test "two reservations on one line are refused" with scenarios {
 
 test "an estate that's named on any line gets the report both" with scenarios {
   with_tool(() => {
-    label = each("all in surface", "1/2 in minerals", "reserving half in minerals")
-    drawing = "[Ada]\n | {label}\n[{each("Ada", "Ben")}]"
+    (label, recipient) = each(
+      ("all in surface", "Ada"),
+      ("all in surface", "Ben"),
+      ("1/2 in minerals", "Ada"),
+      ("1/2 in minerals", "Ben"),
+      ("reserving half in minerals", "Ben"),
+    )
+    drawing = "[Ada]\n | {label}\n[{recipient}]"
     owners = "  Ada      1\n  (total)  1\n\n"
     expect run_command("", input: drawing).stdout
       .starts_with("Present owners (surface)\n{owners}Present owners (minerals)\n{owners}")

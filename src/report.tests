@@ -48,11 +48,13 @@ fn Sketch.continues(self, upper: Int, lower: Int) -> Bool {
 
 fn Sketch.is_to_other(self, line: Line) -> Bool { @person(line.from) != @person(line.to) }
 
+fn Sketch.names_layer(self, line: Size) -> Bool {
+  @labels_on(line)
+    .any(((label, _)) => (label.portion?.layer else label.reserved?.layer) is not none)
+}
+
 fn Sketch.has_layers(self) -> Bool {
-  any at in 0..@lines.size {
-    @labels_on(at)
-      .any(((label, _)) => (label.portion?.layer else label.reserved?.layer) is not none)
-  }
+  any at in 0..@lines.size { @names_layer(at) }
 }
 
 // The model always follows both layers. Where the chart names neither, it reports just the first.
@@ -65,6 +67,38 @@ fn Sketch.heading(self, text: Str, layer: Layer) -> Text {
 }
 
 fn gap(heading: Str, place: Place) -> Text { "{heading}, at {place}" }
+
+// Whether a line's label is on another line too. Its `level` is its position in `labels_on`.
+fn shares_label(line: Line, other: Line, level: Int) -> Bool {
+  [other.from == line.from, other == line, other.to == line.to][level]
+}
+
+// Returns the first label that would keep something from a buyer, but isn't on a buyer's line.
+fn Sketch.stray_label(self) -> Place? {
+  var strays = List<Place>()
+  for at, line in @lines {
+    sells_both = any index, other in @lines {
+      other.from == line.from and @is_to_other(other) and not @names_layer(index)
+    }
+
+    for level, (label, start) in @labels_on(at) {
+      if @lines.any(other => shares_label(line, other, level) and @is_to_other(other)) { continue }
+      if label.reserved is not none or (sells_both and label.note?.names_layer == true) {
+        strays.push(start)
+      }
+    }
+  }
+
+  strays.min_by(place => (place.line, place.column))
+}
+
+// Returns the first sketch from `make` that isn't to be refused.
+fn readable(make: fn() -> Sketch) -> Sketch {
+  loop {
+    made = make()
+    if made.stray_label() is none { return made }
+  }
+}
 
 data Gift { to: Int, portion: Portion, reserved: Portion?, place: Place, notes: List<Text> }
 
@@ -82,10 +116,7 @@ fn Sketch.read_lines(self) -> Reading {
     for level, (label, start) in @labels_on(at) {
       if label.date is not none { date = label.date }
       if portion is none and label != Label {} { place = start }
-      passing = @lines.filter(other => {
-        [other.from == line.from, other == line, other.to == line.to][level]
-      })
-
+      passing = @lines.filter(other => shares_label(line, other, level))
       if label.portion is not none {
         portion = label.portion
         sharing = passing
@@ -368,7 +399,7 @@ test "the owners, gaps and chains that are printed for a drawn chart are a plain
   seed: u64,
 ) {
   var rng = random.new(seed)
-  for _ in 0..30 { expect_model_agrees(Sketch(edit rng)) }
+  for _ in 0..30 { expect_model_agrees(readable(() => Sketch(edit rng))) }
 }
 
 // Draws a chart that has reservations, and usually names the surface or the minerals.
@@ -382,7 +413,26 @@ fn sketch_with_terms(edit rng: random.Rng) -> Sketch {
 test "so are those of a chart with reservations, surface and minerals" (seed: u64) {
   set_time_limit(120s)
   var rng = random.new(seed)
-  for _ in 0..200 { expect_model_agrees(sketch_with_terms(edit rng)) }
+  for _ in 0..200 {
+    expect_model_agrees(readable(() => sketch_with_terms(edit rng)))
+  }
+}
+
+fn refused_at(drawing: Str) -> Place? {
+  _ = chart.read_chart(drawing) catch mistake { return mistake.place }
+  none
+}
+
+test "a chart is refused at the first label that would keep something back unseen" (seed: u64) {
+  var rng = random.new(seed)
+  for _ in 0..60 {
+    var made = sketch_with_terms(edit rng)
+    if rng.chance(0.5) and not made.lines.is_empty() {
+      made.lines[rng.below(made.lines.size)].label.note = :mineral
+    }
+
+    expect refused_at(made.draw()) == made.stray_label()
+  }
 }
 
 fn units_in(text: Str) -> Int {
@@ -426,7 +476,7 @@ fn expect_chain_adds_up(heading: Str, rows: [Cells]) {
 test "each printed chain accounts for the share above it" (seed: u64) {
   var rng = random.new(seed)
   for at in 0..60 {
-    made = if at < 30 { Sketch(edit rng) } else { sketch_with_terms(edit rng) }
+    made = readable(() => if at < 30 { Sketch(edit rng) } else { sketch_with_terms(edit rng) })
     for section in report_on(made.draw())[made.reported_layers().size + 1..] {
       expect_chain_adds_up(section[0], section[1..].map(row => cells(row)))
     }
@@ -462,7 +512,7 @@ test "a tract adds each row's exact acres to the tables of owners, and changes n
 ) {
   var rng = random.new(seed)
   for _ in 0..30 {
-    made = sketch_with_terms(edit rng)
+    made = readable(() => sketch_with_terms(edit rng))
     hundredths = 1 + rng.below(100_000)
     plain = report_on(made.draw())
     measured =
