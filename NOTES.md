@@ -22,6 +22,7 @@
 16. A row's acres are exactly its share of the tract, so a table's rows add up to the size that was given.
 17. `--acres` only adds a column to the tables of present owners. The owners, their order, their fractions, the gaps, the chains and the exit code are the same with it and without it.
 18. A line to someone else never moves a share if a note on it has one of the words of a share (README.md) outside parentheses.
+19. No reservation is silently ignored. It's on a line to someone else, which is applied with it or listed, or the chart is refused.
 
 ## Other rules
 - A drawing is a plain text file, with names in brackets and lines made of characters. Scans and pictures aren't read.
@@ -47,7 +48,7 @@
 - "Has a note that may keep something back" and then "has a note about surface or minerals" are the last of a line's complaints. A line with no share can get both. The other branches of its fork are applied without that line.
 - Only "the" can come between `in` and an estate, and `each` comes after it. So `all in her minerals` and `all each in minerals` are notes.
 - A reservation is refused as broken across rows where a share would be. A row that begins "in minerals" or "and the surface" is a note, which stops a line whose share names no estate. If the share does name one, that row is refused under a share or a reservation, and so is a row of just "in" or "and".
-- A reservation on a line to the giver's own name is ignored and isn't printed, since they keep everything anyway. If it names an estate, the report still has both.
+- A reservation that's only on lines to the giver's own name is refused even where there's no fork. A note there about surface or minerals is refused beside a line to someone else that names no estate, whatever that line's date, and even if it has no share.
 - `each` on a reservation makes no difference.
 - A transfer of 0 is in chains like any other, even if its recipient held nothing else then.
 - One line can't have two shares, two reservations or two different dates. One bar can't both join and fork, but a join can lead down to a fork, which draws a line from each giver to each recipient. Slanted lines that meet in an X do that too, and don't cross.

@@ -146,13 +146,17 @@ spec fn Chart.lists_reservations(
   listed == if @person_at(from) == @person_at(to) { 0 } else { drawn }
 }
 
-// Whether each label that has a reservation is on a line to someone other than its giver.
+// Whether the label is on a line to someone other than its giver.
+spec fn Chart.is_on_sale(self, label: Int, routes: [Route]) -> Bool {
+  any route in routes {
+    route.labels.has(label) and @person_at(route.from) != @person_at(route.to)
+  }
+}
+
 spec fn Chart.heeds_reservations(self, drawing: Drawing) -> Bool {
   every at, label in drawing.labels {
     if wording.read_label(label) returns terms and terms.reservation is not none {
-      any route in drawing.routes {
-        route.labels.has(at) and @person_at(route.from) != @person_at(route.to)
-      }
+      @is_on_sale(at, drawing.routes)
     }
   }
 }
@@ -318,7 +322,7 @@ fn Chart.add_openings(edit self, drawing: Drawing, captions: [Caption]) {
 // `reservation_label` the one with the reservation.
 data Reading { link: Link, terms: Terms, amount_label: Size?, reservation_label: Size? }
 
-// Whoever gives to themselves keeps everything, whatever they reserve.
+// A reservation that's on a line to the giver's own name is for another line that shares its label.
 fn Reading.reservation(self) -> Reservation? {
   if @link.giver == @link.recipient { return none }
   amount = try @terms.reservation
@@ -328,6 +332,7 @@ fn Reading.reservation(self) -> Reservation? {
 fn Chart.add_lines(edit self, drawing: Drawing) {
   proved require @transfers.is_empty() and @incomplete.is_empty()
   claim @mentions == old @mentions
+  claim if succeeds { @heeds_reservations(drawing) }
   claim if succeeds {
     every from: Size {
       every to: Size { @accounts_for(drawing.routes, from, to) }
@@ -358,6 +363,7 @@ fn Chart.add_lines(edit self, drawing: Drawing) {
 
   labels = drawing.labels.map(label => wording.read_label(label))
   @names_estate = labels.any(terms => terms.names_estate())
+  @check_own_lines(drawing, labels)
   readings = drawing.routes.map(route => @read_route(route, drawing, labels))
   reaches = find_reaches(readings)
   for at, reading in readings {
@@ -399,6 +405,30 @@ fn Chart.add_lines(edit self, drawing: Drawing) {
       })
     } else {
       @incomplete.push(Incomplete { link, lacks })
+    }
+  }
+}
+
+// A line to the giver's own name keeps nothing from a buyer, whatever it says. So what's written
+// only there, as on the seller's branch of a fork, would be lost.
+fn Chart.check_own_lines(self, drawing: Drawing, labels: [Terms]) {
+  claim if succeeds {
+    every at, terms in labels { terms.reservation is none or @is_on_sale(at, drawing.routes) }
+  }
+
+  sales = drawing.routes.filter(route => @mentions[route.from].person != @mentions[route.to].person)
+  heeded = Set.of(sales.flat_map(route => route.labels))
+  of_both = sales.filter(route => not route.labels.any(at => labels[at].names_estate()))
+  sellers = Set.of(of_both.map(route => route.from))
+  beside =
+    Set.of(drawing.routes.filter(route => sellers.has(route.from)).flat_map(route => route.labels))
+  for at, terms in labels {
+    if heeded.has(at) { continue }
+    advice = "is on the giver's own line: put it on the buyer's line"
+    place = drawing.labels[at].place
+    if terms.reservation is not none { fail Mistake(place, "this reservation {advice}") }
+    if terms.has_estate_note and beside.has(at) {
+      fail Mistake(place, "this note about surface or minerals {advice}")
     }
   }
 }
