@@ -913,6 +913,26 @@ test "a reservation on the seller's own branch is refused" with scenarios {
   })
 }
 
+test "parentheses inside a share are refused" with scenarios {
+  with_tool(() => {
+    for share in ["half (of her share) of the whole", "(half of) the whole"] {
+      row = " | 1921 deed, {share}"
+      message = "2:4: \"{share}\" has parentheses before its last word: "
+        + "write one fraction, and put any note after it"
+      expect run_command("", input: "[Ada, holds 1/2]  [Dan, holds 1/2]\n{row}\n[Ben]\n")
+        == refused("{message}\n  {row}\n     ^")
+    }
+  })
+}
+
+test "the advice for a fraction of a fraction doesn't lead to parentheses" with scenarios {
+  with_tool(() => {
+    ran = run_command("", input: "[Ada]\n | 1921 deed, 1/2 of 1/2 of whole\n[Ben]\n")
+    expect ran.exit_code == 2 and ran.stdout == ""
+    expect ran.stderr.contains("write one fraction") and not ran.stderr.contains("parentheses")
+  })
+}
+
 test "--acres gives each share in acres" with scenarios {
   with_tool(() => {
     drawing = """
