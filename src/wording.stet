@@ -5,7 +5,7 @@ import unicode
 import ./estate { Estate }
 import ./fraction { Fraction }
 import ./ledger { Basis, Share }
-import ./mistake { Mistake }
+import ./mistake { Mistake, Place }
 import ./page { Phrase }
 import ./period { Period }
 
@@ -39,21 +39,28 @@ pub fn read_label(label: Phrase) -> Terms {
       terms.date = date
     }
 
+    aside = part.asides.join("")
     var note = words.join(" "), written = part.text
     if read_amount(words) is some(amount) {
       if terms.amount is not none { fail Mistake(label.place, "this label has two shares") }
+      part.check_asides(amount.fraction, label.place)
       terms.amount = amount
       note = ""
-      written = part.aside
+      written = aside
     } else if read_reservation(words) is some(reservation) {
       if terms.reservation is not none {
         fail Mistake(label.place, "this label has two reservations")
       }
 
+      part.check_asides(reservation.fraction, label.place)
       terms.reservation = reservation
       note = ""
-      written = part.aside
+      written = aside
     } else if has_number(note) {
+      if is_fraction_of_fraction(words) {
+        fail Mistake(label.place, "\"{note}\" is a fraction of a fraction: write one fraction")
+      }
+
       fail Mistake(
         label.place,
         "\"{note}\" isn't a date such as 1921-03-04 or a share such as 1/2 of share: "
@@ -63,7 +70,7 @@ pub fn read_label(label: Phrase) -> Terms {
       terms.has_share_note = true
     }
 
-    note = "{note} {part.aside}".trim()
+    note = "{note} {aside}".trim()
     if note.is_empty() { continue }
     terms.notes.push(note)
 
@@ -208,8 +215,10 @@ pub fn read_caption(phrase: Phrase) -> Caption {
     match unicode.lower(part.words.first() else "") {
       "holds" => {
         if caption.holds is not none { fail Mistake(phrase.place, "this says \"holds\" twice") }
-        caption.holds = read_holding(part.words[1..])
+        fraction = read_holding(part.words[1..])
           else fail Mistake(phrase.place, "\"holds\" needs a fraction of the whole, such as 1/2")
+        part.check_asides(fraction, phrase.place)
+        caption.holds = fraction
       }
       "died" | "died." | "deceased" | "deceased." => caption.has_died = true
       else => {
@@ -278,36 +287,80 @@ fn read_holding(words: [Text]) -> Fraction? {
   amount.fraction
 }
 
-// `words` are those outside parentheses, and `aside` is the rest. `pieces` is the text outside
-// them, cut at each pair.
-data Part { text: Text, words: List<Text>, aside: Text, pieces: List<Text> }
+// `asides` are in parentheses. `pieces` has the text before each of them and after the last, and
+// `words` are those of the pieces run together.
+data Part { text: Text, words: List<Text>, asides: List<Text>, pieces: List<Text> }
 
 fn Part.outside_runs(self) -> List<Text> { letter_runs(@pieces.join(" ")) }
 
+// A share is read without what's in parentheses, so any before its last word could change its
+// meaning unseen, as in "half (of her share) of the whole". `fraction` is what it was read as.
+fn Part.check_asides(self, fraction: Fraction, place: Place) {
+  last = @pieces.find_last_where(piece => not piece.is_blank()) else panic("a share has words")
+  for at, aside in @asides[..last] {
+    repeated = unicode.nfkc(aside[1..aside.size - 1]).replace("\u{2044}", "/")  // ½ becomes 1/2.
+    is_repeat = is_fraction(unicode.lower(repeated).trim(), fraction)
+    if not is_repeat or not ends_at_fraction(@pieces[..at + 1].join(""), fraction) {
+      fail Mistake(
+        place,
+        "\"{@text}\" has parentheses before its last word: "
+          + "write one fraction, and put any note after it",
+      )
+    }
+  }
+}
+
+// Whether the start of a part, such as "1921 reserving an undivided half", stops just after the
+// fraction.
+fn ends_at_fraction(start: Str, fraction: Fraction) -> Bool {
+  written = plainly(start.words().map(word => Text(word)))
+  (_, words) = cut_date(written)
+  words.last() is some(last)
+    and not filler_words.has(last)
+    and is_fraction(bare_text(words), fraction)
+}
+
+fn is_fraction(text: Str, fraction: Fraction) -> Bool {
+  read_quantity(text)?.in_lowest_terms() == fraction.in_lowest_terms()
+}
+
+fn is_fraction_of_fraction(words: [Text]) -> Bool {
+  bare_text(plainly(words)).split_text(" of ").count(text => read_quantity(text) is not none) > 1
+}
+
+// Leaves out filler words, and the word that begins a reservation or a holding.
+fn bare_text(words: [Text]) -> Text {
+  text = words.filter(word => not filler_words.has(word)).join(" ")
+  text.trim_prefix("reserving ").trim_prefix("holds ")
+}
+
 fn split_parts(phrase: Phrase) -> List<Part> {
-  var parts = List<Part>(), written = "", pieces: List<Text> = [""], aside = "", is_aside = false
+  var parts = List<Part>(), written = "", is_aside = false
+  var asides = List<Text>(), pieces: List<Text> = [""]
   for character in "{phrase.text},".chars {
     if character == ',' and not is_aside {
       parts.push(Part {
         text: written.trim(),
         words: pieces.join("").words().map(word => Text(word)),
-        aside,
+        asides,
         pieces,
       })
 
       written = ""
       pieces = [""]
-      aside = ""
+      asides = []
       continue
     }
 
     written.push_char(character)
     if character == '(' and not is_aside {
       is_aside = true
+      asides.push("")
       pieces.push("")
     }
 
-    if is_aside { aside.push_char(character) } else { pieces[pieces.size - 1].push_char(character) }
+    edit open = if is_aside { asides[asides.size - 1] } else { pieces[pieces.size - 1] }
+    open.push_char(character)
     if character == ')' { is_aside = false }
   }
 
