@@ -321,6 +321,60 @@ test join {
   "1921, 1/4 of whole", "A"      => "B>A 1921 1/4 whole"
 }
 
+// Two copies of A join, each with a label of its own, and lead down to B.
+fn copies(left: Str, right: Str, trunk: Str) -> Text {
+  summary(["[A]", " | {left}", " |  [A]", " |   | {right}", " +---+", " | {trunk}", "[B]"])
+    .trim_prefix("A 1; ")
+    .cut_text(" is on").0
+}
+
+test copies {
+  "", "", "1921, 1/2 of share"                 => "A>B 1921 1/2 holding"
+  "1921", "1921", "1/2 of share"               => "A>B 1921 1/2 holding"
+  "1921", "", "1921, all"                      => "A>B 1921 1 holding"
+  "", "", "all"                                => "A>B lacks date"
+  "1921", "1922", "all"                        => "A>B 1921 1 holding; A>B 1922 1 holding"
+  "1921", "", "all"                            => "A>B 1921 1 holding; A>B lacks date"
+  "all", "all", "1921"                         => "A>B 1921 1 holding; A>B 1921 1 holding"
+  "retains the rest", "", "1921, all"          => "A>B lacks reservation"
+  "", "mineral deed", "1921, all"              => "A>B lacks estate"
+  "", "mineral deed", "1921, all in minerals"  => "A>B 1921 1 holding (minerals)"
+  "", "half brother", "1921, all"              => "A>B lacks quantity"
+  "", "", "1921, all, reserving half of share" => "A>B 1921 1 holding keeps 1/2 holding"
+  "", "reserving half of share", "1921, all"   => "4:8: this reservation"
+  "", "1922", "1921, all"                      => "6:4: this line is already dated 1922"
+}
+
+test "a row above a join of copies still can't run on into the share" {
+  expect copies("", "half of", "the whole, 1921").starts_with("6:4: this seems to go on")
+}
+
+test "two lines from one drawn name that join above a share are one deed" {
+  (name, giver) = each(("[Ada]", "Ada"), ("[?]", "? (at 1:1)"))
+  expect summary([name, "| |", "+-+", "| 1921, 1/2 of share{each("", " each")}", "[B]"])
+    == "{giver} 1; {giver}>B 1921 1/2 holding"
+}
+
+test "copies are one giver, whoever joins between them and however many dates they have" {
+  stairs: List<Str> = [
+    "[A, holds 1/2] [B, holds 1/2]",
+    " +--------------+",
+    " |",
+    " |             [A]",
+    " +--------------+",
+    " | 1921, 1/3 of share each",
+    "[C]",
+  ]
+  expect summary(stairs) == "A 1/2; B 1/2; B>C 1921 1/3 holding; A>C 1921 1/3 holding"
+  expect summary([
+    "[A, holds all] [A]     [A]",
+    " | 1921         | 1930  | 1930",
+    " +--------------+-------+",
+    " | all",
+    "[B]",
+  ]) == "A 1; A>B 1921 1 holding; A>B 1930 1 holding"
+}
+
 test "a line to the giver's own name is a transfer only if it has a share" {
   expect summary(["[Ada  Hale]", " | keeps the rest", "[ada hale]"]) == "Ada Hale 1"
   expect summary(["[A]", " | 1921, all", "[A]"]) == "A 1; A>A 1921 1 holding"

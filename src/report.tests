@@ -13,6 +13,8 @@ fn report_on(drawing: Str, tract: Tract? = none) -> List<List<Text>> {
   bytes.utf8_lossy().split_text("\n\n").map(section => section.lines().map(row => Text(row)))
 }
 
+fn positions(count: Int) -> List<Size> { List.filled_by(count, at => at) }
+
 type Cells = List<Text>
 
 fn cells(row: Str) -> Cells {
@@ -73,19 +75,45 @@ fn shares_label(line: Line, other: Line, level: Int) -> Bool {
   [other.from == line.from, other == line, other.to == line.to][level]
 }
 
+fn Sketch.date_on(self, line: Size) -> Text? {
+  @labels_on(line).filter_map(((label, _)) => label.date).first()
+}
+
+// Returns the other line that's the same deed, as it's from the same person on the same date, and
+// joins this one above their share. No more than two lines of a sketch ever join.
+fn Sketch.twin(self, at: Size) -> Size? {
+  line = @lines[at]
+  if @names[line.to].above.portion is none { return none }
+  for index, other in @lines {
+    is_copy = other.to == line.to and @person(other.from) == @person(line.from)
+    if index != at and is_copy and @date_on(index) == @date_on(at) { return index }
+  }
+
+  none
+}
+
 // Returns the first label that would keep something from a buyer, but isn't on a buyer's line.
-fn Sketch.stray_label(self) -> Place? {
+fn Sketch.stray_label(self) -> Place? { @first_stray(false) else @first_stray(true) }
+
+// With `joins_twins`, the lines above their join lead to the giver's own name.
+fn Sketch.first_stray(self, joins_twins: Bool) -> Place? {
   var strays = List<Place>()
   for at, line in @lines {
-    sells_both = any index, other in @lines {
-      other.from == line.from and @is_to_other(other) and not @names_layer(index)
-    }
-
     for level, (label, start) in @labels_on(at) {
-      if @lines.any(other => shares_label(line, other, level) and @is_to_other(other)) { continue }
-      if label.reserved is not none or (sells_both and label.note?.names_layer == true) {
-        strays.push(start)
+      var is_on_sale = false, stops_twin = false, sells_both = false
+      for index, other in @lines {
+        if not @is_to_other(other) { continue }
+        is_shared = shares_label(line, other, level)
+        if joins_twins and level < 2 and @twin(index) is not none {
+          if is_shared and @names[other.to].above.portion?.layer is none { stops_twin = true }
+        } else {
+          if is_shared { is_on_sale = true }
+          if other.from == line.from and not @names_layer(index) { sells_both = true }
+        }
       }
+
+      is_lost_note = label.note?.names_layer == true and sells_both and not stops_twin
+      if not is_on_sale and (label.reserved is not none or is_lost_note) { strays.push(start) }
     }
   }
 
@@ -102,8 +130,9 @@ fn readable(make: fn() -> Sketch) -> Sketch {
 
 data Gift { to: Int, portion: Portion, reserved: Portion?, place: Place, notes: List<Text> }
 
-// The gifts that leave one drawn name on one date.
-data Deed { from: Int, date: Text, gifts: List<Gift> }
+// The gifts that leave one drawn name on one date. Below a join of twins there's just one, which
+// follows whatever left either of the two `copies`.
+data Deed { from: Int, copies: List<Int>, date: Text, gifts: List<Gift> }
 
 // What the lines say, before any is applied.
 data Reading { deeds: List<Deed> = [], gaps: List<Text> = [] }
@@ -111,12 +140,17 @@ data Reading { deeds: List<Deed> = [], gaps: List<Text> = [] }
 fn Sketch.read_lines(self) -> Reading {
   var reading = Reading {}
   for at, line in @lines {
-    var date: Text? = none, portion: Portion? = none, place = sketch.name_place(line.to)
+    twin = @twin(at)
+    if twin is some(other) and @lines[other].from < line.from { continue }
+    var portion: Portion? = none, place = sketch.name_place(line.to)
     var sharing: List<Line> = [line], reserved: Portion? = none, reserving = List<Line>()
     for level, (label, start) in @labels_on(at) {
-      if label.date is not none { date = label.date }
+      if twin is not none and level < 2 { continue }
       if portion is none and label != Label {} { place = start }
-      passing = @lines.filter(other => shares_label(line, other, level))
+      passing = positions(@lines.size)
+        .filter(index => shares_label(line, @lines[index], level))
+        .filter(index => index == at or @twin(index) is none)
+        .map(index => @lines[index])
       if label.portion is not none {
         portion = label.portion
         sharing = passing
@@ -135,12 +169,20 @@ fn Sketch.read_lines(self) -> Reading {
     is_clear_join = sharing.all(other => other.to == line.to)
       and ((portion?.sixths == 6 and portion?.of == :holding)
         or sharing.count(other => @is_to_other(other)) == 1)
-    (some(day), some(share)) = (date, portion) else {
+    (some(day), some(share)) = (@date_on(at), portion) else {
       reading.gaps.push(gap("Incomplete line", place))
       continue
     }
 
-    notes = @labels_on(at).filter_map(((label, _)) => label.note)
+    labels = @labels_on(at).map(((label, _)) => label)
+    above = if twin is some(other) {
+      labels[..2] + @labels_on(other)[..2].map(((label, _)) => label)
+    } else {
+      []
+    }
+
+    below = if twin is none { labels[..] } else { labels[2..] }
+    notes = (above + below).filter_map(label => label.note)
     is_noted = @is_to_other(line) and notes.any(note => {
       note.keeps_back or note.may_be_share or (note.names_layer and share.layer is none)
     })
@@ -155,8 +197,10 @@ fn Sketch.read_lines(self) -> Reading {
     } else if day > "2027" {
       reading.gaps.push(gap("Dated after today", place))
     } else {
-      words = notes.map(note => Text(note.words))
-      reading.add(line.from, day, Gift {
+      dated = Set.of(above.filter(label => label.date is not none).filter_map(label => label.note))
+      words = (dated.keys() + below.filter_map(label => label.note)).map(note => Text(note.words))
+      copies: List<Int> = if twin is some(other) { [line.from, @lines[other].from] } else { [] }
+      reading.add(line.from, copies, day, Gift {
         to: line.to,
         portion: share,
         reserved,
@@ -169,11 +213,14 @@ fn Sketch.read_lines(self) -> Reading {
   reading
 }
 
-fn Reading.add(edit self, from: Int, date: Str, gift: Gift) {
-  if edit @deeds.first_where(deed => deed.from == from and deed.date == date) is some(deed) {
+fn Reading.add(edit self, from: Int, copies: [Int], date: Str, gift: Gift) {
+  if copies.is_empty()
+      and edit @deeds.first_where(
+        deed => deed.from == from and deed.copies.is_empty() and deed.date == date
+      ) is some(deed) {
     deed.gifts.push(gift)
   } else {
-    @deeds.push(Deed { from, date, gifts: [gift] })
+    @deeds.push(Deed { from, copies, date, gifts: [gift] })
   }
 }
 
@@ -290,9 +337,12 @@ fn Sketch.apply_to(self, edit book: Book, layer: Layer, deed: Deed) {
 // Two dates overlap just when one starts with the other.
 fn Sketch.must_precede(self, a: Deed, b: Deed, by_lines: Bool) -> Bool {
   if not a.date.starts_with(b.date) and not b.date.starts_with(a.date) { return a.date < b.date }
-  by_lines
-    and (a.gifts.any(gift => @continues(gift.to, b.from))
-      or (a.from != b.from and @continues(a.from, b.from)))
+  by_lines and (b.copies + [b.from]).any(from => {
+    a.gifts.any(gift => @continues(gift.to, from))
+      or (a.copies.is_empty()
+        and (a.from != from or not b.copies.is_empty())
+        and @continues(a.from, from))
+  })
 }
 
 // Returns how each order that keeps to the dates would end, and to the lines too if `by_lines`.
@@ -432,6 +482,65 @@ test "a chart is refused at the first label that would keep something back unsee
     }
 
     expect refused_at(made.draw()) == made.stray_label()
+  }
+}
+
+fn any_of(edit rng: random.Rng, choices: [Str]) -> Text { choices[rng.below(choices.size)] }
+
+fn any_date(edit rng: random.Rng) -> Text {
+  any_of(edit rng, ["1921", "1921", "1921-03", "1921-08", "1921-08-02", "1930"])
+}
+
+fn any_share(edit rng: random.Rng) -> Text {
+  any_of(edit rng, ["all", "1/2 of share", "1/3 of share", "1/8 of whole", "all in surface", "1/2"])
+    + any_of(edit rng, ["", "", " each", ", reserving 1/4 of share", " (except a way)"])
+}
+
+fn columns(cells: [Text]) -> Text { cells.map(cell => cell.pad_end(60)).join("") }
+
+fn bar(lines: Int) -> Text { List.filled(lines, "+").join("-".repeat(59)) }
+
+// Several copies of Ben each buy, may sell some, and join. Returns the rows down to the join.
+fn copies_that_join(edit rng: random.Rng) -> List<Text> {
+  copies = positions(rng.between(2, 3))
+  [
+    columns(copies.map(at => "[Owner {at}, holds 1/4]")),
+    columns(copies.map(_ => "| {any_date(edit rng)}, all")),
+    columns(copies.map(_ => "[Ben]")),
+    columns(copies.map(_ => "+---+")),
+    columns(copies.map(_ => "|   | {any_date(edit rng)}, 1/5 of share")),
+    columns(copies.map(_ => "|  [Dan]")),
+    bar(copies.size),
+  ]
+}
+
+// Another giver may join the line, which may then fork. Each recipient goes on to sell.
+fn deeds_below(edit rng: random.Rng) -> List<Text> {
+  var rows = List<Text>()
+  if rng.chance(0.3) { rows.extend([columns(["|", "[Eve, holds 1/4]"]), bar(2)]) }
+  branches = positions(rng.between(1, 3))
+  is_on_trunk = rng.chance(0.5)
+  labels = branches.map(at => {
+    if at > 0 and rng.chance(0.3) { "" } else { "{any_date(edit rng)}, {any_share(edit rng)}" }
+  })
+
+  rows + [
+    if is_on_trunk { "| {labels[0]}" } else { "|" },
+    bar(branches.size),
+    columns(labels.map(label => if is_on_trunk { "|" } else { "| {label}" })),
+    columns(branches.map(_ => any_of(edit rng, ["[Ben]", "[Cora]", "[Cora]", "[Dan]"]))),
+    columns(branches.map(_ => "| {any_date(edit rng)}, 1/2 of share")),
+    columns(branches.map(_ => "[Fay]")),
+  ]
+}
+
+test "copies that join above a share are reported as if their name were drawn there" (seed: u64) {
+  var rng = random.new(seed)
+  for _ in 0..20 {
+    (above, below) = (copies_that_join(edit rng), deeds_below(edit rng))
+    (joined, drawn) = ((above + ["|"] + below).join("\n"), (above + ["[Ben]"] + below).join("\n"))
+    expect refused_at(joined) == refused_at(drawn)
+    if refused_at(drawn) is none { expect report_on(joined) == report_on(drawn) }
   }
 }
 
