@@ -23,6 +23,7 @@
 17. `--acres` only adds a column to the tables of present owners. The owners, their order, their fractions, the gaps, the chains and the exit code are the same with it and without it.
 18. A line to someone else never moves a share if a note on it has one of the words of a share (README.md) outside parentheses.
 19. No reservation is silently ignored. It's on a line to someone else, which is applied with it or listed, or the chart is refused.
+20. One written deed takes from each giver only once, however often they're drawn.
 
 ## Other rules
 - A drawing is a plain text file, with names in brackets and lines made of characters. Scans and pictures aren't read.
@@ -54,6 +55,8 @@
 - A transfer of 0 is in chains like any other, even if its recipient held nothing else then.
 - One line can't have two shares, two reservations or two different dates. One bar can't both join and fork, but a join can lead down to a fork, which draws a line from each giver to each recipient. Slanted lines that meet in an X do that too, and don't cross.
 - Below a join of someone's own carried name with one other giver's line, a share needs no `each`. It's what that giver gives.
+- Lines from copies of one person are one deed if they join above its share and have the same date, or none. So are two lines from one drawn name. Dates that only overlap aren't the same, and lines with no share at all are still listed one by one.
+- A label above such a join can date the deed, and then its notes are printed with it, once each. Other notes there aren't printed, but any that would stop a line stops the deed, even `retains the rest` or a word of a share. A reservation there is on the giver's own line, and isn't the deed's.
 - Shares merge in a holder's hands. So what an owner received is traced back through all that each giver had received since last holding nothing.
 - Owners are listed by size of share, and then in the order they're drawn. Gaps are in the order they're drawn. At one place, a gap that's listed once comes after each estate's refusals and before its unexplained shares.
 - The size after `--acres` needs a digit on each side of its point, so `.5` and `5.` are refused. Zeros in front are allowed, and aren't printed.

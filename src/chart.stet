@@ -1,4 +1,5 @@
 // What a drawing says: who is in it, what they start with, and what each line transfers.
+import ./copies
 import ./estate { Estate }
 import ./fraction { Fraction }
 import ./ledger { Basis, Share }
@@ -192,7 +193,11 @@ pub spec fn Chart.has_distinct_openings(self) -> Bool {
 pub fn read_chart(text: Str) -> Chart {
   claim if succeeds { result.has_distinct_openings() and result.declares_estates() }
 
-  read_drawing(tracing.trace_lines(text))
+  // It's read as it was drawn first, to find who is who and any mistake that a join would hide.
+  drawing = tracing.trace_lines(text)
+  chart = read_drawing(drawing)
+  redrawn = copies.redraw(drawing, chart.mentions.map(mention => mention.person)) else return chart
+  read_drawing(redrawn)
 }
 
 fn read_drawing(drawing: Drawing) -> Chart {
@@ -416,18 +421,26 @@ fn Chart.check_own_lines(self, drawing: Drawing, labels: [Terms]) {
     every at, terms in labels { terms.reservation is none or @is_on_sale(at, drawing.routes) }
   }
 
-  sales = drawing.routes.filter(route => @mentions[route.from].person != @mentions[route.to].person)
-  heeded = Set.of(sales.flat_map(route => route.labels))
-  of_both = sales.filter(route => not route.labels.any(at => labels[at].names_estate()))
-  sellers = Set.of(of_both.map(route => route.from))
-  beside =
-    Set.of(drawing.routes.filter(route => sellers.has(route.from)).flat_map(route => route.labels))
+  var heeded = Set<Size>(), stopping = Set<Size>(), sellers_of_both = Set<Size>()
+  for route in drawing.routes {
+    if @mentions[route.from].person == @mentions[route.to].person { continue }
+    heeded.extend(route.labels)
+    if route.labels.any(at => labels[at].amount?.estate is not none) { continue }
+    stopping.extend(route.inherited)
+    if not route.labels.any(at => labels[at].names_estate()) { _ = sellers_of_both.add(route.from) }
+  }
+
+  var beside_sale = Set<Size>()
+  for route in drawing.routes {
+    if sellers_of_both.has(route.from) { beside_sale.extend(route.all_labels()) }
+  }
+
+  advice = "is on the giver's own line: put it on the buyer's line"
   for at, terms in labels {
     if heeded.has(at) { continue }
-    advice = "is on the giver's own line: put it on the buyer's line"
     place = drawing.labels[at].place
     if terms.reservation is not none { fail Mistake(place, "this reservation {advice}") }
-    if terms.has_estate_note and beside.has(at) {
+    if terms.has_estate_note and beside_sale.has(at) and not stopping.has(at) {
       fail Mistake(place, "this note about surface or minerals {advice}")
     }
   }
@@ -469,7 +482,16 @@ fn Chart.read_route(self, route: Route, drawing: Drawing, labels: [Terms]) -> Re
     }
   }
 
-  var terms = Terms {}, amount_label: Size? = none, reservation_label: Size? = none
+  // A label above a join of the giver's copies can still stop the deed, or date it.
+  var terms = Terms {}
+  for label in route.inherited {
+    terms.heed(labels[label])
+    if labels[label].date is none { continue }
+    terms.date = labels[label].date
+    for note in labels[label].notes { terms.notes.push_unique(note) }
+  }
+
+  var amount_label: Size? = none, reservation_label: Size? = none
   for label in route.labels {
     place = drawing.labels[label].place
     if labels[label].date is some(date) {
@@ -496,9 +518,7 @@ fn Chart.read_route(self, route: Route, drawing: Drawing, labels: [Terms]) -> Re
     }
 
     terms.notes.extend(labels[label].notes)
-    if labels[label].keeps_back { terms.keeps_back = true }
-    if labels[label].has_estate_note { terms.has_estate_note = true }
-    if labels[label].has_share_note { terms.has_share_note = true }
+    terms.heed(labels[label])
   }
 
   label = amount_label else route.labels.last()

@@ -2,8 +2,19 @@
 import ./mistake { Mistake, Place }
 import ./page { Phrase, Row, Stroke }
 
-// One way down from a name to the next, with the labels that it passes.
-pub data Route { from: Size, to: Size, labels: List<Size> }
+// One way down from a name to the next, with the labels and the joins that it passes. Routes that
+// end by the same stroke have the same `foot`. One that leaves a name which was drawn in at a join
+// has the labels from above that join as `inherited`.
+pub data Route {
+  from: Size,
+  to: Size,
+  labels: List<Size>,
+  joins: List<Place> = [],
+  foot: Size = 0,
+  inherited: List<Size> = [],
+}
+
+pub fn Route.all_labels(self) -> List<Size> { @inherited + @labels }
 
 // Names are in reading order, so every route has `from < to`. Routes are in the order of `from`.
 pub data Drawing { names: List<Phrase>, labels: List<Phrase>, routes: List<Route> }
@@ -155,22 +166,34 @@ fn line_beside(row: Row, near: Int, far: Int) -> Int? {
   if stroke is :vertical | :slash | :backslash { column } else { none }
 }
 
+// A node that a route is about to reach from `last`, with how many joins it has passed.
+data Visit { at: Size, last: Size, labels: List<Size> = [], joins: Size = 0 }
+
 // Returns every route that leaves the name `from` by the node `first`.
 fn Web.follow(self, from: Size, first: Size) -> List<Route> {
-  var routes = List<Route>(), seen = Set<Size>()
-  var pending: List<(Size, List<Size>)> = [(first, [])]
-  while pending.pop() is some((at, passed)) {
-    node = @nodes[at]
+  var routes = List<Route>(), seen = Set<Size>(), joins = List<Place>()
+  var pending: List<Visit> = [Visit { at: first, last: from }]
+  while pending.pop() is some(visit) {
+    node = @nodes[visit.at]
+    joins.truncate(visit.joins)
     if node.is_name {
-      routes.push(Route { from, to: at, labels: passed })
+      routes.push(Route { from, to: visit.at, labels: visit.labels, joins, foot: visit.last })
       continue
     }
 
-    if not seen.add(at) {
+    if not seen.add(visit.at) {
       fail Mistake(node.place, "a line forks and rejoins here with no name in between")
     }
 
-    for next in reverse node.below { pending.push((next, passed + node.labels)) }
+    if node.above.size > 1 { joins.push(node.place) }
+    for at in reverse node.below {
+      pending.push(Visit {
+        at,
+        last: visit.at,
+        labels: visit.labels + node.labels,
+        joins: joins.size,
+      })
+    }
   }
 
   routes

@@ -30,6 +30,13 @@ pub fn Terms.names_estate(self) -> Bool {
   @amount?.estate is not none or @reservation?.estate is not none
 }
 
+// Takes on whatever in the other's notes can stop a line.
+pub fn Terms.heed(edit self, other: Terms) {
+  if other.keeps_back { @keeps_back = true }
+  if other.has_estate_note { @has_estate_note = true }
+  if other.has_share_note { @has_share_note = true }
+}
+
 pub fn read_label(label: Phrase) -> Terms {
   var terms = Terms {}
   for part in split_parts(label) {

@@ -1,0 +1,123 @@
+// Where copies of one person join above a share, there's one deed, though it's on a route from each
+// of them. This draws their name in where they meet, so that the deed leaves it once.
+import ./mistake { Place }
+import ./page { Phrase }
+import ./period { Period }
+import ./tracing { Drawing, Route }
+import ./wording { Terms }
+
+// A person at a place, which is either a drawn name or a join.
+data Spot { place: Place, person: Size }
+
+// What the routes of one deed have in common. `share` is the label that has it.
+data Deed { giver: Size, to: Size, foot: Size, share: Size?, date: Period? }
+
+fn Deed.new(route: Route, giver: Size, labels: [Terms]) -> Deed {
+  Deed {
+    giver,
+    to: route.to,
+    foot: route.foot,
+    share: route.labels.first_where(at => labels[at].amount is not none),
+    date: route.labels.filter_map(at => labels[at].date).first(),
+  }
+}
+
+// The joins at which all the routes of a deed have met, with the names that those are from.
+type Meetings = Map<Spot, Set<Size>>
+
+// `people` has the person of each name. Returns none if no copies join above a share.
+pub fn redraw(drawing: Drawing, people: [Size]) -> Drawing? {
+  if drawing.routes.all(route => route.joins.is_empty()) { return none }
+  labels = drawing.labels.map(label => wording.read_label(label))
+  deeds = drawing.routes.map(route => Deed(route, people[route.from], labels))
+  meetings = find_meetings(drawing.routes, deeds)
+  if meetings.is_empty() { return none }
+
+  names = all_names(drawing, people, meetings)
+  var numbers = Map<Spot, Size>(), renumbered = List<Size>()
+  for at, (spot, _) in names { numbers[spot] = at }
+  for at, name in drawing.names {
+    renumbered.push(numbers[Spot { place: name.place, person: people[at] }])
+  }
+
+  var routes = List<Route>(), carries = Set<Route>(), joined = Map<(Size, Deed), Route>()
+  for at, route in drawing.routes {
+    var rest = Route {
+      from: renumbered[route.from],
+      to: renumbered[route.to],
+      labels: route.labels,
+    }
+
+    spots = meetings_on(route, people[route.from], meetings)
+    for spot in spots {
+      above = rest.labels.filter(label => drawing.labels[label].place.line < spot.place.line)
+      rest.labels.remove_range(0, above.size)
+      rest.inherited.extend(above)
+      name = numbers.get(spot) else continue
+      _ = carries.add(Route { from: rest.from, to: name, labels: above })
+      rest.from = name
+    }
+
+    if spots.is_empty() {
+      routes.push(rest)
+    } else {
+      joined.get_or_insert((rest.from, deeds[at]), rest).inherited.extend(rest.inherited)
+    }
+  }
+
+  for _, route in joined {
+    routes.push(Route { ..route, inherited: Set.of(route.inherited).keys().sorted() })
+  }
+
+  routes.extend(carries.keys())
+  routes.sort_by(route => route.from)
+  Drawing { names: names.map(((_, name)) => name), labels: drawing.labels, routes }
+}
+
+fn find_meetings(routes: [Route], deeds: [Deed]) -> Meetings {
+  var alike = Map<Deed, List<Size>>()
+  for at, deed in deeds {
+    if deed.share is not none { alike.get_or_insert(deed, []).push(at) }
+  }
+
+  var meetings = Map<Spot, Set<Size>>()
+  for deed, group in alike {
+    if group.size < 2 { continue }
+
+    // Once routes have met they pass the same joins, since no line can fork and rejoin.
+    var common = routes[group[0]].joins[..]
+    for at in group {
+      while common != routes[at].joins.last_items(common.size) { common = common[1..] }
+    }
+
+    spot = Spot { place: common[0], person: deed.giver }
+    meetings.get_or_insert(spot, Set()).extend(group.map(at => routes[at].from))
+  }
+
+  meetings
+}
+
+// Returns the drawn names and one for each meeting of copies, in reading order.
+fn all_names(drawing: Drawing, people: [Size], meetings: Meetings) -> List<(Spot, Phrase)> {
+  var names = List<(Spot, Phrase)>()
+  for at, name in drawing.names {
+    names.push((Spot { place: name.place, person: people[at] }, name))
+  }
+
+  for spot, copies in meetings {
+    // Lines from a single drawn name need no other. It may be a ?, which can't be drawn twice.
+    [first, _, ..] = copies.keys() else continue
+    text = wording.read_caption(drawing.names[first]).name
+    names.push((spot, Phrase { text, place: spot.place, end: spot.place.column }))
+  }
+
+  names.sorted_by(((spot, _)) => (spot.place.line, spot.place.column))
+}
+
+// Returns the first meeting that the route's own copy is part of, and all that it passes after
+// that.
+fn meetings_on(route: Route, person: Size, meetings: Meetings) -> List<Spot> {
+  passed = route.joins.map(place => Spot { place, person }).filter(spot => meetings.has(spot))
+  first = passed.find_where(spot => meetings[spot].has(route.from)) else return []
+  passed[first..]
+}
