@@ -391,6 +391,25 @@ test "a month or an acreage after a year is refused" with scenarios {
   })
 }
 
+test "so is one with a mark after it" with scenarios {
+  with_tool(() => {
+    months = """
+      [Ada]
+       +--------------------------------+
+       | 1921 June: deed, 1/2 of share  | 1921-05 deed, 1/4 of whole
+      [Ben]                           [Cora]
+      """
+    for (drawing, place) in [
+      (months, "3:4"),
+      ("[Ada]\n | 1921 June/July, all\n[Ben]\n", "2:4"),
+      ("[Ada]\n | 1200 acres: deed, all\n[Ben]\n", "2:4"),
+    ] {
+      ran = run_command("", input: drawing)
+      expect ran.exit_code == 2 and ran.stdout == "" and ran.stderr.contains("{place}: ")
+    }
+  })
+}
+
 test "a chain has its owner's sales from before they sold out" with scenarios {
   with_tool(() => {
     drawing = """
