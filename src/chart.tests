@@ -259,6 +259,26 @@ test "a year that runs on into a month or acres is refused, on one row or on sev
   }
 }
 
+test "no marks hide a year's next word" (at: u8, first: u8, second: u8, breaks: u8) {
+  marks =
+    "!\"$%&'*.:;<=>?@^_`~\u{a7}\u{ab}\u{2013}\u{2014}\u{2019}\u{201c}\u{2020}\u{2026}".char_list()
+  (before, after) = (marks[Int(first) % marks.size], marks[Int(second) % marks.size])
+  word = months_and_acres[Int(at) % months_and_acres.size]
+  for lead in ["", "* (p.9) ", "{before}", "{before} "] {
+    for tail in ["{after}", "{after} deed", "{after}deed", "/July", "-July", "(p.9)deed"] {
+      text = "1921 {lead}{word}{tail}"
+      expect read_chart(down_the_left([text], "all").join("\n")) fails Mistake { .. }
+      expect read_chart(down_the_left(wrapped(text, Int(breaks)), "all").join("\n")) fails Mistake {
+        ..,
+      }
+    }
+  }
+
+  for rest in ["?, {word}:", "deed: {word}", "mid-{word}", "({word}:deed)", "*{word}ford:"] {
+    expect transferred(down_the_left(wrapped("1921 {rest}", Int(breaks)), "all")).size == 1
+  }
+}
+
 test "anywhere else, a month or acres is just a note" (capitals: u16, has_stop: Bool, breaks: u8) {
   word = month_or_acres(each(0..months_and_acres.size), capitals, has_stop)
   for (date, rest) in [
