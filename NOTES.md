@@ -45,7 +45,7 @@
 - A share of zero is refused, and so is a number in other characters, such as ½, outside parentheses. A label in words that isn't understood, such as "the rest", is a note, and leaves its line with no share.
 - Parentheses inside a share have to come straight after its fraction, and have just one of the same value, such as `(1/2)`, `(half)`, `(50%)` or `(½)`. Those before the share count too, even beside its date, as in `1921 (p. 9) all`, and so do those before its estate or `each`. Those on another row don't.
 - A share is refused as broken across rows if the row above it ends in a word such as "of", "but", "her" or "two", or the row below it begins with one such as "of", "except" or "interest". So is a date under "before", "after", "about" or "circa", and a bare year over a month or "acres". A comma at the end of the upper row keeps the two apart.
-- The month that gets a bare year refused is its English name, its first three letters or "Sept", in any case, with or without a full stop. Words in parentheses are passed over, so `1921 (May)` is the year 1921 and `1921 (p. 9) May` is refused. A label on the other side of the line isn't the year's next word.
+- The month that gets a bare year refused is its English name, its first three letters or "Sept", in any case. A row of only marks below the year is passed over. Words in parentheses are too, so `1921 (May)` is the year 1921 and `1921 (p. 9) May` is refused. A label on the other side of the line isn't the year's next word.
 - "More or less" has to be on one row, with a single space or mark between its words, as in `more-or-less`. In `more, or less`, the "less" stops the line.
 - "Has a note that may keep something back" and then "has a note about surface or minerals" are the last of a line's complaints. A line with no share can get both. The other branches of its fork are applied without that line.
 - Only "the" can come between `in` and an estate, and `each` comes after it. So `all in her minerals` and `all each in minerals` are notes.

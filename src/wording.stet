@@ -40,7 +40,8 @@ pub fn Terms.heed(edit self, other: Terms) {
 pub fn read_label(label: Phrase) -> Terms {
   var terms = Terms {}
   for part in split_parts(label) {
-    (date, words) = cut_date(part.words)
+    is_false_year = part.starts_with_year() and part.leads_with_month_or_acres()
+    (date, words) = if is_false_year { (none, part.words[..]) } else { cut_date(part.words) }
     if date is not none {
       if terms.date is not none { fail Mistake(label.place, "this label has two dates") }
       terms.date = date
@@ -110,9 +111,7 @@ fn may_keep_back(words: [Text]) -> Bool {
 
 // Returns the date that the words begin with, if any, and the rest of them.
 fn cut_date(words: [Text]) -> (Period?, [Text]) {
-  if words.first() is some(first)
-      and Period.parse(first) is some(date)
-      and not (words.get(1) is some(next) and is_false_year(first, next)) {
+  if words.first() is some(first) and Period.parse(first) is some(date) {
     (date, words[1..])
   } else {
     (none, words)
@@ -127,24 +126,42 @@ const months: List<Text> = [
 const months_and_acres: List<Text> =
   months + months.map(month => Text(month[..3])) + ["sept", "acre", "acres"]
 
-// Whether the word would pass for a bare year, though the next shows that it's only part of a date,
-// or an acreage.
-fn is_false_year(word: Str, next: Str) -> Bool {
-  word.size == 4
-    and Period.parse(word) is not none
-    and months_and_acres.has(unicode.lower(next).trim_suffix("."))
+fn Part.starts_with_year(self) -> Bool {
+  @words.first() is some(word) and word.size == 4 and Period.parse(word) is not none
+}
+
+// After a bare year, such a word shows that it's only part of a date, or an acreage. Parentheses
+// are passed over, whether they split that word or run it into the next.
+fn Part.leads_with_month_or_acres(self) -> Bool {
+  [@outside_runs(""), @outside_runs(" ")].any(
+    runs => runs.first() is some(run) and months_and_acres.has(run)
+  )
 }
 
 // Each row is a label of its own, so "half of" over "the whole" would pass for a note and all of
 // the whole. `labels` are those of one line, from the top down.
 pub fn check_row_breaks(labels: [Phrase]) {
-  rows = labels.filter(label => not is_neutral(label)).chunks_by(label => label.place.line)
+  if labels.size < 2 { return }
+  telling = labels.filter(label => not is_neutral(label))
+  refuse_breaks(telling, (upper, lower) => {
+    runs_on(upper.words, lower.words) or hides_estate(upper.words, lower.words, labels)
+  })
+
+  refuse_breaks(telling.filter(label => not is_only_marks(label)), (upper, lower) => {
+    upper.starts_with_year()
+      and upper.outside_runs().is_empty()
+      and lower.leads_with_month_or_acres()
+  })
+}
+
+// `is_broken` gets the last part of a label, and the first part of one on the next row.
+fn refuse_breaks(labels: [Phrase], is_broken: fn(Part, Part) -> Bool fails Mistake) {
+  rows = labels.chunks_by(label => label.place.line)
   for at in 1..rows.size {
     for upper in rows[at - 1] {
       for lower in rows[at] {
         above = split_parts(upper)
-        (ending, beginning) = (above[above.size - 1].words, split_parts(lower)[0].words)
-        if runs_on(ending, beginning) or hides_estate(ending, beginning, labels) {
+        if is_broken(above[above.size - 1], split_parts(lower)[0]) {
           fail Mistake(
             lower.place,
             "this seems to go on from the row above: "
@@ -154,6 +171,10 @@ pub fn check_row_breaks(labels: [Phrase]) {
       }
     }
   }
+}
+
+fn is_only_marks(label: Phrase) -> Bool {
+  split_parts(label) is [part] and part.outside_runs().is_empty() and not part.starts_with_year()
 }
 
 // These don't show whether a row runs on into the next, so it's the word beyond them that tells.
@@ -189,7 +210,6 @@ fn runs_on(upper: [Text], lower: [Text]) -> Bool {
   (is_unfinished and read_amount(lower) is not none)
     or (is_continuation and ends_in_share(upper))
     or (before_a_date.has(last) and cut_date(lower).0 is not none)
-    or (upper is [word] and is_false_year(word, lower[0]))
 }
 
 // Whether a share or a reservation goes on with "in minerals" or "and the surface". As a note, that
@@ -298,7 +318,10 @@ fn read_holding(words: [Text]) -> Fraction? {
 // `words` are those of the pieces run together.
 data Part { text: Text, words: List<Text>, asides: List<Text>, pieces: List<Text> }
 
-fn Part.outside_runs(self) -> List<Text> { letter_runs(@pieces.join(" ")) }
+// Returns the runs of letters outside parentheses, with `gap` in place of each pair.
+fn Part.outside_runs(self, gap: Str = " ") -> List<Text> {
+  letter_runs(@pieces.join(gap)).filter(run => not run.is_empty())
+}
 
 // A share is read without what's in parentheses, so any before its last word could change its
 // meaning unseen, as in "half (of her share) of the whole". `fraction` is what it was read as.
