@@ -110,11 +110,15 @@ spec fn gives_reservation(label: Phrase, reservation: Reservation) -> Bool {
     and is_read_as(terms.reservation, reservation.share, reservation.estate)
 }
 
-// Whether a line to someone else can be that transfer, for all that one of its labels says.
+// Whether a line to someone else can be that transfer, for all that one label's notes say.
 spec fn allows(label: Phrase, transfer: Transfer) -> Bool {
   wording.read_label(label) returns terms
-    and (terms.reservation is none or transfer.reservation is not none)
+    and not terms.has_share_note
     and (not terms.has_estate_note or transfer.estate is not none)
+}
+
+spec fn reserves(label: Phrase) -> Bool {
+  wording.read_label(label) returns terms and terms.reservation is not none
 }
 
 spec fn gives_estate(label: Phrase) -> Bool {
@@ -127,7 +131,7 @@ spec fn says_kept_back(label: Phrase) -> Bool {
 }
 
 spec fn keeps_back(route: Route, labels: [Phrase]) -> Bool {
-  any at in route.labels { at < labels.size and says_kept_back(labels[at]) }
+  any at in route.inherited + route.labels { at < labels.size and says_kept_back(labels[at]) }
 }
 
 // Whether the lines between two mentions that are listed as keeping something back are as many as
@@ -155,17 +159,15 @@ spec fn Chart.is_on_sale(self, label: Int, routes: [Route]) -> Bool {
 }
 
 spec fn Chart.heeds_reservations(self, drawing: Drawing) -> Bool {
-  every at, label in drawing.labels {
-    if wording.read_label(label) returns terms and terms.reservation is not none {
-      @is_on_sale(at, drawing.routes)
-    }
-  }
+  every at, label in drawing.labels { not reserves(label) or @is_on_sale(at, drawing.routes) }
 }
 
 spec fn is_written_on(transfer: Transfer, route: Route, labels: [Phrase]) -> Bool {
   route.from == transfer.link.from
     and route.to == transfer.link.to
-    and (any at in route.labels { at < labels.size and gives_date(labels[at], transfer.date) })
+    and (any at in route.inherited + route.labels {
+      at < labels.size and gives_date(labels[at], transfer.date)
+    })
     and (any at in route.labels { at < labels.size and gives_share(labels[at], transfer) })
     and (if transfer.reservation is some(reservation) {
       any at in route.labels {
@@ -174,7 +176,12 @@ spec fn is_written_on(transfer: Transfer, route: Route, labels: [Phrase]) -> Boo
     })
     and (transfer.link.giver == transfer.link.recipient
       or (not keeps_back(route, labels)
-        and every at in route.labels { at < labels.size and allows(labels[at], transfer) }))
+        and (every at in route.inherited + route.labels {
+          at < labels.size and allows(labels[at], transfer)
+        })
+        and every at in route.labels {
+          at < labels.size and (not reserves(labels[at]) or transfer.reservation is not none)
+        }))
 }
 
 // Whether a single title can stand for both estates wherever the chart says that it names neither.
@@ -215,7 +222,8 @@ fn read_drawing(drawing: Drawing) -> Chart {
 
   // No date, fraction, basis, estate or reservation is assumed. Each was read from a label on the
   // transfer's own line. If that leads to someone else, no reservation on it is ignored, and it has
-  // no note that may keep something back, nor one about an estate unless its share names one.
+  // no note that may keep something back or be part of its share, nor one about an estate unless
+  // its share names one. A date or a note may be above a join of the giver's copies.
   claim if succeeds {
     every transfer in result.transfers {
       any route in drawing.routes { is_written_on(transfer, route, drawing.labels) }
@@ -400,14 +408,17 @@ fn Chart.add_lines(edit self, drawing: Drawing) {
 
     lacks = lacks_of(reading, reaches)
     if lacks.is_empty() and terms.date is some(date) and terms.amount?.share() is some(share) {
-      @transfers.push(Transfer {
+      transfer = Transfer {
         link,
         date,
         share,
         estate: terms.amount?.estate,
         reservation: reading.reservation(),
         notes: terms.notes,
-      })
+      }
+
+      prove is_written_on(transfer, drawing.routes[at], drawing.labels)
+      @transfers.push(transfer)
     } else {
       @incomplete.push(Incomplete { link, lacks })
     }
@@ -423,6 +434,8 @@ fn Chart.check_own_lines(self, drawing: Drawing, labels: [Terms]) {
 
   var heeded = Set<Size>(), stopping = Set<Size>(), sellers_of_both = Set<Size>()
   for route in drawing.routes {
+    invariant every at in heeded { @is_on_sale(at, drawing.routes) }
+
     if @mentions[route.from].person == @mentions[route.to].person { continue }
     heeded.extend(route.labels)
     if route.labels.any(at => labels[at].amount?.estate is not none) { continue }
@@ -432,7 +445,7 @@ fn Chart.check_own_lines(self, drawing: Drawing, labels: [Terms]) {
 
   var beside_sale = Set<Size>()
   for route in drawing.routes {
-    if sellers_of_both.has(route.from) { beside_sale.extend(route.all_labels()) }
+    if sellers_of_both.has(route.from) { beside_sale.extend(route.inherited + route.labels) }
   }
 
   advice = "is on the giver's own line: put it on the buyer's line"
@@ -451,8 +464,14 @@ fn Chart.read_route(self, route: Route, drawing: Drawing, labels: [Terms]) -> Re
     result.link.from == route.from and result.link.to == route.to and @has_right_people(result.link)
   }
 
+  claim if succeeds {
+    every at in route.inherited + route.labels { at < labels.size }
+  }
+
   claim if succeeds and result.terms.date is not none {
-    any at in route.labels { at < labels.size and labels[at].date == result.terms.date }
+    any at in route.inherited + route.labels {
+      at < labels.size and labels[at].date == result.terms.date
+    }
   }
 
   claim if succeeds and result.terms.amount is not none {
@@ -462,12 +481,19 @@ fn Chart.read_route(self, route: Route, drawing: Drawing, labels: [Terms]) -> Re
   }
 
   claim if succeeds {
-    result.terms.keeps_back == any at in route.labels { at < labels.size and labels[at].keeps_back }
+    result.terms.keeps_back
+      == any at in route.inherited + route.labels { at < labels.size and labels[at].keeps_back }
   }
 
   claim if succeeds {
-    result.terms.has_estate_note
-      == any at in route.labels { at < labels.size and labels[at].has_estate_note }
+    result.terms.has_estate_note == any at in route.inherited + route.labels {
+      at < labels.size and labels[at].has_estate_note
+    }
+  }
+
+  claim if succeeds {
+    result.terms.has_share_note
+      == any at in route.inherited + route.labels { at < labels.size and labels[at].has_share_note }
   }
 
   claim if succeeds and result.terms.reservation is not none {
@@ -572,6 +598,7 @@ fn lacks_of(reading: Reading, reaches: Map<Size, Reach>) -> List<Lack> {
     == (reading.terms.keeps_back and reading.link.giver != reading.link.recipient)
   claim if result.is_empty() and reading.link.giver != reading.link.recipient {
     (reading.terms.reservation is none or reading.terms.reservation?.of is not none)
+      and not reading.terms.has_share_note
       and (not reading.terms.has_estate_note or reading.terms.amount?.estate is not none)
   }
 

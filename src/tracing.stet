@@ -14,8 +14,6 @@ pub data Route {
   inherited: List<Size> = [],
 }
 
-pub fn Route.all_labels(self) -> List<Size> { @inherited + @labels }
-
 // Names are in reading order, so every route has `from < to`. Routes are in the order of `from`.
 pub data Drawing { names: List<Phrase>, labels: List<Phrase>, routes: List<Route> }
 
