@@ -432,6 +432,8 @@ fn Chart.check_own_lines(self, drawing: Drawing, labels: [Terms]) {
     every at, terms in labels { terms.reservation is none or @is_on_sale(at, drawing.routes) }
   }
 
+  // `heeded` has the labels on lines to other people, and `stopping` those above a join of copies
+  // where a note about an estate would stop such a line.
   var heeded = Set<Size>(), stopping = Set<Size>(), sellers_of_both = Set<Size>()
   for route in drawing.routes {
     invariant every at in heeded { @is_on_sale(at, drawing.routes) }

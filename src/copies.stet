@@ -48,6 +48,7 @@ pub fn redraw(drawing: Drawing, people: [Size]) -> Drawing? {
       labels: route.labels,
     }
 
+    // Down to each meeting, the route only carries the name.
     spots = meetings_on(route, people[route.from], meetings)
     for spot in spots {
       above = rest.labels.filter(label => drawing.labels[label].place.line < spot.place.line)

@@ -87,3 +87,25 @@ expect_row Last 1
 expect_row Last 2/3
 expect_row Ben 1/3
 test "$(grep -c -- 'reserving 1 of the whole' out)" = 50000
+
+# 10,000 copies of Ben join above one deed, which takes from him once.
+awk 'BEGIN {
+  printf "[Ben, holds all] "
+  for (i = 1; i < 10000; i++) printf "[Ben] "
+  printf "\n+-----------"
+  for (i = 1; i < 10000; i++) printf "-----+"
+  print "\n| 1960, 1/2 of share each\n[Cora]"
+}' > chart
+"$PROGRAM" chart > out
+expect_row Cora 1/2
+
+# Each of 50,000 owners is drawn twice, and sells out by one deed below the join.
+awk 'BEGIN {
+  for (i = 0; i < 50000; i++) {
+    printf "[P%d]\n+--------+\n|       [P%d]\n+--------+\n| %d, all\n", i, i, 1000 + i / 50
+  }
+  print "[Last]"
+}' > chart
+"$PROGRAM" chart > out
+expect_row Last 1
+test "$(grep -c -- ' -> ' out)" = 50000
