@@ -1,7 +1,8 @@
 # Notes
 
 ## Open questions
-- How should acres be written when their decimal never ends, as with a third of 160? The ticket for `--acres` shows only decimals that end, and rule 1 forbids rounding. So they're written exactly, as `53 1/3 acres`. If leases should have a rounded figure, to how many places, and may the rows then miss the total?
+- Above a join of one person's copies, should `retains the rest` go on stopping the deed below? The ticket says that a note there still stops it, so it does, and so does a word of a share (rule 18). With the name drawn at the join, both are harmless.
+- Should a reservation above such a join be the deed's? It's refused, as it would be with the name drawn there, since it may have been meant for a sale further up.
 
 ## Rules that must always hold
 1. In each estate, the surface and the minerals, the shares and the unexplained remainder add up to exactly one. Nothing is ever rounded.
@@ -38,7 +39,7 @@
 - "Today" is the machine's local date. A year or a month that has begun isn't in the future.
 - The date after `died` is only for the reader. Lines to or from someone who has died are applied whatever their dates, since estates are settled later.
 - A `died`, `deceased` or `holds` that would be passed over in another part of the brackets is refused, as in `[Ada, holds 1/2 (deceased)]` or `[Ada, died 1920 holds 1/2]`.
-- Invisible characters in a name or a label, such as a soft hyphen, are dropped, and aren't printed. So is a stray comma in a name.
+- Invisible characters in a name or a label, such as a soft hyphen, are dropped, and aren't printed, except that marks of direction are refused. A stray comma in a name is dropped too.
 - A full stop in a name is ignored, and doesn't stand for a space. So `[J.R. Hale]` is `[JR Hale]`, and isn't `[J. R. Hale]`.
 - `holds` is refused on a name that a line leads to, or twice for one person. So is a chart whose first owners hold more than the whole, or that has several names on top and no `holds`.
 - `holds` has no giver, so its fraction is of the whole even if it's bare, or of "her whole property".
