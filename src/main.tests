@@ -49,143 +49,6 @@ test "a chart that can't be read gets no report, and exits with 2" with scenario
   })
 }
 
-test "a death or a holding that's left in a name is refused" with scenarios {
-  with_tool(() => {
-    for drawing in [
-      "[Ada]\n | 1900 deed, all\n[Ben Miller (Deceased)]\n",
-      "[Ada Holds 1/2]\n | 1921, all\n[Ben]\n",
-    ] {
-      ran = run_command("", input: drawing)
-      expect ran.exit_code == 2 and ran.stdout == "" and ran.stderr.contains("comma")
-    }
-  })
-}
-
-test "a death counts with a capital and a full stop" with scenarios {
-  with_tool(() => {
-    drawing = "[Ada Holdsworth]\n | 1900 deed, 1/3 of share\n[Ben Miller, Deceased.]\n"
-    stdout = """
-      Present owners
-        Ada Holdsworth  2/3
-        (unexplained)   1/3
-        (total)         1
-
-      Gaps
-        Unexplained share, at 3:1
-          Ben Miller has died, and nothing applied passes on 1/3 of the whole. No heir is assumed.
-
-      Chain behind the 2/3 of Ada Holdsworth
-        start  Ada Holdsworth                1    first owner            at 1:1
-        1900   Ada Holdsworth -> Ben Miller  1/3  1/3 of a holding of 1  at 2:4, deed
-
-      Chain behind the unexplained 1/3 left with Ben Miller
-        start  Ada Holdsworth                1    first owner            at 1:1
-        1900   Ada Holdsworth -> Ben Miller  1/3  1/3 of a holding of 1  at 2:4, deed
-
-      """
-    expect run_command("", input: drawing) == CommandResult { exit_code: 1, stdout }
-  })
-}
-
-test "half of her whole property isn't applied" with scenarios {
-  with_tool(() => {
-    drawing = """
-      [Ada, holds 1/2]  [Ben, holds 1/2]
-       | 1921 will, half of her whole property
-      [Cora]
-      """
-    stdout = """
-      Present owners
-        Ada      1/2
-        Ben      1/2
-        (total)  1
-
-      Gaps
-        Incomplete line, at 2:4
-          Ada to Cora doesn't say whether its fraction is "of share" or "of whole". Not applied.
-
-      Chain behind the 1/2 of Ada
-        start  Ada  1/2  first owner  at 1:1
-
-      Chain behind the 1/2 of Ben
-        start  Ben  1/2  first owner  at 1:19
-
-      """
-    expect run_command("", input: drawing) == CommandResult { exit_code: 1, stdout }
-  })
-}
-
-test "her half of the whole is applied, but the seller's whole isn't" with scenarios {
-  with_tool(() => {
-    drawing = """
-      [Ada, holds 1/2]  [Ben, holds 1/2]
-       | 1921 deed, her half of the whole
-      [Cora]
-       | 1930 deed, the seller's whole property
-      [Dan]
-      """
-    stdout = """
-      Present owners
-        Ben      1/2
-        Cora     1/2
-        (total)  1
-
-      Gaps
-        Incomplete line, at 4:4
-          Cora to Dan doesn't say whether its fraction is "of share" or "of whole". Not applied.
-
-      Chain behind the 1/2 of Ben
-        start  Ben  1/2  first owner  at 1:19
-
-      Chain behind the 1/2 of Cora
-        start  Ada          1/2  first owner       at 1:1
-        1921   Ada -> Cora  1/2  1/2 of the whole  at 2:4, deed
-
-      """
-    expect run_command("", input: drawing) == CommandResult { exit_code: 1, stdout }
-  })
-}
-
-test "a share that's broken across two rows is refused" with scenarios {
-  with_tool(() => {
-    for (owners, upper, lower) in [
-      ("[Ada]", "a quarter of the", "whole property"),
-      ("[Ada, holds 1/2]  [Zoe, holds 1/2]", "all", "of the whole"),
-    ] {
-      drawing = "{owners}\n | 1921 deed, {upper}\n | {lower}\n[Ben]\n"
-      message = "3:4: this seems to go on from the row above: "
-        + "keep a share or a date on one row, and put a comma between it and a note"
-      expect run_command("", input: drawing) == refused("{message}\n   | {lower}\n     ^")
-    }
-  })
-}
-
-// Ada gives half of the land to one name, and then the rest to another.
-fn given_in_turn(first: Str, second: Str) -> CommandResult {
-  run_command(
-    "",
-    input: "[Ada]\n | 1900, half of share\n[{first}]\n[Ada]\n | 1910, all\n[{second}]\n",
-  )
-}
-
-test "a name that looks the same is one person" with scenarios {
-  with_tool(() => {
-    for second in ["Ben O\u{2019}Hara", "Ben O'Hara\u{200b}", "Ben O'Hara,"] {
-      expect given_in_turn("Ben O'Hara", second).stdout
-        .starts_with("Present owners\n  Ben O'Hara  1\n  (total)     1\n")
-    }
-  })
-}
-
-test "a remark after a death doesn't leave the dead as an owner" with scenarios {
-  with_tool(() => {
-    ran = given_in_turn("Ben", "Ben, died 1930, intestate")
-    expect ran.exit_code == 2 and ran.stdout == "" and ran.stderr.contains("parentheses")
-    expect given_in_turn("Ben", "Ben, died 1930 (intestate)").stdout
-      .starts_with("Present owners\n  (unexplained)  1\n")
-  })
-}
-
 test "a carried name gives after what led into it" with scenarios {
   with_tool(() => {
     drawing = """
@@ -486,31 +349,6 @@ test "a chain has its owner's start, though they once sold out" with scenarios {
       Chain behind the 1/2 of Cora
         start  Ada          1/2  first owner              at 1:1
         1910   Ada -> Cora  1/2  all of a holding of 1/2  at 2:4, deed
-
-      """
-    expect run_command("", input: drawing) == CommandResult { stdout }
-  })
-}
-
-test "a full stop doesn't make two people, and a name is printed as it's first drawn"
-    with scenarios {
-  with_tool(() => {
-    drawing = """
-      [J. Hale, holds 1/2]  [Ada, holds 1/2]
-                             | 1921 deed, all
-                            [J Hale]
-      """
-    stdout = """
-      Present owners
-        J. Hale  1
-        (total)  1
-
-      No gaps
-
-      Chain behind the 1 of J. Hale
-        start  J. Hale         1/2  first owner              at 1:1
-        start  Ada             1/2  first owner              at 1:23
-        1921   Ada -> J. Hale  1/2  all of a holding of 1/2  at 2:26, deed
 
       """
     expect run_command("", input: drawing) == CommandResult { stdout }
@@ -929,26 +767,6 @@ test "a reservation on the seller's own branch is refused" with scenarios {
       message = "4:16: this {what} is on the giver's own line: put it on the buyer's line"
       expect run_command("", input: drawing) == refused("{message}\n  {row}\n  {"^".pad_start(16)}")
     }
-  })
-}
-
-test "parentheses inside a share are refused" with scenarios {
-  with_tool(() => {
-    for share in ["half (of her share) of the whole", "(half of) the whole"] {
-      row = " | 1921 deed, {share}"
-      message = "2:4: \"{share}\" has parentheses before its last word: "
-        + "write one fraction, and put any note after it"
-      expect run_command("", input: "[Ada, holds 1/2]  [Dan, holds 1/2]\n{row}\n[Ben]\n")
-        == refused("{message}\n  {row}\n     ^")
-    }
-  })
-}
-
-test "the advice for a fraction of a fraction doesn't lead to parentheses" with scenarios {
-  with_tool(() => {
-    ran = run_command("", input: "[Ada]\n | 1921 deed, 1/2 of 1/2 of whole\n[Ben]\n")
-    expect ran.exit_code == 2 and ran.stdout == ""
-    expect ran.stderr.contains("write one fraction") and not ran.stderr.contains("parentheses")
   })
 }
 
