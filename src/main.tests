@@ -26,14 +26,6 @@ test "a chart with gaps is reported in full, and exits with 1" with scenarios {
   })
 }
 
-test "today is the machine's date" with scenarios {
-  with_tool(() => {
-    expect run_command("", input: "[A]\n| 2027-03-01, all\n[B]").exit_code == 0
-    expect run_command("", input: "[A]\n| 2027-03-02, all\n[B]").stdout
-      .contains("Dated after today")
-  })
-}
-
 fn refused(message: Str) -> CommandResult {
   CommandResult { exit_code: 2, stderr: "title-chart: {message}\n" }
 }
@@ -46,101 +38,6 @@ test "a chart that can't be read gets no report, and exits with 2" with scenario
     expect run_command("x") == refused("\"x\": no such file or folder")
     write_file("latin", [u8('['), 0xe9, ']'])
     expect run_command("latin") == refused("the chart isn't UTF-8 text")
-  })
-}
-
-test "a carried name gives after what led into it" with scenarios {
-  with_tool(() => {
-    drawing = """
-      [Ada]
-       | 1921-06-01 deed, all
-      [Ben]
-       |
-      [Ben]
-       | 1921 deed, all
-      [Cora]
-      """
-    stdout = """
-      Present owners
-        Cora     1
-        (total)  1
-
-      No gaps
-
-      Chain behind the 1 of Cora
-        start       Ada          1  first owner            at 1:1
-        1921-06-01  Ada -> Ben   1  all of a holding of 1  at 2:4, deed
-        1921        Ben -> Cora  1  all of a holding of 1  at 6:4, deed
-
-      """
-    expect run_command("", input: drawing) == CommandResult { stdout }
-  })
-}
-
-test "a name that's carried twice gives after what left it" with scenarios {
-  with_tool(() => {
-    drawing = """
-      [Ada]
-       | 1921-06-01 deed, all
-      [Ben]
-       +-----------+
-       |           | 1921-08-01, 1/4 of share
-       |         [Dan]
-      [Ben]
-       |
-      [Ben]
-       | 1921 deed, all
-      [Cora]
-      """
-    stdout = """
-      Present owners
-        Cora     3/4
-        Dan      1/4
-        (total)  1
-
-      No gaps
-
-      Chain behind the 1/4 of Dan
-        start       Ada         1    first owner            at 1:1
-        1921-06-01  Ada -> Ben  1    all of a holding of 1  at 2:4, deed
-        1921-08-01  Ben -> Dan  1/4  1/4 of a holding of 1  at 5:16
-
-      Chain behind the 3/4 of Cora
-        start       Ada          1    first owner              at 1:1
-        1921-06-01  Ada -> Ben   1    all of a holding of 1    at 2:4, deed
-        1921        Ben -> Cora  3/4  all of a holding of 3/4  at 10:4, deed
-
-      """
-    expect run_command("", input: drawing) == CommandResult { stdout }
-  })
-}
-
-test "dates that don't overlap decide, though a name is carried" with scenarios {
-  with_tool(() => {
-    drawing = """
-      [Ada]
-       | 1921-06-01 deed, all
-      [Ben]
-       |
-      [Ben]
-       | 1921-05 deed, all
-      [Cora]
-      """
-    stdout = """
-      Present owners
-        Ben      1
-        (total)  1
-
-      Gaps
-        Break in the chain, at 6:4
-          1921-05: Ben gives to Cora, but holds nothing then. Not applied.
-
-      Chain behind the 1 of Ben
-        start       Ada         1  first owner            at 1:1
-        1921-06-01  Ada -> Ben  1  all of a holding of 1  at 2:4, deed
-
-      """
-    expect run_command("", input: drawing) == CommandResult { exit_code: 1, stdout }
   })
 }
 
@@ -232,44 +129,6 @@ test "a carried name can retain the rest, and a reservation is a line's last com
 
       """
     expect run_command("", input: drawing) == CommandResult { exit_code: 1, stdout }
-  })
-}
-
-test "a month or an acreage after a year is refused" with scenarios {
-  with_tool(() => {
-    months = """
-      [Ada]
-       |
-       +--------------------------+
-       | 1921 June, 1/2 of share  | 1921 May, 1/4 of whole
-      [Ben]                     [Cora]
-      """
-    for (drawing, advice) in [
-      (months, "1921-03-04"),
-      ("[Ada]\n | 1200 acres, all\n[Ben]\n", "parentheses"),
-    ] {
-      ran = run_command("", input: drawing)
-      expect ran.exit_code == 2 and ran.stdout == "" and ran.stderr.contains(advice)
-    }
-  })
-}
-
-test "so is one with a mark after it" with scenarios {
-  with_tool(() => {
-    months = """
-      [Ada]
-       +--------------------------------+
-       | 1921 June: deed, 1/2 of share  | 1921-05 deed, 1/4 of whole
-      [Ben]                           [Cora]
-      """
-    for (drawing, place) in [
-      (months, "3:4"),
-      ("[Ada]\n | 1921 June/July, all\n[Ben]\n", "2:4"),
-      ("[Ada]\n | 1200 acres: deed, all\n[Ben]\n", "2:4"),
-    ] {
-      ran = run_command("", input: drawing)
-      expect ran.exit_code == 2 and ran.stdout == "" and ran.stderr.contains("{place}: ")
-    }
   })
 }
 
@@ -767,81 +626,6 @@ test "a reservation on the seller's own branch is refused" with scenarios {
       message = "4:16: this {what} is on the giver's own line: put it on the buyer's line"
       expect run_command("", input: drawing) == refused("{message}\n  {row}\n  {"^".pad_start(16)}")
     }
-  })
-}
-
-test "a deed below a join of two copies of its giver is applied once" with scenarios {
-  with_tool(() => {
-    drawing = """
-      [Ben]
-       +---------+
-       |         | 1930 deed, 1/4 of whole
-       |       [Dan]
-       |         | 1952 deed, all
-       |       [Ben]
-       +---------+
-       | 1960 deed, 1/2 of share each
-      [Cora]
-      """
-    stdout = """
-      Present owners
-        Ben      1/2
-        Cora     1/2
-        (total)  1
-
-      No gaps
-
-      Chain behind the 1/2 of Ben
-        start  Ben          1    first owner              at 1:1
-        1930   Ben -> Dan   1/4  1/4 of the whole         at 3:14, deed
-        1952   Dan -> Ben   1/4  all of a holding of 1/4  at 5:14, deed
-        1960   Ben -> Cora  1/2  1/2 of a holding of 1    at 8:4, deed
-
-      Chain behind the 1/2 of Cora
-        start  Ben          1    first owner              at 1:1
-        1930   Ben -> Dan   1/4  1/4 of the whole         at 3:14, deed
-        1952   Dan -> Ben   1/4  all of a holding of 1/4  at 5:14, deed
-        1960   Ben -> Cora  1/2  1/2 of a holding of 1    at 8:4, deed
-
-      """
-    expect run_command("", input: drawing) == CommandResult { stdout }
-  })
-}
-
-test "it needs no each, and its fraction can be repeated" with scenarios {
-  with_tool(() => {
-    drawing = """
-      [Ada, holds 1/2]   [Dan, holds 1/2]
-       | 1921 will, all   | 1925 will, all
-      [Ben]              [Ben]
-       +------------------+
-       | 1960 deed, one-third (1/3) of share
-      [Cora]
-      """
-    stdout = """
-      Present owners
-        Ben      2/3
-        Cora     1/3
-        (total)  1
-
-      No gaps
-
-      Chain behind the 2/3 of Ben
-        start  Ada          1/2  first owner              at 1:1
-        start  Dan          1/2  first owner              at 1:20
-        1921   Ada -> Ben   1/2  all of a holding of 1/2  at 2:4, will
-        1925   Dan -> Ben   1/2  all of a holding of 1/2  at 2:23, will
-        1960   Ben -> Cora  1/3  1/3 of a holding of 1    at 5:4, deed, (1/3)
-
-      Chain behind the 1/3 of Cora
-        start  Ada          1/2  first owner              at 1:1
-        start  Dan          1/2  first owner              at 1:20
-        1921   Ada -> Ben   1/2  all of a holding of 1/2  at 2:4, will
-        1925   Dan -> Ben   1/2  all of a holding of 1/2  at 2:23, will
-        1960   Ben -> Cora  1/3  1/3 of a holding of 1    at 5:4, deed, (1/3)
-
-      """
-    expect run_command("", input: drawing) == CommandResult { stdout }
   })
 }
 

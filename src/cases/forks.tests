@@ -4,6 +4,77 @@ import ./tool { expect_refusal, run_on, with_gaps, without_gaps }
 
 with scenarios
 
+test "a deed below a join of two copies of its giver is applied once" {
+  drawing = """
+    [Ben]
+     +---------+
+     |         | 1930 deed, 1/4 of whole
+     |       [Dan]
+     |         | 1952 deed, all
+     |       [Ben]
+     +---------+
+     | 1960 deed, 1/2 of share each
+    [Cora]
+    """
+  report = """
+    Present owners
+      Ben      1/2
+      Cora     1/2
+      (total)  1
+
+    No gaps
+
+    Chain behind the 1/2 of Ben
+      start  Ben          1    first owner              at 1:1
+      1930   Ben -> Dan   1/4  1/4 of the whole         at 3:14, deed
+      1952   Dan -> Ben   1/4  all of a holding of 1/4  at 5:14, deed
+      1960   Ben -> Cora  1/2  1/2 of a holding of 1    at 8:4, deed
+
+    Chain behind the 1/2 of Cora
+      start  Ben          1    first owner              at 1:1
+      1930   Ben -> Dan   1/4  1/4 of the whole         at 3:14, deed
+      1952   Dan -> Ben   1/4  all of a holding of 1/4  at 5:14, deed
+      1960   Ben -> Cora  1/2  1/2 of a holding of 1    at 8:4, deed
+
+    """
+  expect run_on(drawing) == without_gaps(report)
+}
+
+test "a deed below a join of copies needs no each, and its fraction can be repeated" {
+  drawing = """
+    [Ada, holds 1/2]   [Dan, holds 1/2]
+     | 1921 will, all   | 1925 will, all
+    [Ben]              [Ben]
+     +------------------+
+     | 1960 deed, one-third (1/3) of share
+    [Cora]
+    """
+  report = """
+    Present owners
+      Ben      2/3
+      Cora     1/3
+      (total)  1
+
+    No gaps
+
+    Chain behind the 2/3 of Ben
+      start  Ada          1/2  first owner              at 1:1
+      start  Dan          1/2  first owner              at 1:20
+      1921   Ada -> Ben   1/2  all of a holding of 1/2  at 2:4, will
+      1925   Dan -> Ben   1/2  all of a holding of 1/2  at 2:23, will
+      1960   Ben -> Cora  1/3  1/3 of a holding of 1    at 5:4, deed, (1/3)
+
+    Chain behind the 1/3 of Cora
+      start  Ada          1/2  first owner              at 1:1
+      start  Dan          1/2  first owner              at 1:20
+      1921   Ada -> Ben   1/2  all of a holding of 1/2  at 2:4, will
+      1925   Dan -> Ben   1/2  all of a holding of 1/2  at 2:23, will
+      1960   Ben -> Cora  1/3  1/3 of a holding of 1    at 5:4, deed, (1/3)
+
+    """
+  expect run_on(drawing) == without_gaps(report)
+}
+
 test "a chart can have a comment, box lines that cross, and percentages with a point" {
   drawing = """
     # Lot 9
