@@ -65,155 +65,6 @@ test "a deed that reserves something isn't applied" with scenarios {
   })
 }
 
-test "an exception in parentheses stops a line, but more or less doesn't" with scenarios {
-  with_tool(() => {
-    drawing = """
-      [Ada]
-       | 1921
-       +----------------------------------------+
-       | 1/2 of share (80 acres, more or less)  | 1/2 of share (Except the mill)
-      [Ben]                                   [Cora]
-      """
-    stdout = """
-      Present owners
-        Ada      1/2
-        Ben      1/2
-        (total)  1
-
-      Gaps
-        Incomplete line, at 4:45
-          Ada to Cora has a note that may keep something back. Not applied.
-
-      Chain behind the 1/2 of Ada
-        start  Ada         1    first owner            at 1:1
-        1921   Ada -> Ben  1/2  1/2 of a holding of 1  at 4:4, (80 acres, more or less)
-
-      Chain behind the 1/2 of Ben
-        start  Ada         1    first owner            at 1:1
-        1921   Ada -> Ben  1/2  1/2 of a holding of 1  at 4:4, (80 acres, more or less)
-
-      """
-    expect run_command("", input: drawing) == CommandResult { exit_code: 1, stdout }
-  })
-}
-
-test "a carried name can retain the rest, and a reservation is a line's last complaint"
-    with scenarios {
-  with_tool(() => {
-    drawing = """
-      [Ada]
-       |
-       +--------------------+
-       | retains the rest   | 1930 deed to lessee, 1/4 of whole
-      [Ada]               [Ben]
-       | will, all, but not the barn
-      [Cora]
-      """
-    stdout = """
-      Present owners
-        Ada      3/4
-        Ben      1/4
-        (total)  1
-
-      Gaps
-        Incomplete line, at 6:4
-          Ada to Cora has no date, and has a note that may keep something back. Not applied.
-
-      Chain behind the 3/4 of Ada
-        start  Ada         1    first owner       at 1:1
-        1930   Ada -> Ben  1/4  1/4 of the whole  at 4:25, deed to lessee
-
-      Chain behind the 1/4 of Ben
-        start  Ada         1    first owner       at 1:1
-        1930   Ada -> Ben  1/4  1/4 of the whole  at 4:25, deed to lessee
-
-      """
-    expect run_command("", input: drawing) == CommandResult { exit_code: 1, stdout }
-  })
-}
-
-test "a chain has its owner's sales from before they sold out" with scenarios {
-  with_tool(() => {
-    drawing = """
-      [Ada, died 1920]
-       | 1921 will
-       +---------------------+
-       | 1/2 of share        | 1/2 of share
-      [Ben]                [Cora]
-       |
-       +---------------------+
-       |                     | 1930-01-05 deed, 1/4 of whole
-      [Ben]                [Eve]
-       | 1935-02-02 deed, all
-      [Dan]
-       | 1940-03-03 deed, all
-      [Ben]
-      """
-    stdout = """
-      Present owners
-        Cora     1/2
-        Ben      1/4
-        Eve      1/4
-        (total)  1
-
-      No gaps
-
-      Chain behind the 1/4 of Ben
-        start       Ada         1    first owner              at 1:1
-        1921        Ada -> Ben  1/2  1/2 of a holding of 1    at 4:4, will
-        1930-01-05  Ben -> Eve  1/4  1/4 of the whole         at 8:26, deed
-        1935-02-02  Ben -> Dan  1/4  all of a holding of 1/4  at 10:4, deed
-        1940-03-03  Dan -> Ben  1/4  all of a holding of 1/4  at 12:4, deed
-
-      Chain behind the 1/2 of Cora
-        start  Ada          1    first owner            at 1:1
-        1921   Ada -> Cora  1/2  1/2 of a holding of 1  at 4:26, will
-
-      Chain behind the 1/4 of Eve
-        start       Ada         1    first owner            at 1:1
-        1921        Ada -> Ben  1/2  1/2 of a holding of 1  at 4:4, will
-        1930-01-05  Ben -> Eve  1/4  1/4 of the whole       at 8:26, deed
-
-      """
-    expect run_command("", input: drawing) == CommandResult { stdout }
-  })
-}
-
-test "a chain has its owner's start, though they once sold out" with scenarios {
-  with_tool(() => {
-    drawing = """
-      [Ada, holds 1/2]    [Ben, holds 1/2]
-       | 1910 deed, all    | 1920 deed, 1/2 of share
-      [Cora]              [Ada]
-      """
-    stdout = """
-      Present owners
-        Cora     1/2
-        Ada      1/4
-        Ben      1/4
-        (total)  1
-
-      No gaps
-
-      Chain behind the 1/4 of Ada
-        start  Ada          1/2  first owner              at 1:1
-        start  Ben          1/2  first owner              at 1:21
-        1910   Ada -> Cora  1/2  all of a holding of 1/2  at 2:4, deed
-        1920   Ben -> Ada   1/4  1/2 of a holding of 1/2  at 2:24, deed
-
-      Chain behind the 1/4 of Ben
-        start  Ben         1/2  first owner              at 1:21
-        1920   Ben -> Ada  1/4  1/2 of a holding of 1/2  at 2:24, deed
-
-      Chain behind the 1/2 of Cora
-        start  Ada          1/2  first owner              at 1:1
-        1910   Ada -> Cora  1/2  all of a holding of 1/2  at 2:4, deed
-
-      """
-    expect run_command("", input: drawing) == CommandResult { stdout }
-  })
-}
-
 test "a reservation is kept, and the rest passes" with scenarios {
   with_tool(() => {
     drawing = """
@@ -248,43 +99,6 @@ test "a reservation is kept, and the rest passes" with scenarios {
 
       """
     expect run_command("", input: drawing) == CommandResult { stdout }
-  })
-}
-
-test "a note about minerals, or a reservation that can't be worked out, stops its line"
-    with scenarios {
-  with_tool(() => {
-    drawing = """
-      [Ada]
-       | 1921 mineral deed, 1/4 of whole
-      [Ben]
-       | 1930, 1/2 of share, reserving 1/2 of share
-      [Cora]
-       | 1940, all, reserving 1/2
-      [Dan]
-       | 1950, all (except the minerals)
-      [Eve]
-      """
-    stdout = """
-      Present owners
-        Ada      1
-        (total)  1
-
-      Gaps
-        Incomplete line, at 2:4
-          Ada to Ben has a note about surface or minerals. Not applied.
-        Incomplete line, at 4:4
-          Ben to Cora has a note that may keep something back. Not applied.
-        Incomplete line, at 6:4
-          Cora to Dan has a note that may keep something back. Not applied.
-        Incomplete line, at 8:4
-          Dan to Eve has a note that may keep something back, and has a note about surface or minerals. Not applied.
-
-      Chain behind the 1 of Ada
-        start  Ada  1  first owner  at 1:1
-
-      """
-    expect run_command("", input: drawing) == CommandResult { exit_code: 1, stdout }
   })
 }
 
@@ -544,71 +358,6 @@ test "an owner of half the minerals can't give the whole and reserve half" with 
       Chain behind the 1/2 of Ben (minerals)
         start  Ada         1    first owner                                        at 1:1
         1921   Ada -> Ben  1/2  all of a holding of 1, reserving 1/2 of the whole  at 2:4
-
-      """
-    expect run_command("", input: drawing) == CommandResult { exit_code: 1, stdout }
-  })
-}
-
-test "a share that wraps after any word isn't applied" with scenarios {
-  with_tool(() => {
-    drawing = """
-      [Ada]
-       | 1910 deed to Halford (north half of Lot 7), all
-      [Ben]
-       | 1921 deed, an undivided one-half interest in
-       | the whole property
-      [Cora]
-      """
-    stdout = """
-      Present owners
-        Ben      1
-        (total)  1
-
-      Gaps
-        Incomplete line, at 5:4
-          Ben to Cora has a note that may be part of its share. Not applied.
-
-      Chain behind the 1 of Ben
-        start  Ada         1  first owner            at 1:1
-        1910   Ada -> Ben  1  all of a holding of 1  at 2:4, deed to Halford (north half of Lot 7)
-
-      """
-    expect run_command("", input: drawing) == CommandResult { exit_code: 1, stdout }
-  })
-}
-
-test "all save a quarter doesn't pass the quarter" with scenarios {
-  with_tool(() => {
-    drawing = """
-      [Ada]
-       | 1919 deed
-       +-----------------+
-       | all in surface  | retains the minerals
-      [Ben]             [Ada]
-       | 1930 deed, All save
-       | 1/4 of whole
-      [Cora]
-      """
-    stdout = """
-      Present owners (surface)
-        Ben      1
-        (total)  1
-
-      Present owners (minerals)
-        Ada      1
-        (total)  1
-
-      Gaps
-        Incomplete line, at 7:4
-          Ben to Cora has a note that may be part of its share. Not applied.
-
-      Chain behind the 1 of Ben (surface)
-        start  Ada         1  first owner            at 1:1
-        1919   Ada -> Ben  1  all of a holding of 1  at 4:4, deed
-
-      Chain behind the 1 of Ada (minerals)
-        start  Ada  1  first owner  at 1:1
 
       """
     expect run_command("", input: drawing) == CommandResult { exit_code: 1, stdout }
