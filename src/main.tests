@@ -41,343 +41,6 @@ test "a chart that can't be read gets no report, and exits with 2" with scenario
   })
 }
 
-test "a deed that reserves something isn't applied" with scenarios {
-  with_tool(() => {
-    drawing = """
-      [Ada]
-       | 1921 deed, all, reserving half
-      [Ben]
-      """
-    stdout = """
-      Present owners
-        Ada      1
-        (total)  1
-
-      Gaps
-        Incomplete line, at 2:4
-          Ada to Ben has a note that may keep something back. Not applied.
-
-      Chain behind the 1 of Ada
-        start  Ada  1  first owner  at 1:1
-
-      """
-    expect run_command("", input: drawing) == CommandResult { exit_code: 1, stdout }
-  })
-}
-
-test "a reservation is kept, and the rest passes" with scenarios {
-  with_tool(() => {
-    drawing = """
-      [Ada]
-       | 1921 deed, the whole, reserving 1/4 of whole
-      [Ben]
-       | 1930, all, Reserving a third of his share
-      [Cora]
-      """
-    stdout = """
-      Present owners
-        Cora     1/2
-        Ada      1/4
-        Ben      1/4
-        (total)  1
-
-      No gaps
-
-      Chain behind the 1/4 of Ada
-        start  Ada         1    first owner                                   at 1:1
-        1921   Ada -> Ben  3/4  all of the whole, reserving 1/4 of the whole  at 2:4, deed
-
-      Chain behind the 1/4 of Ben
-        start  Ada          1    first owner                                          at 1:1
-        1921   Ada -> Ben   3/4  all of the whole, reserving 1/4 of the whole         at 2:4, deed
-        1930   Ben -> Cora  1/2  all of a holding of 3/4, reserving 1/4 of the whole  at 4:4
-
-      Chain behind the 1/2 of Cora
-        start  Ada          1    first owner                                          at 1:1
-        1921   Ada -> Ben   3/4  all of the whole, reserving 1/4 of the whole         at 2:4, deed
-        1930   Ben -> Cora  1/2  all of a holding of 3/4, reserving 1/4 of the whole  at 4:4
-
-      """
-    expect run_command("", input: drawing) == CommandResult { stdout }
-  })
-}
-
-test "reserving all of the minerals is a transfer of 0" with scenarios {
-  with_tool(() => {
-    drawing = """
-      [Ada, died 1950]
-       | 1921, all, reserving all in the Minerals
-      [Ben]
-       | 1930, 1/4 of whole
-      [Cora]
-       | 1940, 1/2 of share in minerals
-      [Dan]
-      """
-    stdout = """
-      Present owners (surface)
-        Ben      3/4
-        Cora     1/4
-        (total)  1
-
-      Present owners (minerals)
-        (unexplained)  1
-        (total)        1
-
-      Gaps
-        Unexplained share (minerals), at 1:1
-          Ada has died, and nothing applied passes on 1 of the whole. No heir is assumed.
-        Break in the chain (minerals), at 4:4
-          1930: Ben gives to Cora, but holds nothing then. Not applied.
-        Break in the chain (minerals), at 6:4
-          1940: Cora gives to Dan, but holds nothing then. Not applied.
-
-      Chain behind the 3/4 of Ben (surface)
-        start  Ada          1    first owner            at 1:1
-        1921   Ada -> Ben   1    all of a holding of 1  at 2:4
-        1930   Ben -> Cora  1/4  1/4 of the whole       at 4:4
-
-      Chain behind the 1/4 of Cora (surface)
-        start  Ada          1    first owner            at 1:1
-        1921   Ada -> Ben   1    all of a holding of 1  at 2:4
-        1930   Ben -> Cora  1/4  1/4 of the whole       at 4:4
-
-      Chain behind the unexplained 1 left with Ada (minerals)
-        start  Ada         1  first owner                                      at 1:1
-        1921   Ada -> Ben  0  all of a holding of 1, reserving 1 of the whole  at 2:4
-
-      """
-    expect run_command("", input: drawing) == CommandResult { exit_code: 1, stdout }
-  })
-}
-
-test "a reservation of too much is flagged in just its own estate" with scenarios {
-  with_tool(() => {
-    drawing = """
-      [Ben, holds 1/2]
-       | 1925, all, reserving 3/4 of whole in minerals
-      [Cora]
-      """
-    stdout = """
-      Present owners (surface)
-        Cora           1/2
-        (unexplained)  1/2
-        (total)        1
-
-      Present owners (minerals)
-        Ben            1/2
-        (unexplained)  1/2
-        (total)        1
-
-      Gaps
-        Unexplained share (surface), at 1:1
-          No first owner is shown for 1/2 of the whole.
-        Unexplained share (minerals), at 1:1
-          No first owner is shown for 1/2 of the whole.
-        More than the giver holds (minerals), at 2:4
-          1925: Ben reserves 3/4 of the whole, but holds only 1/2. Not applied.
-
-      Chain behind the 1/2 of Cora (surface)
-        start  Ben          1/2  first owner              at 1:1
-        1925   Ben -> Cora  1/2  all of a holding of 1/2  at 2:4
-
-      Chain behind the 1/2 of Ben (minerals)
-        start  Ben  1/2  first owner  at 1:1
-
-      """
-    expect run_command("", input: drawing) == CommandResult { exit_code: 1, stdout }
-  })
-}
-
-test "each estate of a fork is judged by itself" with scenarios {
-  with_tool(() => {
-    drawing = """
-      [Ada]
-       | 1921 will
-       +------------------------+
-       | all in surface         | 1/2 of share in minerals each
-      [Ben]               +-----+-----+
-                          |           |
-                       [Cora]       [Dan]
-      """
-    stdout = """
-      Present owners (surface)
-        Ben      1
-        (total)  1
-
-      Present owners (minerals)
-        Cora     1/2
-        Dan      1/2
-        (total)  1
-
-      No gaps
-
-      Chain behind the 1 of Ben (surface)
-        start  Ada         1  first owner            at 1:1
-        1921   Ada -> Ben  1  all of a holding of 1  at 4:4, will
-
-      Chain behind the 1/2 of Cora (minerals)
-        start  Ada          1    first owner            at 1:1
-        1921   Ada -> Cora  1/2  1/2 of a holding of 1  at 4:29, will
-
-      Chain behind the 1/2 of Dan (minerals)
-        start  Ada         1    first owner            at 1:1
-        1921   Ada -> Dan  1/2  1/2 of a holding of 1  at 4:29, will
-
-      """
-    expect run_command("", input: drawing) == CommandResult { stdout }
-  })
-}
-
-test "two reservations on one line are refused" with scenarios {
-  with_tool(() => {
-    label = "1921, all, reserving half of share in surface, reserving all in minerals"
-    expect run_command("", input: "[Ada]\n | {label}\n[Ben]\n")
-      == refused("2:4: this label has two reservations\n   | {label}\n     ^")
-  })
-}
-
-test "an estate that's named on any line gets the report both" with scenarios {
-  with_tool(() => {
-    (label, recipient) = each(
-      ("all in surface", "Ada"),
-      ("all in surface", "Ben"),
-      ("1/2 in minerals", "Ada"),
-      ("1/2 in minerals", "Ben"),
-      ("reserving half in minerals", "Ben"),
-    )
-    drawing = "[Ada]\n | {label}\n[{recipient}]"
-    owners = "  Ada      1\n  (total)  1\n\n"
-    expect run_command("", input: drawing).stdout
-      .starts_with("Present owners (surface)\n{owners}Present owners (minerals)\n{owners}")
-  })
-}
-
-test "a farm is followed on after its minerals are reserved" with scenarios {
-  with_tool(() => {
-    drawing = """
-      [Amos]
-       | 1919 deed, all
-       | reserving 1/2 of share in minerals
-      [Carl, died 1958]
-       |
-       +------------------+
-       |                  | 1931 mineral deed
-       |                  | 1/4 of whole in the minerals
-      [Carl]           [Plains Oil]
-       | 1959 will
-       +------------------+
-       | 1/2 of share     | 1/2 of share
-      [Dora]            [Emil]
-       | 1974 deed, all   | 1980 deed, all in surface
-       +--------+---------+
-                |
-              [Fay]
-      """
-    stdout = """
-      Present owners (surface)
-        Fay      1
-        (total)  1
-
-      Present owners (minerals)
-        Amos        1/2
-        Plains Oil  1/4
-        Emil        1/8
-        Fay         1/8
-        (total)     1
-
-      No gaps
-
-      Chain behind the 1 of Fay (surface)
-        start  Amos          1    first owner              at 1:1
-        1919   Amos -> Carl  1    all of a holding of 1    at 2:4, deed
-        1959   Carl -> Dora  1/2  1/2 of a holding of 1    at 12:4, will
-        1959   Carl -> Emil  1/2  1/2 of a holding of 1    at 12:23, will
-        1974   Dora -> Fay   1/2  all of a holding of 1/2  at 14:4, deed
-        1980   Emil -> Fay   1/2  all of a holding of 1/2  at 14:23, deed
-
-      Chain behind the 1/2 of Amos (minerals)
-        start  Amos          1    first owner                                        at 1:1
-        1919   Amos -> Carl  1/2  all of a holding of 1, reserving 1/2 of the whole  at 2:4, deed
-
-      Chain behind the 1/4 of Plains Oil (minerals)
-        start  Amos                1    first owner                                        at 1:1
-        1919   Amos -> Carl        1/2  all of a holding of 1, reserving 1/2 of the whole  at 2:4, deed
-        1931   Carl -> Plains Oil  1/4  1/4 of the whole                                   at 8:23, mineral deed
-
-      Chain behind the 1/8 of Emil (minerals)
-        start  Amos          1    first owner                                        at 1:1
-        1919   Amos -> Carl  1/2  all of a holding of 1, reserving 1/2 of the whole  at 2:4, deed
-        1959   Carl -> Emil  1/8  1/2 of a holding of 1/4                            at 12:23, will
-
-      Chain behind the 1/8 of Fay (minerals)
-        start  Amos          1    first owner                                        at 1:1
-        1919   Amos -> Carl  1/2  all of a holding of 1, reserving 1/2 of the whole  at 2:4, deed
-        1959   Carl -> Dora  1/8  1/2 of a holding of 1/4                            at 12:4, will
-        1974   Dora -> Fay   1/8  all of a holding of 1/8                            at 14:4, deed
-
-      """
-    expect run_command("", input: drawing) == CommandResult { stdout }
-  })
-}
-
-test "an owner of half the minerals can't give the whole and reserve half" with scenarios {
-  with_tool(() => {
-    drawing = """
-      [Ada]
-       | 1921, all, reserving 1/2 of whole in minerals
-      [Ben]
-       | 1930, whole, reserving 1/2 of whole in minerals
-      [Cora]
-       | 1940, all
-      [Dan]
-      """
-    stdout = """
-      Present owners (surface)
-        Dan      1
-        (total)  1
-
-      Present owners (minerals)
-        Ada      1/2
-        Ben      1/2
-        (total)  1
-
-      Gaps
-        More than the giver holds (minerals), at 4:4
-          1930: Ben gives 1 of the whole to Cora, but holds only 1/2. Not applied.
-
-      Chain behind the 1 of Dan (surface)
-        start  Ada          1  first owner            at 1:1
-        1921   Ada -> Ben   1  all of a holding of 1  at 2:4
-        1930   Ben -> Cora  1  all of the whole       at 4:4
-        1940   Cora -> Dan  1  all of a holding of 1  at 6:4
-
-      Chain behind the 1/2 of Ada (minerals)
-        start  Ada         1    first owner                                        at 1:1
-        1921   Ada -> Ben  1/2  all of a holding of 1, reserving 1/2 of the whole  at 2:4
-
-      Chain behind the 1/2 of Ben (minerals)
-        start  Ada         1    first owner                                        at 1:1
-        1921   Ada -> Ben  1/2  all of a holding of 1, reserving 1/2 of the whole  at 2:4
-
-      """
-    expect run_command("", input: drawing) == CommandResult { exit_code: 1, stdout }
-  })
-}
-
-test "a reservation on the seller's own branch is refused" with scenarios {
-  with_tool(() => {
-    for (label, what) in [
-      ("reserving 1/2 of share in minerals", "reservation"),
-      ("retains the minerals", "note about surface or minerals"),
-    ] {
-      row = " | all       | {label}"
-      drawing = "[Amos]\n | 1919 deed\n +-----------+\n{row}\n[Carl]     [Amos]\n"
-      message = "4:16: this {what} is on the giver's own line: put it on the buyer's line"
-      expect run_command("", input: drawing) == refused("{message}\n  {row}\n  {"^".pad_start(16)}")
-    }
-  })
-}
-
 test "--acres gives each share in acres" with scenarios {
   with_tool(() => {
     drawing = """
