@@ -3,12 +3,23 @@
 import server/scenarios { CommandResult, run_command }
 import ../main
 
+pub const miller: Str = embed "../../examples/miller.txt"
+pub const meadow: Str = embed "../../examples/gaps.txt"
+
+// Runs a scene on a machine that has the tool, and the examples as the files miller and meadow.
+pub fn with_tool(scene: fn()) {
+  files: List<(Str, [u8])> = [("miller", miller), ("meadow", meadow)]
+  scenarios.run(main.main, autostart: false, files: files, scene)
+}
+
 // Runs the tool once, with the drawing on its standard input.
-pub fn run_on(drawing: Str, options: Str = "") -> CommandResult {
+pub fn run_on(drawing: Str, arguments: Str = "") -> CommandResult {
   var ran = CommandResult {}
-  scenarios.run(main.main, autostart: false, () => { ran = run_command(options, input: drawing) })
+  with_tool(() => { ran = run_command(arguments, input: drawing) })
   ran
 }
+
+pub fn run_with(arguments: Str) -> CommandResult { run_on("", arguments) }
 
 pub fn without_gaps(report: Str) -> CommandResult { CommandResult { stdout: report } }
 
