@@ -1,5 +1,5 @@
-import time { Date }
 import ./findings
+import ./fixtures { today }
 
 // Draws deeds such as "A>B all" a year apart, below first owners A and Z, and describes the chain.
 fn chain_of(owner: Str, deeds: [Str]) -> Text {
@@ -8,7 +8,6 @@ fn chain_of(owner: Str, deeds: [Str]) -> Text {
     drawing.add("[{deed[..1]}]\n | {1900 + at}, {deed[4..]}\n[{deed[2..3]}]\n")
   }
 
-  today = Date { year: 2027, month: 1, day: 8 }
   found = findings.examine(chart.read_chart(drawing), today).titles[0]
   person = found.chart.people.find_where(each => each.name == owner) else panic("no such owner")
   chain = chain_behind(found, person)

@@ -1,4 +1,4 @@
-import unicode
+import ./fixtures { in_mixed_case }
 
 // Describes a chart's openings, transfers and incomplete lines, or the mistake that refuses it.
 fn summary(rows: [Str]) -> Text {
@@ -39,17 +39,6 @@ const words_that_keep_back: List<Text> = [
   "except", "excepting", "excepted", "excluding", "reserve", "reserves", "reserving", "reserved",
   "reservation", "retains", "retaining", "retained", "less", "minus", "but",
 ]
-
-// Puts a letter in upper case where `capitals` has its bit set.
-fn in_mixed_case(text: Str, capitals: u16) -> Text {
-  var mixed = ""
-  for at, letter in text.char_list() {
-    is_upper = (Int(capitals) >> (at % 16)) % 2 == 1
-    mixed.push_char(if is_upper { unicode.upper_char(letter) } else { letter })
-  }
-
-  mixed
-}
 
 test "a word that keeps something back stops its line, wherever it is in a note" (capitals: u16) {
   word = in_mixed_case(words_that_keep_back[each(0..words_that_keep_back.size)], capitals)

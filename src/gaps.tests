@@ -1,9 +1,9 @@
-import time { Date }
 import ./chart
 import ./findings
+import ./fixtures { today }
 
 fn gaps_in(rows: [Str]) -> List<Text> {
-  found = findings.examine(chart.read_chart(rows.join("\n")), Date { year: 2027, month: 1, day: 8 })
+  found = findings.examine(chart.read_chart(rows.join("\n")), today)
   find_gaps(found)
     .map(gap => "{gap.place} {estate.heading(gap.kind.name, gap.estate)}: {gap.detail}")
 }

@@ -4,6 +4,7 @@ import server/scenarios { run_command, start_command, write_file }
 import ./cases/tool {
   meadow, miller, refused, run_on, run_with, with_gaps, with_tool, without_gaps,
 }
+import ./fixtures
 
 const miller_report: Str = embed "../test/expected/miller.txt"
 const meadow_report: Str = embed "../test/expected/gaps.txt"
@@ -45,11 +46,7 @@ test "a damaged chart is refused or reported, and never hangs" (position: u16, n
   if new_byte is some(byte) { input[index] = byte } else { input.truncate(index) }
   drawing = input.utf8_lossy()
   _ = tasks.isolated(limits: tasks.Limits { cpu: :total(1s), memory: 1 << 28 }, () => {
-    found = findings.examine(chart.read_chart(drawing), Date {
-      year: 2027,
-      month: 1,
-      day: 8,
-    }) catch mistake {
+    found = findings.examine(chart.read_chart(drawing), fixtures.today) catch mistake {
       return point_out(mistake, drawing).size
     }
 

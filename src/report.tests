@@ -1,13 +1,13 @@
 // Compares the printed report with a plain model of README.md and NOTES.md. The model reads a
 // sketch and not its drawing, and uses none of the program's code.
 import random
-import time { Date }
+import ./fixtures { today }
 import ./mistake { Place }
 import ./sketch { Label, Layer, Line, Portion, Sketch }
 
 // Returns the report's sections, each as a list of its rows.
 fn report_on(drawing: Str, tract: Tract? = none) -> List<List<Text>> {
-  found = findings.examine(chart.read_chart(drawing), Date { year: 2027, month: 1, day: 8 })
+  found = findings.examine(chart.read_chart(drawing), today)
   var bytes = List<u8>()
   write(found, gaps.find_gaps(found), tract, piece => bytes.extend(piece))
   bytes.utf8_lossy().split_text("\n\n").map(section => section.lines().map(row => Text(row)))

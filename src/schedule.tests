@@ -1,6 +1,7 @@
 import random
 import ./chart { Link, Mention, Opening, Person }
 import ./findings
+import ./fixtures { today }
 import ./fraction { Fraction }
 import ./ledger { Share }
 import ./mistake { Place }
@@ -255,7 +256,7 @@ test "transfers follow the lines wherever their dates allow it" (seed: u64) {
   var rng = random.new(seed)
   for _ in 0..50 {
     drawn = tangled_chart(edit rng)
-    found = findings.examine(drawn, Date { year: 2027, month: 1, day: 8 })
+    found = findings.examine(drawn, today)
     acts = found.acts
     expect acts.sum(act => act.transfers.size) == drawn.transfers.size
 
@@ -323,7 +324,7 @@ test "where no order is uncertain, every order that's allowed gives the same own
   var rng = random.new(seed)
   for _ in 0..200 {
     drawn = tangled_chart(edit rng)
-    found = findings.examine(drawn, Date { year: 2027, month: 1, day: 8 })
+    found = findings.examine(drawn, today)
     if not found.doubts.is_empty() { continue }
 
     acts = found.acts

@@ -1,8 +1,6 @@
-import time { Date }
 import ./findings
+import ./fixtures { today }
 import ./ledger { Basis }
-
-const today = Date { year: 2027, month: 1, day: 8 }
 
 // Lists the present owners, the unexplained shares, and the givers whose acts were refused.
 fn outcome(rows: [Str]) -> Text {

@@ -1,3 +1,4 @@
+import ./fixtures { in_mixed_case }
 import ./mistake { Place }
 
 fn phrase(text: Str) -> Phrase { Phrase { text, place: Place { line: 1, column: 1 }, end: 1 } }
@@ -224,16 +225,6 @@ test "a first owner's holding can't name an estate" {
 
 type Keyword = died | deceased | holds
 
-// Puts a letter in upper case where `capitals` has its bit set.
-fn Keyword.spelled(self, capitals: u8) -> Text {
-  var word = ""
-  for at, letter in @name.char_list() {
-    word.push_char(if (Int(capitals) >> at) % 2 == 1 { unicode.upper_char(letter) } else { letter })
-  }
-
-  word
-}
-
 test "a death or a holding is recorded or refused, wherever it's written" (
   keyword: Keyword,
   capitals: u8,
@@ -242,7 +233,7 @@ test "a death or a holding is recorded or refused, wherever it's written" (
     for before in [" ", ", ", " (", ", (", "-", "/", ".", "; ", "\"", "2", "\u{2014}", "\u{2020}"] {
       for after in ["", ".", "...", "?", ":", " 1/2", "1920", "'", "\u{201d}"] {
         closing = if before.contains("(") { ")" } else { "" }
-        text = "{lead}{before}{keyword.spelled(capitals)}{after}{closing}"
+        text = "{lead}{before}{in_mixed_case(keyword.name, capitals)}{after}{closing}"
         found = read_caption(phrase(text)) catch _ { continue }
         expect if keyword is :holds { found.holds is not none } else { found.has_died }
         expect not found.name.lower_ascii().contains(keyword.name)
@@ -252,12 +243,12 @@ test "a death or a holding is recorded or refused, wherever it's written" (
 }
 
 test "after a comma, case and a death's full stop make no difference" (capitals: u8) {
-  death = each(Keyword.died, Keyword.deceased).spelled(capitals) + each("", ".") + each("", " 1920")
-  expect caption("Ada, {death}, {Keyword.holds.spelled(capitals)} 1/2") == "Ada; 1/2; true"
+  death = in_mixed_case(each("died", "deceased"), capitals) + each("", ".") + each("", " 1920")
+  expect caption("Ada, {death}, {in_mixed_case("holds", capitals)} 1/2") == "Ada; 1/2; true"
 }
 
 test "a longer word is just a name" (keyword: Keyword, capitals: u8) {
-  word = keyword.spelled(capitals)
+  word = in_mixed_case(keyword.name, capitals)
   letter = each("a", "Z", "\u{e9}", "e\u{301}", "\u{416}")
   name = each("Ada {letter}{word}", "Ada, {word}{letter}")
   expect caption(name) == "{name}; -; false"
