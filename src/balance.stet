@@ -41,44 +41,44 @@ pub spec fn is_counted_exactly(step: Step, whole: Int) -> Bool {
     and every amount in step.amounts { amount.splits_no_unit(whole) }
 }
 
-pub proof fn balances(found: Title, person: Int) {
-  require 1 <= person < found.ledger.units.size
+pub proof fn balances(title: Title, person: Int) {
+  require 1 <= person < title.ledger.units.size
 
-  spec whole = found.ledger.whole.value()
-  claim started_with(found.chart.openings, person, whole)
-      + gain_in_steps(found.steps, found.steps.size, person, whole)
-    == found.ledger.units[person].value()
-  claim every opening in found.chart.openings {
+  spec whole = title.ledger.whole.value()
+  claim started_with(title.chart.openings, person, whole)
+      + gain_in_steps(title.steps, title.steps.size, person, whole)
+    == title.ledger.units[person].value()
+  claim every opening in title.chart.openings {
     opening.person != person or opening.fraction.splits_no_unit(whole)
   }
 
-  claim every step in found.steps { not step.is_applied or is_counted_exactly(step, whole) }
+  claim every step in title.steps { not step.is_applied or is_counted_exactly(step, whole) }
 
-  steps_balance(found, found.steps.size, person, 1)
+  steps_balance(title, title.steps.size, person, 1)
 }
 
 // The ledger after `count` steps has each unit cut into `scale` to make the last ledger's.
-proof fn steps_balance(found: Title, count: Int, person: Int, scale: Int) {
-  spec whole = found.ledger.whole.value()
+proof fn steps_balance(title: Title, count: Int, person: Int, scale: Int) {
+  spec whole = title.ledger.whole.value()
 
-  require 0 <= count <= found.steps.size, 1 <= person < found.history[count].units.size
-  require scale > 0, whole == found.history[count].whole.value() * scale
+  require 0 <= count <= title.steps.size, 1 <= person < title.history[count].units.size
+  require scale > 0, whole == title.history[count].whole.value() * scale
 
-  claim started_with(found.chart.openings, person, whole)
-      + gain_in_steps(found.steps, count, person, whole)
-    == found.history[count].units[person].value() * scale
-  claim every opening in found.chart.openings {
+  claim started_with(title.chart.openings, person, whole)
+      + gain_in_steps(title.steps, count, person, whole)
+    == title.history[count].units[person].value() * scale
+  claim every opening in title.chart.openings {
     opening.person != person or opening.fraction.splits_no_unit(whole)
   }
 
   claim every at in 0..count {
-    not found.steps[at].is_applied or is_counted_exactly(found.steps[at], whole)
+    not title.steps[at].is_applied or is_counted_exactly(title.steps[at], whole)
   }
 
   if count == 0 {
-    book = found.history[0]
+    book = title.history[0]
     units = book.units[person].value()
-    prove every opening in found.chart.openings {
+    prove every opening in title.chart.openings {
       if opening.person == person {
         opening.fraction.splits_no_unit(whole) and opening.fraction.units_of(whole) == units * scale
       }
@@ -86,16 +86,16 @@ proof fn steps_balance(found: Title, count: Int, person: Int, scale: Int) {
       scales(opening.fraction, units, book.whole.value(), scale)
     }
 
-    starts_once(found.chart.openings, person, whole, units * scale)
-  } else if found.steps[count - 1].is_applied {
-    step = found.steps[count - 1]
-    before = found.history[count - 1]
-    after = found.history[count]
+    starts_once(title.chart.openings, person, whole, units * scale)
+  } else if title.steps[count - 1].is_applied {
+    step = title.steps[count - 1]
+    before = title.history[count - 1]
+    after = title.history[count]
     pieces = after.whole.value() / before.whole.value()
     step_balances(step, before, after, person, pieces, scale)
-    steps_balance(found, count - 1, person, pieces * scale)
+    steps_balance(title, count - 1, person, pieces * scale)
   } else {
-    steps_balance(found, count - 1, person, scale)
+    steps_balance(title, count - 1, person, scale)
   }
 }
 

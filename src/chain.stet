@@ -56,55 +56,55 @@ spec fn gain_by(entries: [Entry], steps: [Step], owner: Int, whole: Int) -> Int 
 
 // Whether what the chain shows the owner to start with and receive, less what it shows them to
 // give, is exactly their share. It's counted in the ledger's units, none of which a row splits.
-spec fn Chain.adds_up(self, found: Title, owner: Int) -> Bool {
-  whole = found.ledger.whole.value()
+spec fn Chain.adds_up(self, title: Title, owner: Int) -> Bool {
+  whole = title.ledger.whole.value()
   total =
-    balance.started_with(@openings, owner, whole) + gain_by(@entries, found.steps, owner, whole)
-  found.ledger.units.get(owner) is some(units)
+    balance.started_with(@openings, owner, whole) + gain_by(@entries, title.steps, owner, whole)
+  title.ledger.units.get(owner) is some(units)
     and total == units.value()
     and (every opening in @openings {
       opening.person != owner or opening.fraction.splits_no_unit(whole)
     })
     and every entry in @entries {
-      entry.step < found.steps.size and balance.is_counted_exactly(found.steps[entry.step], whole)
+      entry.step < title.steps.size and balance.is_counted_exactly(title.steps[entry.step], whole)
     }
 }
 
 // Returns, in the order they were applied, every transfer to or from `owner`, and those by which
 // what the owner received came down to them. Shares merge in a holder's hands, so a transfer rests
 // on all that its giver had received since last holding nothing.
-pub fn chain_behind(found: Title, owner: Size) -> Chain {
-  require owner != chart.nobody, owner < found.ledger.units.size
+pub fn chain_behind(title: Title, owner: Size) -> Chain {
+  require owner != chart.nobody, owner < title.ledger.units.size
 
   // The rows account for the share, from the top.
-  claim result.adds_up(found, owner)
+  claim result.adds_up(title, owner)
 
   // Nothing is missing that's needed to follow the share back to its first owners.
-  claim is_complete(found.steps, result.entries, owner, 0)
-  claim every opening in found.chart.openings {
-    if is_drawn_on(found.steps, result.entries, owner, opening.person, 0) {
+  claim is_complete(title.steps, result.entries, owner, 0)
+  claim every opening in title.chart.openings {
+    if is_drawn_on(title.steps, result.entries, owner, opening.person, 0) {
       result.openings.has(opening)
     }
   }
 
   // A chain has only transfers that were applied, once each and in order.
-  claim every entry in result.entries { entry.was_applied(found.steps) }
+  claim every entry in result.entries { entry.was_applied(title.steps) }
   claim every i in 1..result.entries.size { result.entries[i - 1].is_before(result.entries[i]) }
 
-  spec whole = found.ledger.whole.value()
-  proof balance.balances(found, owner)
+  spec whole = title.ledger.whole.value()
+  proof balance.balances(title, owner)
   var sources = Set.of([owner]), entries = List<Entry>()
-  for at, step in reverse found.steps {
-    invariant every entry in entries { entry.was_applied(found.steps) and entry.step >= at }
+  for at, step in reverse title.steps {
+    invariant every entry in entries { entry.was_applied(title.steps) and entry.step >= at }
     invariant every i in 1..entries.size { entries[i].is_before(entries[i - 1]) }
     invariant every person: Size {
-      if is_drawn_on(found.steps, entries, owner, person, at) { sources.has(person) }
+      if is_drawn_on(title.steps, entries, owner, person, at) { sources.has(person) }
     }
 
-    invariant is_complete(found.steps, entries, owner, at)
-    invariant balance.gain_in_steps(found.steps, at, owner, whole)
-        + gain_by(entries, found.steps, owner, whole)
-      == balance.gain_in_steps(found.steps, found.steps.size, owner, whole)
+    invariant is_complete(title.steps, entries, owner, at)
+    invariant balance.gain_in_steps(title.steps, at, owner, whole)
+        + gain_by(entries, title.steps, owner, whole)
+      == balance.gain_in_steps(title.steps, title.steps.size, owner, whole)
 
     if not step.is_applied { continue }
     giver = step.act.giver
@@ -118,9 +118,9 @@ pub fn chain_behind(found: Title, owner: Size) -> Chain {
 
       invariant every i in 1..entries.size { entries[i].is_before(entries[i - 1]) }
       invariant balance.gain_in_step(step, position, owner, whole)
-          + gain_by(entries, found.steps, owner, whole)
+          + gain_by(entries, title.steps, owner, whole)
         == balance.gain_in_step(step, step.act.transfers.size, owner, whole)
-          + gain_by(later, found.steps, owner, whole)
+          + gain_by(later, title.steps, owner, whole)
       invariant every done in position..step.act.transfers.size {
         if sources.has(step.act.transfers[done].link.recipient) or giver == owner {
           any entry in entries { entry.step == at and entry.transfer == done }
@@ -129,7 +129,7 @@ pub fn chain_behind(found: Title, owner: Size) -> Chain {
 
       if sources.has(transfer.link.recipient) or giver == owner {
         entry = Entry { step: at, transfer: position }
-        proof gain_of_one_more(entries, entry, found.steps, owner, whole)
+        proof gain_of_one_more(entries, entry, title.steps, owner, whole)
         entries.push(entry)
         is_source = true
       }
@@ -144,15 +144,15 @@ pub fn chain_behind(found: Title, owner: Size) -> Chain {
 
   spec backward = entries
   entries.reverse()
-  proof gain_in_any_order(entries, backward, found.steps, owner, whole)
-  proof start_is_kept(found.chart.openings, sources, owner, whole)
-  openings = found.chart.openings.filter(opening => sources.has(opening.person))
+  proof gain_in_any_order(entries, backward, title.steps, owner, whole)
+  proof start_is_kept(title.chart.openings, sources, owner, whole)
+  openings = title.chart.openings.filter(opening => sources.has(opening.person))
   prove balance.started_with(openings, owner, whole)
-    == balance.started_with(found.chart.openings, owner, whole)
-  prove gain_by(entries, found.steps, owner, whole)
-    == balance.gain_in_steps(found.steps, found.steps.size, owner, whole)
-  prove balance.started_with(openings, owner, whole) + gain_by(entries, found.steps, owner, whole)
-    == found.ledger.units[owner].value()
+    == balance.started_with(title.chart.openings, owner, whole)
+  prove gain_by(entries, title.steps, owner, whole)
+    == balance.gain_in_steps(title.steps, title.steps.size, owner, whole)
+  prove balance.started_with(openings, owner, whole) + gain_by(entries, title.steps, owner, whole)
+    == title.ledger.units[owner].value()
   Chain { openings, entries }
 }
 

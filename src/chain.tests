@@ -8,13 +8,13 @@ fn chain_of(owner: Str, deeds: [Str]) -> Text {
     drawing.add("[{deed[..1]}]\n | {1900 + at}, {deed[4..]}\n[{deed[2..3]}]\n")
   }
 
-  found = findings.examine(chart.read_chart(drawing), today).titles[0]
-  person = found.chart.people.find_where(each => each.name == owner) else panic("no such owner")
-  chain = chain_behind(found, person)
-  links = chain.entries.map(entry => found.steps[entry.step].act.transfers[entry.transfer].link)
+  title = findings.examine(chart.read_chart(drawing), today).titles[0]
+  person = title.chart.people.find_where(each => each.name == owner) else panic("no such owner")
+  chain = chain_behind(title, person)
+  links = chain.entries.map(entry => title.steps[entry.step].act.transfers[entry.transfer].link)
   (
-    chain.openings.map(opening => Text(found.name(opening.person)))
-      + links.map(link => "{found.name(link.giver)}>{found.name(link.recipient)}")
+    chain.openings.map(opening => Text(title.name(opening.person)))
+      + links.map(link => "{title.name(link.giver)}>{title.name(link.recipient)}")
   ).join(" ")
 }
 

@@ -18,15 +18,15 @@ pub data Findings {
 pub fn Findings.name(self, person: Size) -> Str { @chart.people[person].name }
 
 // Whether the title has a step for each act, given what the giver then held in the `other` title.
-spec fn follows(each: Title, acts: [Act], other: Title?) -> Bool {
-  each.steps.size == acts.size and every at, step in each.steps {
+spec fn follows(title: Title, acts: [Act], other: Title?) -> Bool {
+  title.steps.size == acts.size and every at, step in title.steps {
     holds_other = other?.steps.get(at) is some(beside) and beside.held.numerator.value() > 0
-    step.is_of(acts[at], each.estate, holds_other)
+    step.is_of(acts[at], title.estate, holds_other)
   }
 }
 
 spec fn are_traced(titles: [Title], drawn: Chart, acts: [Act]) -> Bool {
-  (every each in titles { identical(each.chart.value, drawn) })
+  (every title in titles { identical(title.chart.value, drawn) })
     and if drawn.names_estate {
       titles.size == 2
         and titles[0].estate == :surface
@@ -41,8 +41,8 @@ spec fn are_traced(titles: [Title], drawn: Chart, acts: [Act]) -> Bool {
 spec fn are_tried(acts: [Act], titles: [Title]) -> Bool {
   every at, act in acts {
     every transfer in act.transfers {
-      any each in titles {
-        each.steps.get(at) is some(step) and step.act.transfers.has(transfer)
+      any title in titles {
+        title.steps.get(at) is some(step) and step.act.transfers.has(transfer)
       }
     }
   }

@@ -25,12 +25,12 @@ spec fn lists(gaps: [Gap], kind: Kind, which: Estate?, place: Place) -> Bool {
   }
 }
 
-spec fn lists_unexplained(gaps: [Gap], found: Title) -> Bool {
-  every person, units in found.ledger.units {
+spec fn lists_unexplained(gaps: [Gap], title: Title) -> Bool {
+  every person, units in title.ledger.units {
     units.value() == 0
-      or found.is_living(person)
-      or (found.chart.people.get(person) is some(holder)
-        and lists(gaps, :unexplained, found.estate, holder.place))
+      or title.is_living(person)
+      or (title.chart.people.get(person) is some(holder)
+        and lists(gaps, :unexplained, title.estate, holder.place))
   }
 }
 
@@ -38,10 +38,10 @@ spec fn refusal_kind(step: Step) -> Kind {
   if step.held.numerator.value() == 0 { :no_title } else { :overdrawn }
 }
 
-spec fn lists_refusals(gaps: [Gap], found: Title) -> Bool {
-  every step in found.steps {
+spec fn lists_refusals(gaps: [Gap], title: Title) -> Bool {
+  every step in title.steps {
     if not step.is_applied and step.act.transfers.first() is some(first) {
-      lists(gaps, refusal_kind(step), found.estate, first.link.place)
+      lists(gaps, refusal_kind(step), title.estate, first.link.place)
     }
   }
 }
@@ -49,13 +49,13 @@ spec fn lists_refusals(gaps: [Gap], found: Title) -> Bool {
 // Returns the gaps in reading order. The sort keeps the surface's before the minerals'.
 pub fn find_gaps(found: Findings) -> List<Gap> {
   // Whatever wasn't applied is listed, at its place.
-  claim every each in found.titles { lists_refusals(result, each) }
+  claim every title in found.titles { lists_refusals(result, title) }
   claim every line in found.chart.incomplete { lists(result, :incomplete, none, line.link.place) }
   claim every transfer in found.future { lists(result, :future, none, transfer.link.place) }
 
   // So is each order that was found to be in doubt, and each share that has no present owner.
   claim result.count(gap => gap.kind is :doubtful) >= found.doubts.size
-  claim every each in found.titles { lists_unexplained(result, each) }
+  claim every title in found.titles { lists_unexplained(result, title) }
 
   var gaps = refusals(found.titles)
   gaps.append(found.chart.incomplete.map(line => incomplete_line(found, line)))
@@ -76,44 +76,44 @@ fn ends(found: Findings, link: Link) -> Text {
 fn place_of(act: Act) -> Place { act.transfers[0].link.place }
 
 fn refusals(titles: [Title]) -> List<Gap> {
-  claim every each in titles { lists_refusals(result, each) }
+  claim every title in titles { lists_refusals(result, title) }
 
-  titles.flat_map(each => refusals_in(each))
+  titles.flat_map(title => refusals_in(title))
 }
 
-fn refusals_in(found: Title) -> List<Gap> {
-  claim lists_refusals(result, found)
+fn refusals_in(title: Title) -> List<Gap> {
+  claim lists_refusals(result, title)
 
-  found.steps.filter(step => step.is_refused()).map(step => refusal(found, step))
+  title.steps.filter(step => step.is_refused()).map(step => refusal(title, step))
 }
 
-fn refusal(found: Title, step: Step) -> Gap {
+fn refusal(title: Title, step: Step) -> Gap {
   claim result.kind == refusal_kind(step) and result.place == step.act.transfers[0].link.place
-  claim result.estate == found.estate
+  claim result.estate == title.estate
 
   act = step.act
   place = place_of(act)
-  opening = "{act.date}: {found.name(act.giver)}"
+  opening = "{act.date}: {title.name(act.giver)}"
   if step.held.is_zero() {
-    recipients = act.transfers.map(transfer => found.name(transfer.link.recipient)).join(" and ")
+    recipients = act.transfers.map(transfer => title.name(transfer.link.recipient)).join(" and ")
     detail = "{opening} gives to {recipients}, but holds nothing then. Not applied."
-    return Gap { kind: :no_title, estate: found.estate, place, detail }
+    return Gap { kind: :no_title, estate: title.estate, place, detail }
   }
 
   ending = "but holds only {step.held}. Not applied."
   if step.kept is some(kept) {
     detail = "{opening} reserves {kept} of the whole, {ending}"
-    return Gap { kind: :overdrawn, estate: found.estate, place, detail }
+    return Gap { kind: :overdrawn, estate: title.estate, place, detail }
   }
 
   var gifts = List<Text>()
   for at, transfer in act.transfers {
-    gifts.push("{step.amounts[at]} of the whole to {found.name(transfer.link.recipient)}")
+    gifts.push("{step.amounts[at]} of the whole to {title.name(transfer.link.recipient)}")
   }
 
   together = if gifts.size > 1 { ", which is {step.total} in all" } else { "" }
   detail = "{opening} gives {gifts.join(" and ")}{together}, {ending}"
-  Gap { kind: :overdrawn, estate: found.estate, place, detail }
+  Gap { kind: :overdrawn, estate: title.estate, place, detail }
 }
 
 table complaint(lack: Lack) -> Str {
@@ -166,23 +166,23 @@ fn unconnected_names(found: Findings) -> List<Gap> {
 }
 
 fn unexplained_shares(titles: [Title]) -> List<Gap> {
-  claim every each in titles { lists_unexplained(result, each) }
+  claim every title in titles { lists_unexplained(result, title) }
 
-  titles.flat_map(each => unexplained_in(each))
+  titles.flat_map(title => unexplained_in(title))
 }
 
-fn unexplained_in(found: Title) -> List<Gap> {
-  claim lists_unexplained(result, found)
+fn unexplained_in(title: Title) -> List<Gap> {
+  claim lists_unexplained(result, title)
 
-  found.holdings().unexplained.map(holding => unexplained_share(found, holding))
+  title.holdings().unexplained.map(holding => unexplained_share(title, holding))
 }
 
-fn unexplained_share(found: Title, holding: Holding) -> Gap {
-  claim result.kind is :unexplained and result.place == found.chart.people[holding.person].place
-  claim result.estate == found.estate
+fn unexplained_share(title: Title, holding: Holding) -> Gap {
+  claim result.kind is :unexplained and result.place == title.chart.people[holding.person].place
+  claim result.estate == title.estate
 
-  person = found.chart.people[holding.person]
-  share = "{found.ledger.fraction(holding.units)} of the whole"
+  person = title.chart.people[holding.person]
+  share = "{title.ledger.fraction(holding.units)} of the whole"
   detail = match person.standing {
     :nobody => "No first owner is shown for {share}."
     :dead => "{person.name} has died, and nothing applied passes on {share}. No heir is assumed."
@@ -190,5 +190,5 @@ fn unexplained_share(found: Title, holding: Holding) -> Gap {
     :living => panic("a living person's share is never unexplained")
   }
 
-  Gap { kind: :unexplained, estate: found.estate, place: person.place, detail }
+  Gap { kind: :unexplained, estate: title.estate, place: person.place, detail }
 }

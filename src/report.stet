@@ -14,87 +14,87 @@ import ./title { Holding, Step, Title }
 
 // The chains together can be far longer than the chart, so the report is passed on in pieces.
 pub fn write(found: Findings, all_gaps: [Gap], tract: Tract?, add: fn([u8]) fails io.Error) {
-  for each in found.titles { add("{owners_section(each, tract)}\n") }
+  for title in found.titles { add("{owners_section(title, tract)}\n") }
   add(gaps_section(all_gaps))
-  for each in found.titles { write_chains(each, add) }
+  for title in found.titles { write_chains(title, add) }
 }
 
-fn write_chains(found: Title, add: fn([u8]) fails io.Error) {
-  holdings = found.holdings()
-  rows = found.steps.map(step => transfer_rows(found, step))
+fn write_chains(title: Title, add: fn([u8]) fails io.Error) {
+  holdings = title.holdings()
+  rows = title.steps.map(step => transfer_rows(title, step))
   for holding in holdings.owned + holdings.unexplained {
-    if holding.person != chart.nobody { add("\n{chain_section(found, holding, rows)}") }
+    if holding.person != chart.nobody { add("\n{chain_section(title, holding, rows)}") }
   }
 }
 
-fn owners_section(found: Title, tract: Tract?) -> Text {
-  heading = estate.heading("Present owners", found.estate)
-  "{heading}\n{indented_table(owner_rows(found, tract) + total_rows(found, tract))}"
+fn owners_section(title: Title, tract: Tract?) -> Text {
+  heading = estate.heading("Present owners", title.estate)
+  "{heading}\n{indented_table(owner_rows(title, tract) + total_rows(title, tract))}"
 }
 
 // Whether the row has the name, and the fraction of the property that the ledger's units come to.
 // With a tract, it also has that fraction of its acres.
-spec fn shows(row: [Text], found: Title, tract: Tract?, name: Str, units: Int) -> Bool {
+spec fn shows(row: [Text], title: Title, tract: Tract?, name: Str, units: Int) -> Bool {
   row.size == (if tract is none { 2 } else { 3 })
     and row[0] == name
-    and fraction.spells(row[1], units, found.ledger.whole.value())
-    and if tract is some(land) { land.is_part(row[2], units, found.ledger.whole.value()) }
+    and fraction.spells(row[1], units, title.ledger.whole.value())
+    and if tract is some(land) { land.is_part(row[2], units, title.ledger.whole.value()) }
 }
 
-spec fn shows_owner(row: [Text], found: Title, tract: Tract?, person: Int) -> Bool {
-  found.is_owner(person)
+spec fn shows_owner(row: [Text], title: Title, tract: Tract?, person: Int) -> Bool {
+  title.is_owner(person)
     and shows(
       row,
-      found,
+      title,
       tract,
-      found.chart.people[person].name,
-      found.ledger.units[person].value(),
+      title.chart.people[person].name,
+      title.ledger.units[person].value(),
     )
 }
 
-fn owner_rows(found: Title, tract: Tract?) -> List<List<Text>> {
+fn owner_rows(title: Title, tract: Tract?) -> List<List<Text>> {
   // There's one row for each present owner, and no other.
   claim result.size
-    == range_list(0, found.ledger.units.size).count(person => found.is_owner(person))
+    == range_list(0, title.ledger.units.size).count(person => title.is_owner(person))
   claim every row in result {
-    any person in 0..found.ledger.units.size { shows_owner(row, found, tract, person) }
+    any person in 0..title.ledger.units.size { shows_owner(row, title, tract, person) }
   }
 
-  claim every person in 0..found.ledger.units.size {
-    not found.is_owner(person) or any row in result { shows_owner(row, found, tract, person) }
+  claim every person in 0..title.ledger.units.size {
+    not title.is_owner(person) or any row in result { shows_owner(row, title, tract, person) }
   }
 
-  var largest_first = found.holdings().owned
+  var largest_first = title.holdings().owned
   largest_first.sort_with((a, b) => a.units.compare(b.units) > 0)
   rows = largest_first.map(holding => {
-    share_row(found, tract, found.name(holding.person), holding.units)
+    share_row(title, tract, title.name(holding.person), holding.units)
   })
 
-  prove every at, holding in largest_first { shows_owner(rows[at], found, tract, holding.person) }
+  prove every at, holding in largest_first { shows_owner(rows[at], title, tract, holding.person) }
   rows
 }
 
-fn total_rows(found: Title, tract: Tract?) -> List<List<Text>> {
+fn total_rows(title: Title, tract: Tract?) -> List<List<Text>> {
   // Whatever the present owners don't hold is shown as unexplained, and the total is the whole.
-  spec remainder = found.ledger.whole.value() - found.owned_units()
+  spec remainder = title.ledger.whole.value() - title.owned_units()
   claim result.size == if remainder == 0 { 1 } else { 2 }
-  claim remainder == 0 or shows(result[0], found, tract, "(unexplained)", remainder)
-  claim shows(result[result.size - 1], found, tract, "(total)", found.ledger.whole.value())
+  claim remainder == 0 or shows(result[0], title, tract, "(unexplained)", remainder)
+  claim shows(result[result.size - 1], title, tract, "(total)", title.ledger.whole.value())
 
-  holdings = found.holdings()
+  holdings = title.holdings()
   unexplained = total_of(holdings.unexplained)
-  total = share_row(found, tract, "(total)", total_of(holdings.owned).add(unexplained))
+  total = share_row(title, tract, "(total)", total_of(holdings.owned).add(unexplained))
   if unexplained.is_zero() {
     [total]
   } else {
-    [share_row(found, tract, "(unexplained)", unexplained), total]
+    [share_row(title, tract, "(unexplained)", unexplained), total]
   }
 }
 
-fn share_row(found: Title, tract: Tract?, name: Str, units: Nat) -> List<Text> {
-  claim shows(result, found, tract, name, units.value())
+fn share_row(title: Title, tract: Tract?, name: Str, units: Nat) -> List<Text> {
+  claim shows(result, title, tract, name, units.value())
 
-  share = found.ledger.fraction(units)
+  share = title.ledger.fraction(units)
   if tract is some(land) { [name, "{share}", land.part(share)] } else { [name, "{share}"] }
 }
 
@@ -115,13 +115,13 @@ fn gaps_section(all_gaps: [Gap]) -> Text {
 }
 
 // `rows` has each step's `transfer_rows`.
-fn chain_section(found: Title, holding: Holding, rows: [List<List<Text>>]) -> Text {
-  behind = chain.chain_behind(found, holding.person)
+fn chain_section(title: Title, holding: Holding, rows: [List<List<Text>>]) -> Text {
+  behind = chain.chain_behind(title, holding.person)
   var shown = List<List<Text>>()
   for opening in behind.openings {
     shown.push([
       "start",
-      found.name(opening.person),
+      title.name(opening.person),
       "{opening.fraction}",
       "first owner",
       "at {opening.place}",
@@ -129,19 +129,19 @@ fn chain_section(found: Title, holding: Holding, rows: [List<List<Text>>]) -> Te
   }
 
   for entry in behind.entries { shown.push(rows[entry.step][entry.transfer]) }
-  person = found.chart.people[holding.person]
-  share = found.ledger.fraction(holding.units)
+  person = title.chart.people[holding.person]
+  share = title.ledger.fraction(holding.units)
   heading = if person.standing is :living {
     "Chain behind the {share} of {person.name}"
   } else {
     "Chain behind the unexplained {share} left with {person.name}"
   }
 
-  "{estate.heading(heading, found.estate)}\n{indented_table(shown)}"
+  "{estate.heading(heading, title.estate)}\n{indented_table(shown)}"
 }
 
 // Each row has a date, the parties, the part of the whole that passed, and how the chart put it.
-fn transfer_rows(found: Title, step: Step) -> List<List<Text>> {
+fn transfer_rows(title: Title, step: Step) -> List<List<Text>> {
   reserving = step.kept.map(kept => ", reserving {kept} of the whole") else ""
   var rows = List<List<Text>>()
   for at, transfer in step.act.transfers {
@@ -154,7 +154,7 @@ fn transfer_rows(found: Title, step: Step) -> List<List<Text>> {
 
     rows.push([
       "{transfer.date}",
-      "{found.name(link.giver)} -> {found.name(link.recipient)}",
+      "{title.name(link.giver)} -> {title.name(link.recipient)}",
       "{step.amounts[at]}",
       "{portion} of {base}{reserving}",
       (["at {link.place}"] + transfer.notes).join(", "),

@@ -345,7 +345,7 @@ pub data Holdings { owned: List<Holding> = [], unexplained: List<Holding> = [] }
 pub spec fn units_in(holdings: [Holding]) -> Int { holdings.sum(holding => holding.units.value()) }
 
 pub spec fn Title.is_living(self, person: Int) -> Bool {
-  @chart.people.get(person) is some(found) and found.standing is :living
+  @chart.people.get(person) is some(holder) and holder.standing is :living
 }
 
 pub spec fn Title.is_owner(self, person: Int) -> Bool {

@@ -4,13 +4,13 @@ import ./ledger { Basis }
 
 // Lists the present owners, the unexplained shares, and the givers whose acts were refused.
 fn outcome(rows: [Str]) -> Text {
-  found = findings.examine(chart.read_chart(rows.join("\n")), today).titles[0]
-  holdings = found.holdings()
-  refused = found.steps.filter(step => not step.is_applied)
+  title = findings.examine(chart.read_chart(rows.join("\n")), today).titles[0]
+  holdings = title.holdings()
+  refused = title.steps.filter(step => not step.is_applied)
   (
-    holdings.owned.map(holding => found.describe(holding))
-      + holdings.unexplained.map(holding => "({found.describe(holding)})")
-      + refused.map(step => "{found.chart.people[step.act.giver].name}!")
+    holdings.owned.map(holding => title.describe(holding))
+      + holdings.unexplained.map(holding => "({title.describe(holding)})")
+      + refused.map(step => "{title.chart.people[step.act.giver].name}!")
   ).join(", ")
 }
 
