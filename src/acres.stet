@@ -1,6 +1,6 @@
 // The size of the property, and a share of it in acres. Nothing is rounded.
 import big { Nat, NatDivision, power }
-import ./fraction { Fraction }
+import ./fraction { Fraction, power_of_ten }
 
 pub data Tract { acres: Fraction } where not acres.is_zero()
 
@@ -28,12 +28,11 @@ pub fn Tract.parse(text: Str) -> Tract? {
       and tract.acres.denominator.value() == power(10, (places else "").size)
   }
 
+  // Unlike a percentage, a size needs a digit on each side of its point.
   (whole, after_point) = text.cut('.')
   if whole.is_empty() or after_point == "" { return none }
-  decimals = after_point else ""
-  numerator = try fraction.parse_digits("{whole}{decimals}")
-  if numerator.is_zero() { return none }
-  Tract { acres: Fraction { numerator, denominator: power_of_ten(decimals.size) } }
+  acres = try fraction.parse_decimal(text)
+  if acres.is_zero() { none } else { Tract { acres } }
 }
 
 // Whether the text is exactly that many acres: `above` over `below` of the tract.
@@ -160,5 +159,3 @@ proof fn zeros_are_zero(zeros: Int) {
 fn divide(number: Nat, divisor: Nat) -> NatDivision {
   number.div_rem(divisor) else panic("neither a denominator nor its divisor is zero")
 }
-
-fn power_of_ten(exponent: Size) -> Nat { Nat.from_u64(10).pow(exponent) }

@@ -96,13 +96,18 @@ pub fn Fraction.parse(text: Str) -> Fraction? {
   Fraction { numerator, denominator }
 }
 
-fn parse_percentage(text: Str) -> Fraction? {
+fn parse_percentage(text: Str) -> Fraction? { (try parse_decimal(text)).times(Fraction(1, 100)) }
+
+// Reads "160" or "37.5". The point needs a digit on only one side, so ".5" and "5." are read too.
+pub fn parse_decimal(text: Str) -> Fraction? {
   (whole, after_point) = text.cut('.')
   decimals = after_point else ""
   Fraction {
     numerator: try parse_digits("{whole}{decimals}"),
-    denominator: Nat.from_u64(10).pow(decimals.size + 2),
+    denominator: power_of_ten(decimals.size),
   }
 }
 
-pub fn parse_digits(text: Str) -> Nat? { Nat.parse_decimal(text, max_digits: text.size) }
+fn parse_digits(text: Str) -> Nat? { Nat.parse_decimal(text, max_digits: text.size) }
+
+pub fn power_of_ten(exponent: Size) -> Nat { Nat.from_u64(10).pow(exponent) }

@@ -9,6 +9,8 @@ test read_back {
   "25%"   => "1/4"
   "37.5%" => "3/8"
   "33.3%" => "333/1000"
+  ".5%"   => "1/200"
+  "5.%"   => "1/20"
   "1/0"   => none
   "-1/2"  => none
   "1/2/3" => none
