@@ -3,7 +3,7 @@
 import random
 import ./fixtures { today }
 import ./mistake { Place }
-import ./sketch { Label, Layer, Line, Portion, Sketch }
+import ./sketch { Label, Estate, Line, Portion, Sketch }
 
 // Returns the report's sections, each as a list of its rows.
 fn report_on(drawing: Str, tract: Tract? = none) -> List<List<Text>> {
@@ -50,22 +50,22 @@ fn Sketch.continues(self, upper: Int, lower: Int) -> Bool {
 
 fn Sketch.is_to_other(self, line: Line) -> Bool { @person(line.from) != @person(line.to) }
 
-fn Sketch.names_layer(self, line: Size) -> Bool {
+fn Sketch.names_estate(self, line: Size) -> Bool {
   @labels_on(line)
-    .any(((label, _)) => (label.portion?.layer else label.reserved?.layer) is not none)
+    .any(((label, _)) => (label.portion?.estate else label.reserved?.estate) is not none)
 }
 
-fn Sketch.has_layers(self) -> Bool {
-  any at in 0..@lines.size { @names_layer(at) }
+fn Sketch.has_estates(self) -> Bool {
+  any at in 0..@lines.size { @names_estate(at) }
 }
 
-// The model always follows both layers. Where the chart names neither, it reports just the first.
-fn Sketch.reported_layers(self) -> List<Layer> {
-  if @has_layers() { [:surface, :minerals] } else { [:surface] }
+// The model always follows both estates. Where the chart names neither, it reports just the first.
+fn Sketch.reported_estates(self) -> List<Estate> {
+  if @has_estates() { [:surface, :minerals] } else { [:surface] }
 }
 
-fn Sketch.heading(self, text: Str, layer: Layer) -> Text {
-  if @has_layers() { "{text} ({layer.name})" } else { text }
+fn Sketch.heading(self, text: Str, estate: Estate) -> Text {
+  if @has_estates() { "{text} ({estate.name})" } else { text }
 }
 
 fn gap(heading: Str, place: Place) -> Text { "{heading}, at {place}" }
@@ -105,14 +105,14 @@ fn Sketch.first_stray(self, joins_twins: Bool) -> Place? {
         if not @is_to_other(other) { continue }
         is_shared = shares_label(line, other, level)
         if joins_twins and level < 2 and @twin(index) is not none {
-          if is_shared and @names[other.to].above.portion?.layer is none { stops_twin = true }
+          if is_shared and @names[other.to].above.portion?.estate is none { stops_twin = true }
         } else {
           if is_shared { is_on_sale = true }
-          if other.from == line.from and not @names_layer(index) { sells_both = true }
+          if other.from == line.from and not @names_estate(index) { sells_both = true }
         }
       }
 
-      is_lost_note = label.note?.names_layer == true and sells_both and not stops_twin
+      is_lost_note = label.note?.names_estate == true and sells_both and not stops_twin
       if not is_on_sale and (label.reserved is not none or is_lost_note) { strays.push(start) }
     }
   }
@@ -184,13 +184,13 @@ fn Sketch.read_lines(self) -> Reading {
     below = if twin is none { labels[..] } else { labels[2..] }
     notes = (above + below).filter_map(label => label.note)
     is_noted = @is_to_other(line) and notes.any(note => {
-      note.keeps_back or note.may_be_share or (note.names_layer and share.layer is none)
+      note.keeps_back or note.may_be_share or (note.names_estate and share.estate is none)
     })
 
     is_reserved = reserved is some(kept)
       and (share.sixths != 6
         or kept.of is :bare
-        or (kept.layer is some(layer) and share.layer is some(moved) and layer != moved)
+        or (kept.estate is some(estate) and share.estate is some(moved) and estate != moved)
         or reserving.count(other => @is_to_other(other)) > 1)
     if share.of is :bare or not (is_its_own or is_clear_join) or is_noted or is_reserved {
       reading.gaps.push(gap("Incomplete line", place))
@@ -246,8 +246,8 @@ data History { behind: List<ChainRow> = [], chain: List<ChainRow> = [] }
 
 fn union(a: [ChainRow], b: [ChainRow]) -> List<ChainRow> { Set.of(a + b).keys().sorted() }
 
-// `held` has each person's units of one layer, and `refused` has the heading and place of each deed
-// that couldn't be applied to it.
+// `held` has each person's units of one estate, and `refused` has the heading and place of each
+// deed that couldn't be applied to it.
 data Book { held: List<Int>, histories: List<History>, refused: List<Text> = [] }
 
 // There's a book for the surface, and then one for the minerals.
@@ -269,15 +269,15 @@ fn Sketch.start(self, deeds: [Deed]) -> State {
 
 fn Sketch.apply(self, edit state: State, deed: Deed) {
   had = state.books.map(book => book.held[@person(deed.from)])
-  for at, layer in Layer.all {
+  for at, estate in Estate.all {
     has_only_other = had[at] == 0 and had[1 - at] > 0
-    gifts = deed.gifts.filter(gift => match gift.portion.layer {
-      some(named) => named == layer
-      none => not has_only_other or gift.portion.of is :whole or gift.reserved?.layer == layer
+    gifts = deed.gifts.filter(gift => match gift.portion.estate {
+      some(named) => named == estate
+      none => not has_only_other or gift.portion.of is :whole or gift.reserved?.estate == estate
     })
 
     if not gifts.is_empty() {
-      @apply_to(edit state.books[at], layer, Deed { ..deed, gifts })
+      @apply_to(edit state.books[at], estate, Deed { ..deed, gifts })
     }
   }
 }
@@ -286,18 +286,18 @@ fn measure(portion: Portion, had: Int) -> Int {
   (if portion.of is :whole { whole } else { had }) / 6 * portion.sixths
 }
 
-fn Sketch.apply_to(self, edit book: Book, layer: Layer, deed: Deed) {
+fn Sketch.apply_to(self, edit book: Book, estate: Estate, deed: Deed) {
   giver = @person(deed.from)
   had = book.held[giver]
   amounts = deed.gifts.map(gift => measure(gift.portion, had))
   kept: List<Int?> = deed.gifts.map(gift => {
     portion = try gift.reserved
-    if (portion.layer else layer) == layer { measure(portion, had) } else { none }
+    if (portion.estate else estate) == estate { measure(portion, had) } else { none }
   })
 
   if had == 0 or amounts.sum() > had or kept.any(units => (units else 0) > had) {
     heading = if had == 0 { "Break in the chain" } else { "More than the giver holds" }
-    book.refused.push(gap(@heading(heading, layer), deed.gifts[0].place))
+    book.refused.push(gap(@heading(heading, estate), deed.gifts[0].place))
     book.refused.sort()
     return
   }
@@ -387,15 +387,15 @@ fn Sketch.summary(self, reading: Reading, ending: State) -> Summary {
     }
   }
 
-  for layer in @reported_layers() { @summarize(edit summary, ending.books[Int(layer)], layer) }
+  for estate in @reported_estates() { @summarize(edit summary, ending.books[Int(estate)], estate) }
   summary.gaps.sort()
   summary.chains.sort()
   summary
 }
 
-fn Sketch.summarize(self, edit summary: Summary, book: Book, layer: Layer) {
+fn Sketch.summarize(self, edit summary: Summary, book: Book, estate: Estate) {
   held = book.held
-  unexplained = @heading("Unexplained share", layer)
+  unexplained = @heading("Unexplained share", estate)
   summary.gaps.extend(book.refused)
   if held.sum() < whole { summary.gaps.push(gap(unexplained, sketch.name_place(0))) }
 
@@ -410,21 +410,21 @@ fn Sketch.summarize(self, edit summary: Summary, book: Book, layer: Layer) {
       heading = "Chain behind the unexplained {fraction(units)} left with {@printed_name(at)}"
     }
 
-    summary.chains.push((@heading(heading, layer), book.histories[at].chain.map(row => row.0)))
+    summary.chains.push((@heading(heading, estate), book.histories[at].chain.map(row => row.0)))
   }
 
   owners.sort_by(person => -held[person])
   var rows = owners.map(person => row_of(@names[person].text, held[person]))
   remainder = whole - owners.sum(person => held[person])
   if remainder > 0 { rows.push(row_of("(unexplained)", remainder)) }
-  summary.owners.push((@heading("Present owners", layer), rows + [row_of("(total)", whole)]))
+  summary.owners.push((@heading("Present owners", estate), rows + [row_of("(total)", whole)]))
 }
 
 fn row_of(name: Str, units: Int) -> Cells { [name, fraction(units)] }
 
 fn expect_model_agrees(sketch: Sketch) {
   sections = report_on(sketch.draw())
-  tables = sketch.reported_layers().size
+  tables = sketch.reported_estates().size
   headings = sections[tables][1..].chunks(2).map(rows => Text(rows[0].trim()))
   certain = headings.filter(heading => not heading.starts_with("Uncertain order"))
   printed = Summary {
@@ -455,8 +455,8 @@ test "the owners, gaps and chains that are printed for a drawn chart are a plain
 // Draws a chart that has reservations, and usually names the surface or the minerals.
 fn sketch_with_terms(edit rng: random.Rng) -> Sketch {
   var made = Sketch(edit rng)
-  has_layers = rng.chance(0.8)
-  made.add_terms(edit rng, has_layers)
+  has_estates = rng.chance(0.8)
+  made.add_terms(edit rng, has_estates)
   made
 }
 
@@ -586,7 +586,7 @@ test "each printed chain accounts for the share above it" (seed: u64) {
   var rng = random.new(seed)
   for at in 0..60 {
     made = readable(() => if at < 30 { Sketch(edit rng) } else { sketch_with_terms(edit rng) })
-    for section in report_on(made.draw())[made.reported_layers().size + 1..] {
+    for section in report_on(made.draw())[made.reported_estates().size + 1..] {
       expect_chain_adds_up(section[0], section[1..].map(row => cells(row)))
     }
   }
@@ -626,7 +626,7 @@ test "a tract adds each row's exact acres to the tables of owners, and changes n
     plain = report_on(made.draw())
     measured =
       report_on(made.draw(), Tract.parse("{hundredths / 100}.{(hundredths % 100).zero_pad(2)}"))
-    tables = made.reported_layers().size
+    tables = made.reported_estates().size
     expect measured[tables..] == plain[tables..]
 
     for at, rows in plain[..tables] {

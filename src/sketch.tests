@@ -9,18 +9,19 @@ pub table Base | words: Str {
   bare         | ""
 }
 
-pub type Layer = surface | minerals
+// The model has a type of its own for this, so that it shares nothing with the program.
+pub type Estate = surface | minerals
 
-pub data Portion { sixths: Int, of: Base, layer: Layer? = none, is_each: Bool = false }
+pub data Portion { sixths: Int, of: Base, estate: Estate? = none, is_each: Bool = false }
 
-pub table Note | words: Str       | keeps_back: Bool | names_layer: Bool | may_be_share: Bool {
-  exception    | "(Except mill)"  | true             | false             | false
-  retention    | "retains a way"  | true             | false             | false
-  acreage      | "(more or less)" | false            | false             | false
-  lease        | "deed to lessee" | false            | false             | false
-  mineral      | "Mineral deed"   | false            | true              | false
-  kin          | "Half brother"   | false            | false             | true
-  aside        | "(north half)"   | false            | false             | false
+pub table Note | words: Str       | keeps_back: Bool | names_estate: Bool | may_be_share: Bool {
+  exception    | "(Except mill)"  | true             | false              | false
+  retention    | "retains a way"  | true             | false              | false
+  acreage      | "(more or less)" | false            | false              | false
+  lease        | "deed to lessee" | false            | false              | false
+  mineral      | "Mineral deed"   | false            | true               | false
+  kin          | "Half brother"   | false            | false              | true
+  aside        | "(north half)"   | false            | false              | false
 }
 
 pub data Label {
@@ -144,23 +145,23 @@ fn any_portion(edit rng: random.Rng) -> Portion {
   Portion { sixths, of, is_each: rng.chance(0.5) }
 }
 
-// Gives some lines a reservation, though none gets two. With `has_layers`, some shares and
+// Gives some lines a reservation, though none gets two. With `has_estates`, some shares and
 // reservations name the surface or the minerals.
-pub fn Sketch.add_terms(edit self, edit rng: random.Rng, has_layers: Bool) {
-  layer_chance = if has_layers { 0.4 } else { 0.0 }
+pub fn Sketch.add_terms(edit self, edit rng: random.Rng, has_estates: Bool) {
+  estate_chance = if has_estates { 0.4 } else { 0.0 }
   for edit name in @names {
-    name.above.vary_portion(edit rng, layer_chance)
-    name.below.vary_portion(edit rng, layer_chance)
+    name.above.vary_portion(edit rng, estate_chance)
+    name.below.vary_portion(edit rng, estate_chance)
   }
 
   for at in 0..@lines.size {
-    @lines[at].label.vary_portion(edit rng, layer_chance)
+    @lines[at].label.vary_portion(edit rng, estate_chance)
     Line { from, to, .. } = @lines[at]
     is_all = @labels_on(at).any(((label, _)) => label.portion?.sixths == 6)
     if not rng.chance(if is_all { 0.6 } else { 0.05 }) { continue }
 
     var reserved = any_portion(edit rng)
-    if rng.chance(layer_chance) { reserved.layer = Layer.all[rng.below(2)] }
+    if rng.chance(estate_chance) { reserved.estate = Estate.all[rng.below(2)] }
     var next = copy self
     match rng.below(6) {
       0 => next.names[from].below.reserved = reserved
@@ -177,16 +178,16 @@ fn Sketch.reservations_on(self, line: Size) -> Int {
 }
 
 // Only a line that gives everything can reserve, so this makes more of those.
-fn Label.vary_portion(edit self, edit rng: random.Rng, layer_chance: F64) {
+fn Label.vary_portion(edit self, edit rng: random.Rng, estate_chance: F64) {
   edit portion = @portion else return
   if rng.chance(0.3) { portion.sixths = 6 }
-  if rng.chance(layer_chance) { portion.layer = Layer.all[rng.below(2)] }
+  if rng.chance(estate_chance) { portion.estate = Estate.all[rng.below(2)] }
 }
 
 fn Portion.text(self) -> Text {
   share = if @sixths == 6 and @of is :holding { "all" } else { "{@sixths}/6{@of.words}" }
-  layer = @layer.map(named => " in {named.name}") else ""
-  "{share}{layer}{if @is_each { " each" } else { "" }}"
+  estate = @estate.map(named => " in {named.name}") else ""
+  "{share}{estate}{if @is_each { " each" } else { "" }}"
 }
 
 fn Label.text(self) -> Text {
