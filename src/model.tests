@@ -1,9 +1,7 @@
 // A plain model of README.md and NOTES.md, which report.tests compares with the printed report. It
 // reads a sketch and not its drawing, and uses none of the program's code.
 import ./mistake { Place }
-import ./sketch { Estate, Label, Line, Portion, Sketch }
-
-fn positions(count: Int) -> List<Size> { List.filled_by(count, at => at) }
+import ./sketch { Estate, Label, Line, Note, Portion, Sketch, Written }
 
 pub type Cells = List<Text>
 
@@ -36,13 +34,14 @@ fn Sketch.continues(self, upper: Int, lower: Int) -> Bool {
 
 fn Sketch.is_to_other(self, line: Line) -> Bool { @person(line.from) != @person(line.to) }
 
-fn Sketch.names_estate(self, line: Size) -> Bool {
-  @labels_on(line)
-    .any(((label, _)) => (label.portion?.estate else label.reserved?.estate) is not none)
+fn names_estate(labels: [Written]) -> Bool {
+  labels.any(
+    written => (written.label.portion?.estate else written.label.reserved?.estate) is not none
+  )
 }
 
 fn Sketch.has_estates(self) -> Bool {
-  any at in 0..@lines.size { @names_estate(at) }
+  any at in 0..@lines.size { names_estate(@labels_on(at)) }
 }
 
 // The model always follows both estates. Where the chart names neither, it reports just the first.
@@ -58,13 +57,8 @@ fn Sketch.heading(self, text: Str, estate: Estate) -> Text {
 
 fn gap(heading: Str, place: Place) -> Text { "{heading}, at {place}" }
 
-// Whether a line's label is on another line too. Its `level` is its position in `labels_on`.
-fn shares_label(line: Line, other: Line, level: Int) -> Bool {
-  [other.from == line.from, other == line, other.to == line.to][level]
-}
-
 fn Sketch.date_on(self, line: Size) -> Text? {
-  @labels_on(line).filter_map(((label, _)) => label.date).first()
+  @labels_on(line).filter_map(written => written.label.date).first()
 }
 
 // Returns the other line that's the same deed, as it's from the same person on the same date, and
@@ -80,28 +74,82 @@ fn Sketch.twin(self, at: Size) -> Size? {
   none
 }
 
-// Returns the first label that would keep something from a buyer, but isn't on a buyer's line.
-pub fn stray_label(made: Sketch) -> Place? { made.first_stray(false) else made.first_stray(true) }
+// A line as it's judged. Twins make a single course, which leaves both of their `copies`. Its `own`
+// label is then just the one below their join, and the rest are `above_join`.
+data Course {
+  line: Line,
+  date: Text?,
+  own: List<Written>,
+  above_join: List<Written> = [],
+  copies: List<Int> = [],
+}
 
-// With `joins_twins`, the lines above their join lead to the giver's own name.
-fn Sketch.first_stray(self, joins_twins: Bool) -> Place? {
+fn Course.portion(self) -> Portion? { @own.filter_map(written => written.label.portion).first() }
+
+// A gap or a chain points to the share, or else to the last label, or else to the recipient.
+fn Course.place(self) -> Place {
+  shown = @own.first_where(written => written.label.portion is not none)
+    else @own.last_where(written => written.label != Label {})
+  shown?.place else sketch.name_place(@line.to)
+}
+
+// Above a join, only the notes of a label that has the date are printed, and each just once.
+fn Course.printed_notes(self) -> List<Text> {
+  dated = @above_join.filter(written => written.label.date is not none)
+  (Set.of(notes_in(dated)).keys() + notes_in(@own)).map(note => Text(note.words))
+}
+
+fn notes_in(labels: [Written]) -> List<Note> { labels.filter_map(written => written.label.note) }
+
+fn Sketch.courses_as_drawn(self) -> List<Course> {
+  List.filled_by(@lines.size, at => {
+    Course { line: @lines[at], date: @date_on(at), own: @labels_on(at) }
+  })
+}
+
+fn Sketch.courses_with_twins_joined(self) -> List<Course> {
+  var courses = List<Course>()
+  for at, course in @courses_as_drawn() {
+    twin = @twin(at) else {
+      courses.push(course)
+      continue
+    }
+
+    if @lines[twin].from < course.line.from { continue }
+    courses.push(Course {
+      ..course,
+      own: [@label_below_join(at)],
+      above_join: @labels_above_join(at) + @labels_above_join(twin),
+      copies: [course.line.from, @lines[twin].from],
+    })
+  }
+
+  courses
+}
+
+// Returns the label at which the chart is refused: one that would keep something from a buyer, but
+// isn't on a buyer's line. It takes two looks, since neither finds all that the other does. Only as
+// drawn is a twin a sale from its own name, which strands a note about an estate beside it. Only
+// once twins are joined is a reservation above their join off the buyer's line. What's stray as
+// drawn is refused first, even if it's further down.
+pub fn stray_label(made: Sketch) -> Place? {
+  made.first_stray(made.courses_as_drawn()) else made.first_stray(made.courses_with_twins_joined())
+}
+
+fn Sketch.first_stray(self, courses: [Course]) -> Place? {
+  sales = courses.filter(course => @is_to_other(course.line))
   var strays = List<Place>()
   for at, line in @lines {
-    for level, (label, start) in @labels_on(at) {
-      var is_on_sale = false, stops_twin = false, sells_both = false
-      for index, other in @lines {
-        if not @is_to_other(other) { continue }
-        is_shared = shares_label(line, other, level)
-        if joins_twins and level < 2 and @twin(index) is not none {
-          if is_shared and @names[other.to].above.portion?.estate is none { stops_twin = true }
-        } else {
-          if is_shared { is_on_sale = true }
-          if other.from == line.from and not @names_estate(index) { sells_both = true }
-        }
-      }
+    sells_both = sales.any(sale => {
+      sale.copies.is_empty() and sale.line.from == line.from and not names_estate(sale.own)
+    })
 
-      is_lost_note = label.note?.names_estate == true and sells_both and not stops_twin
-      if not is_on_sale and (label.reserved is not none or is_lost_note) { strays.push(start) }
+    for written in @labels_on(at) {
+      if sales.any(sale => sale.own.has(written)) { continue }
+      stops_twins =
+        sales.any(sale => sale.above_join.has(written) and sale.portion()?.estate is none)
+      is_lost_note = written.label.note?.names_estate == true and sells_both and not stops_twins
+      if written.label.reserved is not none or is_lost_note { strays.push(written.place) }
     }
   }
 
@@ -119,88 +167,84 @@ data Reading { deeds: List<Deed> = [], gaps: List<Text> = [] }
 
 fn Sketch.read_lines(self) -> Reading {
   var reading = Reading {}
-  for at, line in @lines {
-    twin = @twin(at)
-    if twin is some(other) and @lines[other].from < line.from { continue }
-    var portion: Portion? = none, place = sketch.name_place(line.to)
-    var sharing: List<Line> = [line], reserved: Portion? = none, reserving = List<Line>()
-    for level, (label, start) in @labels_on(at) {
-      if twin is not none and level < 2 { continue }
-      if portion is none and label != Label {} { place = start }
-      passing = positions(@lines.size)
-        .filter(index => shares_label(line, @lines[index], level))
-        .filter(index => index == at or @twin(index) is none)
-        .map(index => @lines[index])
-      if label.portion is not none {
-        portion = label.portion
-        sharing = passing
+  courses = @courses_with_twins_joined()
+  for course in courses {
+    if not @is_to_other(course.line) and not has_share_to_itself(course, courses) { continue }
+    if course.date is some(day) and @gift_on(course, courses) is some(gift) {
+      if day > "2027" {
+        reading.gaps.push(gap("Dated after today", gift.place))
+      } else {
+        reading.add(course, day, gift)
       }
-
-      if label.reserved is not none and @is_to_other(line) {
-        reserved = label.reserved
-        reserving = passing
-      }
-    }
-
-    is_its_own = portion is some(stated) and (stated.is_each or sharing.size == 1)
-    if @person(line.from) == @person(line.to) and not is_its_own { continue }
-
-    // Below a join, "all" is clear, and so is a share that only one other person could be giving.
-    is_clear_join = sharing.all(other => other.to == line.to)
-      and ((portion?.sixths == 6 and portion?.of == :holding)
-        or sharing.count(other => @is_to_other(other)) == 1)
-    (some(day), some(share)) = (@date_on(at), portion) else {
-      reading.gaps.push(gap("Incomplete line", place))
-      continue
-    }
-
-    labels = @labels_on(at).map(((label, _)) => label)
-    above = if twin is some(other) {
-      labels[..2] + @labels_on(other)[..2].map(((label, _)) => label)
     } else {
-      []
-    }
-
-    below = if twin is none { labels[..] } else { labels[2..] }
-    notes = (above + below).filter_map(label => label.note)
-    is_noted = @is_to_other(line) and notes.any(note => {
-      note.keeps_back or note.may_be_share or (note.names_estate and share.estate is none)
-    })
-
-    is_reserved = reserved is some(kept)
-      and (share.sixths != 6
-        or kept.of is :bare
-        or (kept.estate is some(estate) and share.estate is some(moved) and estate != moved)
-        or reserving.count(other => @is_to_other(other)) > 1)
-    if share.of is :bare or not (is_its_own or is_clear_join) or is_noted or is_reserved {
-      reading.gaps.push(gap("Incomplete line", place))
-    } else if day > "2027" {
-      reading.gaps.push(gap("Dated after today", place))
-    } else {
-      dated = Set.of(above.filter(label => label.date is not none).filter_map(label => label.note))
-      words = (dated.keys() + below.filter_map(label => label.note)).map(note => Text(note.words))
-      copies: List<Int> = if twin is some(other) { [line.from, @lines[other].from] } else { [] }
-      reading.add(line.from, copies, day, Gift {
-        to: line.to,
-        portion: share,
-        reserved,
-        place,
-        notes: words,
-      })
+      reading.gaps.push(gap("Incomplete line", course.place()))
     }
   }
 
   reading
 }
 
-fn Reading.add(edit self, from: Int, copies: [Int], date: Str, gift: Gift) {
-  if copies.is_empty()
+// Returns the lines of the courses that pass the label on this one that `is_wanted`.
+fn lines_sharing(course: Course, courses: [Course], is_wanted: fn(Label) -> Bool) -> List<Line> {
+  shared_label = course.own.first_where(written => is_wanted(written.label)) else return []
+  courses.filter(other => other.own.has(shared_label)).map(other => other.line)
+}
+
+fn has_share_to_itself(course: Course, courses: [Course]) -> Bool {
+  course.portion()?.is_each == true
+    or lines_sharing(course, courses, label => label.portion is not none).size == 1
+}
+
+// Returns none if something other than its date leaves the course incomplete.
+fn Sketch.gift_on(self, course: Course, courses: [Course]) -> Gift? {
+  portion = try course.portion()
+  if portion.of is :bare { return none }
+  if not has_share_to_itself(course, courses) and not @is_clear_join(course, portion, courses) {
+    return none
+  }
+
+  gift = Gift {
+    to: course.line.to,
+    portion,
+    reserved: none,
+    place: course.place(),
+    notes: course.printed_notes(),
+  }
+
+  if not @is_to_other(course.line) { return gift }
+  if notes_in(course.above_join + course.own).any(note => stops(note, portion)) { return none }
+  reserved = course.own.filter_map(written => written.label.reserved).first() else return gift
+  reserving = lines_sharing(course, courses, label => label.reserved is not none)
+  is_shared = reserving.count(line => @is_to_other(line)) > 1
+  if is_shared or not can_reserve(reserved, portion) { none } else { Gift { ..gift, reserved } }
+}
+
+// Below a join, "all" is clear, and so is a share that only one other person could be giving.
+fn Sketch.is_clear_join(self, course: Course, portion: Portion, courses: [Course]) -> Bool {
+  sharing = lines_sharing(course, courses, label => label.portion is not none)
+  is_all = portion.sixths == 6 and portion.of is :holding
+  sharing.all(line => line.to == course.line.to)
+    and (is_all or sharing.count(line => @is_to_other(line)) == 1)
+}
+
+fn stops(note: Note, portion: Portion) -> Bool {
+  note.keeps_back or note.may_be_share or (note.names_estate and portion.estate is none)
+}
+
+fn can_reserve(kept: Portion, given: Portion) -> Bool {
+  is_moved = kept.estate is none or given.estate is none or kept.estate == given.estate
+  given.sixths == 6 and kept.of is not :bare and is_moved
+}
+
+fn Reading.add(edit self, course: Course, date: Str, gift: Gift) {
+  from = course.line.from
+  if course.copies.is_empty()
       and edit @deeds.first_where(
         deed => deed.from == from and deed.copies.is_empty() and deed.date == date
       ) is some(deed) {
     deed.gifts.push(gift)
   } else {
-    @deeds.push(Deed { from, copies, date, gifts: [gift] })
+    @deeds.push(Deed { from, copies: course.copies, date, gifts: [gift] })
   }
 }
 

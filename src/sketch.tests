@@ -157,7 +157,7 @@ pub fn Sketch.add_terms(edit self, edit rng: random.Rng, has_estates: Bool) {
   for at in 0..@lines.size {
     @lines[at].label.vary_portion(edit rng, estate_chance)
     Line { from, to, .. } = @lines[at]
-    is_all = @labels_on(at).any(((label, _)) => label.portion?.sixths == 6)
+    is_all = @labels_on(at).any(written => written.label.portion?.sixths == 6)
     if not rng.chance(if is_all { 0.6 } else { 0.05 }) { continue }
 
     var reserved = any_portion(edit rng)
@@ -174,7 +174,7 @@ pub fn Sketch.add_terms(edit self, edit rng: random.Rng, has_estates: Bool) {
 }
 
 fn Sketch.reservations_on(self, line: Size) -> Int {
-  @labels_on(line).count(((label, _)) => label.reserved is not none)
+  @labels_on(line).count(written => written.label.reserved is not none)
 }
 
 // Only a line that gives everything can reserve, so this makes more of those.
@@ -218,14 +218,27 @@ fn place(name: Int, row: Row, column: Int) -> Place {
 
 pub fn name_place(name: Int) -> Place { place(name, :name, 1) }
 
-// Returns the three labels that a line passes, from the top down, and where each is written.
-pub fn Sketch.labels_on(self, at: Size) -> List<(Label, Place)> {
+// A label, which may be blank, and where it starts. No two have the same place.
+pub data Written { label: Label, place: Place }
+
+// Returns the three labels that a line passes, from the top down.
+pub fn Sketch.labels_on(self, at: Size) -> List<Written> {
+  @labels_above_join(at) + [@label_below_join(at)]
+}
+
+// Returns the label above the fork that a line leaves by, and the one on its own lane.
+pub fn Sketch.labels_above_join(self, at: Size) -> List<Written> {
   line = @lines[at]
   [
-    (@names[line.from].below, place(line.from, :below, trunk + 2)),
-    (line.label, place(line.from, :lanes, lane(at) + 2)),
-    (@names[line.to].above, place(line.to, :above, trunk + 2)),
+    Written { label: @names[line.from].below, place: place(line.from, :below, trunk + 2) },
+    Written { label: line.label, place: place(line.from, :lanes, lane(at) + 2) },
   ]
+}
+
+// Returns the label that a line shares with any other that leads to the same name.
+pub fn Sketch.label_below_join(self, at: Size) -> Written {
+  to = @lines[at].to
+  Written { label: @names[to].above, place: place(to, :above, trunk + 2) }
 }
 
 data Canvas { rows: List<List<Char>> }
@@ -269,7 +282,7 @@ pub fn Sketch.draw(self) -> Text {
       canvas.write(Place { line: row, column: lane(index) }, "│")
     }
 
-    for (label, start) in @labels_on(index) { canvas.write(start, label.text()) }
+    for written in @labels_on(index) { canvas.write(written.place, written.label.text()) }
   }
 
   var text = ""

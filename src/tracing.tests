@@ -135,8 +135,8 @@ test "the routes of a drawing are just the lines that were drawn, with their lab
   drawing = trace_lines(sketch.draw())
   var drawn = List<(Size, Size, List<Place>)>()
   for at, line in sketch.lines {
-    written = sketch.labels_on(at).filter(((label, _)) => label != Label {})
-    drawn.push((line.from, line.to, written.map(((_, place)) => place)))
+    labels = sketch.labels_on(at).filter(written => written.label != Label {})
+    drawn.push((line.from, line.to, labels.map(written => written.place)))
   }
 
   expect drawing.routes.map(route => {
