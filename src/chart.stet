@@ -7,7 +7,7 @@ import ./mistake { Mistake, Place }
 import ./page { Phrase }
 import ./period { Period }
 import ./tracing { Drawing, Route }
-import ./wording { Amount, Caption, Terms }
+import ./wording { Amount, Caption, Stop, Terms }
 
 pub type Standing = living | dead | unnamed | nobody
 
@@ -46,12 +46,16 @@ pub fn Transfer.can_pass_over(self, which: Estate?) -> Bool {
   @share.of is :holding and @estate is none and @reservation?.estate != which
 }
 
-pub type Lack = date | share | basis | division | reservation | remainder | estate | quantity
+// Why a line can't be applied without a guess.
+pub type Flaw =
+  | no_date
+  | no_share
+  | no_basis             // Its fraction could be of the holding or of the whole.
+  | no_each              // Its share is on several lines.
+  | unclear_reservation  // What its reservation leaves can't be worked out.
+  | note(Stop)
 
-// A line that can't be applied without a guess. It lacks a reservation if a note may keep something
-// back, a remainder if it has a reservation but what that leaves can't be worked out, and a
-// quantity if a note may be the rest of its share.
-pub data Incomplete { link: Link, lacks: List<Lack> }
+pub data Incomplete { link: Link, flaws: List<Flaw> }
 
 // `names_estate` says that some share or reservation does, on whatever kind of line.
 pub data Chart {
@@ -113,8 +117,8 @@ spec fn gives_reservation(label: Phrase, reservation: Reservation) -> Bool {
 // Whether a line to someone else can be that transfer, for all that one label's notes say.
 spec fn allows(label: Phrase, transfer: Transfer) -> Bool {
   wording.read_label(label) returns terms
-    and not terms.has_share_note
-    and (not terms.has_estate_note or transfer.estate is not none)
+    and not terms.stops.has(:part_of_share)
+    and (not terms.stops.has(:about_estate) or transfer.estate is not none)
 }
 
 spec fn reserves(label: Phrase) -> Bool {
@@ -127,7 +131,7 @@ spec fn gives_estate(label: Phrase) -> Bool {
 }
 
 spec fn says_kept_back(label: Phrase) -> Bool {
-  wording.read_label(label) returns terms and terms.keeps_back
+  wording.read_label(label) returns terms and terms.stops.has(:keeps_back)
 }
 
 spec fn keeps_back(route: Route, labels: [Phrase]) -> Bool {
@@ -136,7 +140,7 @@ spec fn keeps_back(route: Route, labels: [Phrase]) -> Bool {
 
 // Whether the lines between two mentions that are listed as keeping something back are as many as
 // the routes that have such a note. Between a giver and their own name there are none.
-spec fn Chart.lists_reservations(
+spec fn Chart.lists_notes_that_keep_back(
   self,
   routes: [Route],
   labels: [Phrase],
@@ -145,7 +149,7 @@ spec fn Chart.lists_reservations(
 ) -> Bool {
   drawn = routes.count(route => route.from == from and route.to == to and keeps_back(route, labels))
   listed = @incomplete.count(line => {
-    line.link.from == from and line.link.to == to and line.lacks.has(:reservation)
+    line.link.from == from and line.link.to == to and line.flaws.has(:note(:keeps_back))
   })
 
   listed == if @person_at(from) == @person_at(to) { 0 } else { drawn }
@@ -238,7 +242,7 @@ fn read_drawing(drawing: Drawing) -> Chart {
   claim if succeeds {
     every from: Size {
       every to: Size {
-        result.lists_reservations(drawing.routes, drawing.labels, from, to)
+        result.lists_notes_that_keep_back(drawing.routes, drawing.labels, from, to)
       }
     }
   }
@@ -365,7 +369,7 @@ fn Chart.add_lines(edit self, drawing: Drawing) {
   claim if succeeds {
     every from: Size {
       every to: Size {
-        @lists_reservations(drawing.routes, drawing.labels, from, to)
+        @lists_notes_that_keep_back(drawing.routes, drawing.labels, from, to)
       }
     }
   }
@@ -386,7 +390,7 @@ fn Chart.add_lines(edit self, drawing: Drawing) {
 
     invariant every from: Size {
       every to: Size {
-        @lists_reservations(drawing.routes[..at], drawing.labels, from, to)
+        @lists_notes_that_keep_back(drawing.routes[..at], drawing.labels, from, to)
       }
     }
 
@@ -406,8 +410,8 @@ fn Chart.add_lines(edit self, drawing: Drawing) {
       and (reaches[label].lines == 1 or terms.amount?.is_each == true)
     if link.giver == link.recipient and not is_own_share { continue }
 
-    lacks = lacks_of(reading, reaches)
-    if lacks.is_empty() and terms.date is some(date) and terms.amount?.share() is some(share) {
+    flaws = flaws_of(reading, reaches)
+    if flaws.is_empty() and terms.date is some(date) and terms.amount?.share() is some(share) {
       transfer = Transfer {
         link,
         date,
@@ -420,7 +424,7 @@ fn Chart.add_lines(edit self, drawing: Drawing) {
       prove is_written_on(transfer, drawing.routes[at], drawing.labels)
       @transfers.push(transfer)
     } else {
-      @incomplete.push(Incomplete { link, lacks })
+      @incomplete.push(Incomplete { link, flaws })
     }
   }
 }
@@ -455,7 +459,7 @@ fn Chart.check_own_lines(self, drawing: Drawing, labels: [Terms]) {
     if heeded.has(at) { continue }
     place = drawing.labels[at].place
     if terms.reservation is not none { fail Mistake(place, "this reservation {advice}") }
-    if terms.has_estate_note and beside_sale.has(at) and not stopping.has(at) {
+    if terms.stops.has(:about_estate) and beside_sale.has(at) and not stopping.has(at) {
       fail Mistake(place, "this note about surface or minerals {advice}")
     }
   }
@@ -483,19 +487,11 @@ fn Chart.read_route(self, route: Route, drawing: Drawing, labels: [Terms]) -> Re
   }
 
   claim if succeeds {
-    result.terms.keeps_back
-      == any at in route.inherited + route.labels { at < labels.size and labels[at].keeps_back }
-  }
-
-  claim if succeeds {
-    result.terms.has_estate_note == any at in route.inherited + route.labels {
-      at < labels.size and labels[at].has_estate_note
+    every stop: Stop {
+      result.terms.stops.has(stop) == any at in route.inherited + route.labels {
+        at < labels.size and labels[at].stops.has(stop)
+      }
     }
-  }
-
-  claim if succeeds {
-    result.terms.has_share_note
-      == any at in route.inherited + route.labels { at < labels.size and labels[at].has_share_note }
   }
 
   claim if succeeds and result.terms.reservation is not none {
@@ -513,7 +509,7 @@ fn Chart.read_route(self, route: Route, drawing: Drawing, labels: [Terms]) -> Re
   // A label above a join of the giver's copies can still stop the deed, or date it.
   var terms = Terms {}
   for label in route.inherited {
-    terms.heed(labels[label])
+    terms.add_stops(labels[label].stops)
     if labels[label].date is none { continue }
     terms.date = labels[label].date
     for note in labels[label].notes { terms.notes.push_unique(note) }
@@ -546,7 +542,7 @@ fn Chart.read_route(self, route: Route, drawing: Drawing, labels: [Terms]) -> Re
     }
 
     terms.notes.extend(labels[label].notes)
-    terms.heed(labels[label])
+    terms.add_stops(labels[label].stops)
   }
 
   label = amount_label else route.labels.last()
@@ -595,37 +591,40 @@ fn Reach.is_clear(self, amount: Amount) -> Bool {
   not is_forked and (@lines_to_others <= 1 or is_all)
 }
 
-fn lacks_of(reading: Reading, reaches: Map<Size, Reach>) -> List<Lack> {
-  claim result.has(:reservation)
-    == (reading.terms.keeps_back and reading.link.giver != reading.link.recipient)
+fn flaws_of(reading: Reading, reaches: Map<Size, Reach>) -> List<Flaw> {
+  claim result.has(:note(:keeps_back))
+    == (reading.terms.stops.has(:keeps_back) and reading.link.giver != reading.link.recipient)
   claim if result.is_empty() and reading.link.giver != reading.link.recipient {
     (reading.terms.reservation is none or reading.terms.reservation?.of is not none)
-      and not reading.terms.has_share_note
-      and (not reading.terms.has_estate_note or reading.terms.amount?.estate is not none)
+      and not reading.terms.stops.has(:part_of_share)
+      and (not reading.terms.stops.has(:about_estate) or reading.terms.amount?.estate is not none)
   }
 
   terms = reading.terms
-  var lacks = List<Lack>()
-  if terms.date is none { lacks.push(:date) }
-  if terms.amount is none { lacks.push(:share) }
+  var flaws = List<Flaw>()
+  if terms.date is none { flaws.push(:no_date) }
+  if terms.amount is none { flaws.push(:no_share) }
   if terms.amount is some(amount) {
-    if amount.of is none { lacks.push(:basis) }
+    if amount.of is none { flaws.push(:no_basis) }
     if reading.amount_label is some(label) and not reaches[label].is_clear(amount) {
-      lacks.push(:division)
+      flaws.push(:no_each)
     }
   }
 
-  if reading.link.giver == reading.link.recipient { return lacks }
+  if reading.link.giver == reading.link.recipient { return flaws }
   is_shared = reading.reservation_label is some(label) and reaches[label].lines_to_others > 1
-  if terms.keeps_back {
-    lacks.push(:reservation)
+  if terms.stops.has(:keeps_back) {
+    flaws.push(:note(:keeps_back))
   } else if terms.reservation is some(kept) and (is_shared or not can_reserve(kept, terms.amount)) {
-    lacks.push(:remainder)
+    flaws.push(:unclear_reservation)
   }
 
-  if terms.has_estate_note and terms.amount?.estate is none { lacks.push(:estate) }
-  if terms.has_share_note and lacks.is_empty() { lacks.push(:quantity) }
-  lacks
+  if terms.stops.has(:about_estate) and terms.amount?.estate is none {
+    flaws.push(:note(:about_estate))
+  }
+
+  if terms.stops.has(:part_of_share) and flaws.is_empty() { flaws.push(:note(:part_of_share)) }
+  flaws
 }
 
 // Out of less than everything, what's reserved could come from the part that passes or from the

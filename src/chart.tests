@@ -10,10 +10,14 @@ fn summary(rows: [Str]) -> Text {
   })
 
   incomplete = chart.incomplete.map(line => {
-    "{chart.ends(line.link)} lacks {line.lacks.map(lack => lack.name).join(" ")}"
+    "{chart.ends(line.link)} listed for {line.flaws.map(flaw => name_of(flaw)).join(" ")}"
   })
 
   (openings + transfers + incomplete).join("; ")
+}
+
+fn name_of(flaw: Flaw) -> Text {
+  if flaw is :note(stop) { stop.name } else { "{flaw}" }
 }
 
 fn describe(share: Share, named: Estate?) -> Text {
@@ -29,10 +33,10 @@ fn one_line(label: Str) -> Text { summary(["[A]", " | {label}", "[B]"]) }
 test one_line {
   "1921, 1/2 of share" => "A 1; A>B 1921 1/2 holding"
   "1921, 1/2 of whole" => "A 1; A>B 1921 1/2 whole"
-  "1921, 1/2"          => "A 1; A>B lacks basis"
-  "1921, only son"     => "A 1; A>B lacks share"
-  "all"                => "A 1; A>B lacks date"
-  ""                   => "A 1; A>B lacks date share"
+  "1921, 1/2"          => "A 1; A>B listed for no_basis"
+  "1921, only son"     => "A 1; A>B listed for no_share"
+  "all"                => "A 1; A>B listed for no_date"
+  ""                   => "A 1; A>B listed for no_date no_share"
 }
 
 const words_that_keep_back: List<Text> = [
@@ -56,7 +60,7 @@ test "a word that keeps something back stops its line, wherever it is in a note"
     "1921, all, furthermore or {word}",
     "1921, all, {word[..2]}\u{ad}{word[2..]}",
   ] {
-    expect one_line(label) == "A 1; A>B lacks reservation"
+    expect one_line(label) == "A 1; A>B listed for keeps_back"
   }
 }
 
@@ -88,13 +92,14 @@ test "a note about surface or minerals stops a line whose share names no estate"
     "1921, all, non-{word}",
     "1921, all, {word}(p. 9)only",
   ] {
-    expect one_line(label) == "A 1; A>B lacks estate"
+    expect one_line(label) == "A 1; A>B listed for about_estate"
     expect summary(["[A]", " | {label}", "[A]"]) == "A 1; A>A 1921 1 holding"
   }
 
   expect one_line("all of the {word}, less a well")
-    == "A 1; A>B lacks date share reservation estate"
-  expect fork("1921 {word} deed", "all", "all") == "A 1; A>B lacks estate; A>C lacks estate"
+    == "A 1; A>B listed for no_date no_share keeps_back about_estate"
+  expect fork("1921 {word} deed", "all", "all")
+    == "A 1; A>B listed for about_estate; A>C listed for about_estate"
 }
 
 const words_of_a_share: List<Text> = [
@@ -114,7 +119,7 @@ test "a word of a share stops its line, wherever it is outside a note's parenthe
     "1921, the whole, deed (p. 9) {word}'s",
     "1921, the whole, north(p. 9){word}(p. 10)only",
   ] {
-    expect one_line(label) == "A 1; A>B lacks quantity"
+    expect one_line(label) == "A 1; A>B listed for part_of_share"
     expect summary(["[A]", " | {label}", "[A]"]) == "A 1; A>A 1921 1 whole"
   }
 
@@ -122,15 +127,16 @@ test "a word of a share stops its line, wherever it is outside a note's parenthe
     expect one_line("1921, all, {note}") == "A 1; A>B 1921 1 holding"
   }
 
-  expect fork("1921, {word} brother", "all", "all") == "A 1; A>B lacks quantity; A>C lacks quantity"
+  expect fork("1921, {word} brother", "all", "all")
+    == "A 1; A>B listed for part_of_share; A>C listed for part_of_share"
 }
 
 test "a word of a share is never listed beside another complaint" {
-  expect one_line("all, half brother") == "A 1; A>B lacks date"
-  expect one_line("1921, half brother") == "A 1; A>B lacks share"
-  expect one_line("1921, all, less a half") == "A 1; A>B lacks reservation"
-  expect one_line("1921, all, half the minerals") == "A 1; A>B lacks estate"
-  expect reserving("all", "half, to a half brother") == "lacks remainder"
+  expect one_line("all, half brother") == "A 1; A>B listed for no_date"
+  expect one_line("1921, half brother") == "A 1; A>B listed for no_share"
+  expect one_line("1921, all, less a half") == "A 1; A>B listed for keeps_back"
+  expect one_line("1921, all, half the minerals") == "A 1; A>B listed for about_estate"
+  expect reserving("all", "half, to a half brother") == "listed for unclear_reservation"
 }
 
 // Draws one line with the rows down its left. `opposite` is on its right, beside the top row.
@@ -201,7 +207,7 @@ test "breaking a share across rows never makes it another share" (breaks: u16, i
   }
 }
 
-test "nor does a break after any other word" (breaks: u16) {
+test "a break after any other word never makes a share another share" (breaks: u16) {
   lead = each("all", "an undivided one-half", "a third", "two fifths", "ten percent")
   for link in ["save", "interest in", "of her entire", "of Ada's remaining", "out of", "and then"] {
     for rest in ["1/4 of whole", "half of the whole property", "all in minerals"] {
@@ -311,8 +317,8 @@ fn fork(trunk: Str, left: Str, right: Str) -> Text {
 test fork {
   "1921", "1/3 of share", "all"     => "A 1; A>B 1921 1/3 holding; A>C 1921 1 holding"
   "1921, 1/3 of share each", "", "" => "A 1; A>B 1921 1/3 holding; A>C 1921 1/3 holding"
-  "1921, all", "", ""               => "A 1; A>B lacks division; A>C lacks division"
-  "1921", "", "1/2 of share"        => "A 1; A>C 1921 1/2 holding; A>B lacks share"
+  "1921, all", "", ""               => "A 1; A>B listed for no_each; A>C listed for no_each"
+  "1921", "", "1/2 of share"        => "A 1; A>C 1921 1/2 holding; A>B listed for no_share"
   "1921", "1921, all", "1922"       => "4:8: this line is already dated 1921"
   "1921, all", "1/2 of share", ""   => "6:4: this line already has a share"
 }
@@ -324,8 +330,8 @@ fn join(trunk: Str, recipient: Str) -> Text {
 
 test join {
   "1921, all", "C"               => "A>C 1921 1 holding; B>C 1921 1 holding"
-  "1921, the whole", "C"         => "A>C lacks division; B>C lacks division"
-  "1921, 1/4 of whole", "C"      => "A>C lacks division; B>C lacks division"
+  "1921, the whole", "C"         => "A>C listed for no_each; B>C listed for no_each"
+  "1921, 1/4 of whole", "C"      => "A>C listed for no_each; B>C listed for no_each"
   "1921, 1/4 of whole each", "C" => "A>C 1921 1/4 whole; B>C 1921 1/4 whole"
   "1921, 1/4 of whole", "A"      => "B>A 1921 1/4 whole"
 }
@@ -341,14 +347,14 @@ test copies {
   "", "", "1921, 1/2 of share"                 => "A>B 1921 1/2 holding"
   "1921", "1921", "1/2 of share"               => "A>B 1921 1/2 holding"
   "1921", "", "1921, all"                      => "A>B 1921 1 holding"
-  "", "", "all"                                => "A>B lacks date"
+  "", "", "all"                                => "A>B listed for no_date"
   "1921", "1922", "all"                        => "A>B 1921 1 holding; A>B 1922 1 holding"
-  "1921", "", "all"                            => "A>B 1921 1 holding; A>B lacks date"
+  "1921", "", "all"                            => "A>B 1921 1 holding; A>B listed for no_date"
   "all", "all", "1921"                         => "A>B 1921 1 holding; A>B 1921 1 holding"
-  "retains the rest", "", "1921, all"          => "A>B lacks reservation"
-  "", "mineral deed", "1921, all"              => "A>B lacks estate"
+  "retains the rest", "", "1921, all"          => "A>B listed for keeps_back"
+  "", "mineral deed", "1921, all"              => "A>B listed for about_estate"
   "", "mineral deed", "1921, all in minerals"  => "A>B 1921 1 holding (minerals)"
-  "", "half brother", "1921, all"              => "A>B lacks quantity"
+  "", "half brother", "1921, all"              => "A>B listed for part_of_share"
   "", "", "1921, all, reserving half of share" => "A>B 1921 1 holding keeps 1/2 holding"
   "", "reserving half of share", "1921, all"   => "4:8: this reservation"
   "", "1922", "1921, all"                      => "6:4: this line is already dated 1922"
@@ -392,13 +398,13 @@ test "a line to the giver's own name is a transfer only if it has a share" {
 test "a line to the giver's own name is never listed for keeping something back" {
   expect summary(["[A]", " | retains the rest", "[A]"]) == "A 1"
   expect summary(["[A]", " | 1921, all, retained", "[A]"]) == "A 1; A>A 1921 1 holding"
-  expect summary(["[A]", " | all, retained", "[A]"]) == "A 1; A>A lacks date"
-  expect join("1921, all (less the mill)", "A") == "B>A lacks reservation"
+  expect summary(["[A]", " | all, retained", "[A]"]) == "A 1; A>A listed for no_date"
+  expect join("1921, all (less the mill)", "A") == "B>A listed for keeps_back"
 }
 
 test "keeping something back comes after what a line lacks in its date and share" {
   expect fork("1/2, reserving a way", "", "")
-    == "A 1; A>B lacks date basis division reservation; A>C lacks date basis division reservation"
+    == "A 1; A>B listed for no_date no_basis no_each keeps_back; A>C listed for no_date no_basis no_each keeps_back"
 }
 
 fn reserving(given: Str, kept: Str) -> Text {
@@ -408,13 +414,13 @@ fn reserving(given: Str, kept: Str) -> Text {
 test reserving {
   "all", "1/2 of share"           => "1921 1 holding keeps 1/2 holding"
   "100% of whole", "1/4 of whole" => "1921 1 whole keeps 1/4 whole"
-  "all", "1/2"                    => "lacks remainder"
-  "1/2 of share", "1/4 of share"  => "lacks remainder"
-  "3/2 of share", "1/2 of share"  => "lacks remainder"
-  "her whole", "1/2 of share"     => "lacks basis remainder"
-  "deed", "1/2 of share"          => "lacks share remainder"
-  "all, less a way", "1/2"        => "lacks reservation"
-  "all, less a way", "all"        => "lacks reservation"
+  "all", "1/2"                    => "listed for unclear_reservation"
+  "1/2 of share", "1/4 of share"  => "listed for unclear_reservation"
+  "3/2 of share", "1/2 of share"  => "listed for unclear_reservation"
+  "her whole", "1/2 of share"     => "listed for no_basis unclear_reservation"
+  "deed", "1/2 of share"          => "listed for no_share unclear_reservation"
+  "all, less a way", "1/2"        => "listed for keeps_back"
+  "all, less a way", "all"        => "listed for keeps_back"
 }
 
 test "a reservation can name only an estate that its line moves" {
@@ -422,22 +428,24 @@ test "a reservation can name only an estate that its line moves" {
   expect reserving("all in surface", "all") == "1921 1 holding (surface) keeps 1 holding"
   expect reserving("all in surface", "all in surface")
     == "1921 1 holding (surface) keeps 1 holding (surface)"
-  expect reserving("all in surface", "all in minerals") == "lacks remainder"
-  expect reserving("all", "1/2 in minerals") == "lacks remainder"
+  expect reserving("all in surface", "all in minerals") == "listed for unclear_reservation"
+  expect reserving("all", "1/2 in minerals") == "listed for unclear_reservation"
 }
 
 test "only a line's own share lets a note about surface or minerals through" {
   expect one_line("1921 mineral deed, all in minerals") == "A 1; A>B 1921 1 holding (minerals)"
   expect reserving("all", "all in minerals (p. 9)") == "1921 1 holding keeps 1 holding (minerals)"
-  expect reserving("all", "all in minerals, surface deed") == "lacks estate"
+  expect reserving("all", "all in minerals, surface deed") == "listed for about_estate"
   expect fork("1921 mineral deed", "all in minerals", "all")
-    == "A 1; A>B 1921 1 holding (minerals); A>C lacks estate"
+    == "A 1; A>B 1921 1 holding (minerals); A>C listed for about_estate"
 }
 
 test "a reservation can be on only one line to someone else" {
   kept = each("reserving 1/2 of share", "reserving 1/2 of share each")
-  expect fork("1921, {kept}", "all", "all") == "A 1; A>B lacks remainder; A>C lacks remainder"
-  expect join("1921, all, {kept}", "C") == "A>C lacks remainder; B>C lacks remainder"
+  expect fork("1921, {kept}", "all", "all")
+    == "A 1; A>B listed for unclear_reservation; A>C listed for unclear_reservation"
+  expect join("1921, all, {kept}", "C")
+    == "A>C listed for unclear_reservation; B>C listed for unclear_reservation"
   expect join("1921, all, {kept}", "A") == "B>A 1921 1 holding keeps 1/2 holding"
   expect fork("1921, all each", kept, "")
     == "A 1; A>B 1921 1 holding keeps 1/2 holding; A>C 1921 1 holding"
@@ -468,7 +476,7 @@ test beside_sale {
   "", "keeps minerals", ""                               => "6:4: this note about surface or minerals"
   "", "keeps minerals", "all in surface"                 => "1921 1 holding (surface)"
   "", "keeps minerals", "all, reserving all in minerals" => "1921 1 holding keeps 1 holding (minerals)"
-  "mineral deed", "", "all"                              => "lacks estate"
+  "mineral deed", "", "all"                              => "listed for about_estate"
 }
 
 fn two_rows(upper: Str, lower: Str) -> Text {
@@ -489,8 +497,8 @@ test "a reservation can have a row to itself, but can't run over two" {
 }
 
 test "an estate on the row below its share is never passed over" {
-  expect two_rows("all", "in minerals") == "lacks estate"
-  expect two_rows("all, reserving all", "in minerals") == "lacks estate"
+  expect two_rows("all", "in minerals") == "listed for about_estate"
+  expect two_rows("all, reserving all", "in minerals") == "listed for about_estate"
   expect two_rows("all in surface, reserving all", "in the minerals") == runs_over
   expect two_rows("all in surface, reserving all", "in the") == runs_over
   expect two_rows("all in surface", "and minerals") == runs_over

@@ -1,5 +1,5 @@
 // Everything that an examiner still has to clear up, in words.
-import ./chart { Incomplete, Lack, Link, Transfer }
+import ./chart { Flaw, Incomplete, Link, Transfer }
 import ./estate { Estate }
 import ./findings { Findings }
 import ./mistake { Place }
@@ -116,20 +116,22 @@ fn refusal(title: Title, step: Step) -> Gap {
   Gap { kind: :overdrawn, estate: title.estate, place, detail }
 }
 
-table complaint(lack: Lack) -> Str {
-  :date                      => "has no date"
-  :share                     => "states no share, such as \"all\" or \"1/2 of share\""
-  :basis                     => "doesn't say whether its fraction is \"of share\" or \"of whole\""
-  :division                  => "has one share for several lines, without \"each\""
-  :reservation or :remainder => "has a note that may keep something back"
-  :estate                    => "has a note about surface or minerals"
-  :quantity                  => "has a note that may be part of its share"
+// An examiner is told the same of an unclear reservation as of a note that keeps something back.
+table complaint(flaw: Flaw) -> Str {
+  :no_date              => "has no date"
+  :no_share             => "states no share, such as \"all\" or \"1/2 of share\""
+  :no_basis             => "doesn't say whether its fraction is \"of share\" or \"of whole\""
+  :no_each              => "has one share for several lines, without \"each\""
+  :unclear_reservation  => "has a note that may keep something back"
+  :note(:keeps_back)    => "has a note that may keep something back"
+  :note(:about_estate)  => "has a note about surface or minerals"
+  :note(:part_of_share) => "has a note that may be part of its share"
 }
 
 fn incomplete_line(found: Findings, line: Incomplete) -> Gap {
   claim result.kind is :incomplete and result.estate is none and result.place == line.link.place
 
-  complaints = line.lacks.map(lack => complaint(lack)).join(", and ")
+  complaints = line.flaws.map(flaw => complaint(flaw)).join(", and ")
   detail = "{ends(found, line.link)} {complaints}. Not applied."
   Gap { kind: :incomplete, place: line.link.place, detail }
 }

@@ -14,27 +14,27 @@ pub data Amount { fraction: Fraction, of: Basis?, estate: Estate? = none, is_eac
 
 pub fn Amount.share(self) -> Share? { Share { fraction: @fraction, of: try @of } }
 
-// `keeps_back` says that one of the notes may keep something back, `has_estate_note` that one is
-// about the surface or the minerals, and `has_share_note` that one may be part of a share.
+// The ways in which a note can stop a line to someone else.
+pub type Stop =
+  | keeps_back     // It may keep something back.
+  | about_estate   // It's about surface or minerals, which matters if the share names neither.
+  | part_of_share  // It may be the rest of a share that has wrapped.
+
+// `stops` has each way in which the notes can stop a line, once.
 pub data Terms {
   date: Period? = none,
   amount: Amount? = none,
   reservation: Amount? = none,
   notes: List<Text> = [],
-  keeps_back: Bool = false,
-  has_estate_note: Bool = false,
-  has_share_note: Bool = false,
+  stops: List<Stop> = [],
 }
 
 pub fn Terms.names_estate(self) -> Bool {
   @amount?.estate is not none or @reservation?.estate is not none
 }
 
-// Takes on whatever in the other's notes can stop a line.
-pub fn Terms.heed(edit self, other: Terms) {
-  if other.keeps_back { @keeps_back = true }
-  if other.has_estate_note { @has_estate_note = true }
-  if other.has_share_note { @has_share_note = true }
+pub fn Terms.add_stops(edit self, stops: [Stop]) {
+  for stop in stops { _ = @stops.push_unique(stop) }
 }
 
 pub fn read_label(label: Phrase) -> Terms {
@@ -75,7 +75,7 @@ pub fn read_label(label: Phrase) -> Terms {
           + "put commas between the parts of a label, and any other number in parentheses",
       )
     } else if part.outside_runs().any(word => is_share_word(word)) {
-      terms.has_share_note = true
+      terms.add_stops([:part_of_share])
     }
 
     note = "{note} {aside}".trim()
@@ -84,8 +84,8 @@ pub fn read_label(label: Phrase) -> Terms {
 
     // The note has had its parentheses moved to the end, which can run two words together.
     runs = letter_runs(written)
-    if may_keep_back(runs) { terms.keeps_back = true }
-    if runs.any(word => estate_words.has(word)) { terms.has_estate_note = true }
+    if may_keep_back(runs) { terms.add_stops([:keeps_back]) }
+    if runs.any(word => estate_words.has(word)) { terms.add_stops([:about_estate]) }
   }
 
   terms

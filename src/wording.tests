@@ -87,7 +87,7 @@ test "anything else about an estate is a note" {
 fn reserved(text: Str) -> Text {
   terms = read_label(phrase(text)) catch _ { return label(text) }
   kept = terms.reservation.map(amount => describe(amount)) else "-"
-  "{kept}; {terms.keeps_back}; {label(text)}"
+  "{kept}; {terms.stops.has(:keeps_back)}; {label(text)}"
 }
 
 test reserved {
