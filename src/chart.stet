@@ -7,7 +7,8 @@ import ./mistake { Mistake, Place }
 import ./page { Phrase }
 import ./period { Period }
 import ./tracing { Drawing, Route }
-import ./wording { Amount, Caption, Stop, Terms }
+import ./wording { Caption, Stop, Terms }
+import ./wording/shares { Amount }
 
 pub type Standing = living | dead | unnamed | nobody
 
