@@ -7,7 +7,9 @@ import ./mistake { Mistake, Place }
 import ./page { Phrase }
 import ./period { Period }
 import ./tracing { Drawing, Route }
-import ./wording { Caption, Stop, Terms }
+import ./wording/labels { Stop, Terms, read_label }
+import ./wording/names { Caption, name_key, read_caption }
+import ./wording/row_breaks { check_row_breaks }
 import ./wording/shares { Amount }
 
 pub type Standing = living | dead | unnamed | nobody
@@ -95,7 +97,7 @@ spec fn Chart.accounts_for(self, routes: [Route], from: Size, to: Size) -> Bool 
 }
 
 spec fn gives_date(label: Phrase, date: Period) -> Bool {
-  wording.read_label(label) returns terms and terms.date == date
+  read_label(label) returns terms and terms.date == date
 }
 
 spec fn is_read_as(amount: Amount?, share: Share, named: Estate?) -> Bool {
@@ -106,33 +108,32 @@ spec fn is_read_as(amount: Amount?, share: Share, named: Estate?) -> Bool {
 }
 
 spec fn gives_share(label: Phrase, transfer: Transfer) -> Bool {
-  wording.read_label(label) returns terms
-    and is_read_as(terms.amount, transfer.share, transfer.estate)
+  read_label(label) returns terms and is_read_as(terms.amount, transfer.share, transfer.estate)
 }
 
 spec fn gives_reservation(label: Phrase, reservation: Reservation) -> Bool {
-  wording.read_label(label) returns terms
+  read_label(label) returns terms
     and is_read_as(terms.reservation, reservation.share, reservation.estate)
 }
 
 // Whether a line to someone else can be that transfer, for all that one label's notes say.
 spec fn allows(label: Phrase, transfer: Transfer) -> Bool {
-  wording.read_label(label) returns terms
+  read_label(label) returns terms
     and not terms.stops.has(:part_of_share)
     and (not terms.stops.has(:about_estate) or transfer.estate is not none)
 }
 
 spec fn reserves(label: Phrase) -> Bool {
-  wording.read_label(label) returns terms and terms.reservation is not none
+  read_label(label) returns terms and terms.reservation is not none
 }
 
 spec fn gives_estate(label: Phrase) -> Bool {
-  wording.read_label(label) returns terms
+  read_label(label) returns terms
     and (terms.amount?.estate is not none or terms.reservation?.estate is not none)
 }
 
 spec fn says_kept_back(label: Phrase) -> Bool {
-  wording.read_label(label) returns terms and terms.stops.has(:keeps_back)
+  read_label(label) returns terms and terms.stops.has(:keeps_back)
 }
 
 spec fn keeps_back(route: Route, labels: [Phrase]) -> Bool {
@@ -257,7 +258,7 @@ fn read_drawing(drawing: Drawing) -> Chart {
   // A death counts for the person, at whichever of their mentions it's written.
   claim if succeeds {
     every at, name in drawing.names {
-      if wording.read_caption(name) returns caption and caption.has_died { result.is_no_owner(at) }
+      if read_caption(name) returns caption and caption.has_died { result.is_no_owner(at) }
     }
   }
 
@@ -268,13 +269,13 @@ fn read_drawing(drawing: Drawing) -> Chart {
     fail Mistake(Place { line: 1, column: 1 }, "there's no name here, such as [Ada Miller]")
   }
 
-  captions = drawing.names.map(name => wording.read_caption(name))
+  captions = drawing.names.map(name => read_caption(name))
   top = drawing.names[0].place
   var chart = Chart { people: [Person { name: "", standing: :nobody, place: top }] }
   chart.add_people(drawing, captions)
   chart.add_openings(drawing, captions)
   for route in drawing.routes {
-    wording.check_row_breaks(route.labels.map(label => drawing.labels[label]))
+    check_row_breaks(route.labels.map(label => drawing.labels[label]))
   }
 
   chart.add_lines(drawing)
@@ -298,7 +299,7 @@ fn Chart.add_people(edit self, drawing: Drawing, captions: [Caption]) {
     place = drawing.names[at].place
     is_unnamed = caption.name.starts_with("?")
     name = if is_unnamed { "{caption.name} (at {place})" } else { caption.name }
-    person = known.get_or_insert(wording.name_key(name), @people.size)
+    person = known.get_or_insert(name_key(name), @people.size)
     if person == @people.size {
       @people.push(Person { name, standing: if is_unnamed { :unnamed } else { :living }, place })
     }
@@ -379,7 +380,7 @@ fn Chart.add_lines(edit self, drawing: Drawing) {
     @declares_estates() and @names_estate == any label in drawing.labels { gives_estate(label) }
   }
 
-  labels = drawing.labels.map(label => wording.read_label(label))
+  labels = drawing.labels.map(label => read_label(label))
   @names_estate = labels.any(terms => terms.names_estate())
   @check_own_lines(drawing, labels)
   readings = drawing.routes.map(route => @read_route(route, drawing, labels))

@@ -4,7 +4,8 @@ import ./mistake { Place }
 import ./page { Phrase }
 import ./period { Period }
 import ./tracing { Drawing, Route }
-import ./wording { Terms }
+import ./wording/labels { Terms, read_label }
+import ./wording/names { read_caption }
 
 // A person at a place, which is either a drawn name or a join.
 data Spot { place: Place, person: Size }
@@ -28,7 +29,7 @@ type Meetings = Map<Spot, Set<Size>>
 // `people` has the person of each name. Returns none if no copies join above a share.
 pub fn redraw(drawing: Drawing, people: [Size]) -> Drawing? {
   if drawing.routes.all(route => route.joins.is_empty()) { return none }
-  labels = drawing.labels.map(label => wording.read_label(label))
+  labels = drawing.labels.map(label => read_label(label))
   deeds = drawing.routes.map(route => Deed(route, people[route.from], labels))
   meetings = find_meetings(drawing.routes, deeds)
   if meetings.is_empty() { return none }
@@ -108,7 +109,7 @@ fn all_names(drawing: Drawing, people: [Size], meetings: Meetings) -> List<(Spot
   for spot, copies in meetings {
     // Lines from a single drawn name need no other. It may be a ?, which can't be drawn twice.
     [first, _, ..] = copies.keys() else continue
-    text = wording.read_caption(drawing.names[first]).name
+    text = read_caption(drawing.names[first]).name
     names.push((spot, Phrase { text, place: spot.place, end: spot.place.column }))
   }
 

@@ -1,6 +1,8 @@
 // What the tests of several modules share.
 import time { Date }
 import unicode
+import ./mistake { Place }
+import ./page { Phrase }
 
 pub const today = Date { year: 2027, month: 1, day: 8 }
 
@@ -14,3 +16,6 @@ pub fn in_mixed_case(text: Str, capitals: u16) -> Text {
 
   mixed
 }
+
+// A name or a label whose place doesn't matter.
+pub fn phrase(text: Str) -> Phrase { Phrase { text, place: Place { line: 1, column: 1 }, end: 1 } }

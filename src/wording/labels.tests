@@ -1,7 +1,4 @@
-import ./fixtures { in_mixed_case }
-import ./mistake { Place }
-
-fn phrase(text: Str) -> Phrase { Phrase { text, place: Place { line: 1, column: 1 }, end: 1 } }
+import ../fixtures { phrase }
 
 fn describe(amount: Amount) -> Text {
   named = amount.estate.map(which => " {which.name}") else ""
@@ -135,123 +132,11 @@ test "a share is of the whole only where that whole is nobody's own" (
   expect label("half of {possessive} share{suffix}") == "-; 1/2 holding{suffix}; "
 }
 
-// Returns the fraction that a label or a caption is read with, and none if it's refused.
-fn fraction_in(text: Str) -> Text? {
-  fraction = (if text.starts_with("Ada,") {
-    read_caption(phrase(text)).holds
-  } else {
-    terms = read_label(phrase(text))
-    (terms.amount else terms.reservation)?.fraction
-  }) catch _ {
-    return none
-  }
-
-  "{fraction else panic("it's only a note")}"
-}
-
-test "parentheses before a share's last word are refused, unless they just repeat its fraction" {
-  (lead, rest) = each(
-    ("", " of the whole"),
-    ("1921 ", " of her share in the minerals each"),
-    ("deed (p. 9), the undivided ", " of share"),
-    ("1921 Reserving ", " of whole in surface"),
-    ("Ada, holds ", " of the whole"),
-    ("Ada, holds ", ""),
-  )
-  quantity = each("one-half", "a half", "1/2", "50%")
-  text = "{lead}{quantity}{rest}"
-  start = text.find_last(',').map(comma => comma + 1) else 0
-  repeats: List<Text> = ["(1/2)", "( One-Half )", "(50%)", "(2/4)", "(\u{bd})", "(1/2)(half)"]
-  others: List<Text> = [
-    "(of her share)", "(half of)", "(1/4)", "(1/2 of 1/2)", "(1/2, p. 9)", "(1/2)(x)", "()",
-  ]
-  for aside in repeats + others {
-    for at in start..=text.size {
-      follows_fraction = text[..at].trim_end() == "{lead}{quantity}"
-      is_allowed = at == text.size or (follows_fraction and repeats.has(aside))
-      expected: Text? = if is_allowed { "1/2" } else { none }
-      expect fraction_in("{text[..at]}{aside}{text[at..]}") == expected
-    }
-  }
-}
-
 test "a fraction of a fraction is to be written as one" {
   text = each("", "1921 ", "reserving ")
     + each("1/2 of 1/2", "Two thirds of her 1/8", "25% of a half")
     + each("", " of whole", " of her share in minerals")
   expect label(text).ends_with("is a fraction of a fraction: write one fraction")
-}
-
-fn caption(text: Str) -> Text {
-  found = read_caption(phrase(text)) catch mistake { return mistake.message.cut(':').0 }
-  "{found.name}; {found.holds.map(fraction => "{fraction}") else "-"}; {found.has_died}"
-}
-
-test caption {
-  "Ada Miller"                    => "Ada Miller; -; false"
-  "Acme, Inc., holds 1/2"         => "Acme, Inc.; 1/2; false"
-  "Ada, died 1921, holds all"     => "Ada; 1; true"
-  "Ada, holds half of the whole"  => "Ada; 1/2; false"
-  "Ada, holds half of its whole"  => "Ada; 1/2; false"
-  "Ada (b. 1850, Ohio), Deceased" => "Ada (b. 1850, Ohio); -; true"
-  ""                              => "write a name here, or ? if it's unknown"
-  "Ada (b. 1850, died"            => "this has a ( that isn't closed"
-  "Ada, holds 1/2 of share"       => "\"holds\" needs a fraction of the whole, such as 1/2"
-  "Ada, holds 1/2, holds 1/4"     => "this says \"holds\" twice"
-  "Ada, d. 1921"                  => "\"d. 1921\" isn't like \"holds 1/2\" or \"died 1921\""
-  "Ada died 1921"                 => "put a comma between a name and \"died\""
-  "Ada (died 1921)"               => "put a comma between a name and \"died\""
-  "Ada holds 1/2"                 => "put a comma between a name and \"holds\""
-  "Ben (Deceased)"                => "put a comma between a name and \"deceased\""
-  "Ben (Died 1920)"               => "put a comma between a name and \"died\""
-  "Ada Holds 1/2"                 => "put a comma between a name and \"holds\""
-  "Ada, holds 1/2 (deceased)"     => "put a comma between a name and \"deceased\""
-  "Ada, holds 1/2, (deceased)"    => "put a comma between a name and \"deceased\""
-  "Ada, died 1920, widow"         => "if \"widow\" is part of the name, put it with the name"
-  "Ada, widow, died 1920,"        => "Ada, widow; -; true"
-  "Ada, died 1920 holds 1/2"      => "put a comma between a name and \"holds\""
-  "Ada, died 1920 (deceased)"     => "Ada; -; true"
-  "Ben, deceased."                => "Ben; -; true"
-  "Ben, DIED. 1920"               => "Ben; -; true"
-  "Ada Holdsworth"                => "Ada Holdsworth; -; false"
-  "Ben, dec'd"                    => "Ben, dec'd; -; false"
-  "the late Ben"                  => "the late Ben; -; false"
-}
-
-test "a first owner's holding can't name an estate" {
-  expect caption("Ada, holds {each("1/2", "all", "1/2 of whole")} in {each("surface", "minerals")}")
-    == "\"holds\" needs a fraction of the whole, such as 1/2"
-}
-
-type Keyword = died | deceased | holds
-
-test "a death or a holding is recorded or refused, wherever it's written" (
-  keyword: Keyword,
-  capitals: u8,
-) {
-  for lead in ["", "Ada", "Ada, Jr", "Ada, holds 1/2", "Ada, died 1920"] {
-    for before in [" ", ", ", " (", ", (", "-", "/", ".", "; ", "\"", "2", "\u{2014}", "\u{2020}"] {
-      for after in ["", ".", "...", "?", ":", " 1/2", "1920", "'", "\u{201d}"] {
-        closing = if before.contains("(") { ")" } else { "" }
-        text = "{lead}{before}{in_mixed_case(keyword.name, capitals)}{after}{closing}"
-        found = read_caption(phrase(text)) catch _ { continue }
-        expect if keyword is :holds { found.holds is not none } else { found.has_died }
-        expect not found.name.lower_ascii().contains(keyword.name)
-      }
-    }
-  }
-}
-
-test "after a comma, case and a death's full stop make no difference" (capitals: u8) {
-  death = in_mixed_case(each("died", "deceased"), capitals) + each("", ".") + each("", " 1920")
-  expect caption("Ada, {death}, {in_mixed_case("holds", capitals)} 1/2") == "Ada; 1/2; true"
-}
-
-test "a longer word is just a name" (keyword: Keyword, capitals: u8) {
-  word = in_mixed_case(keyword.name, capitals)
-  letter = each("a", "Z", "\u{e9}", "e\u{301}", "\u{416}")
-  name = each("Ada {letter}{word}", "Ada, {word}{letter}")
-  expect caption(name) == "{name}; -; false"
 }
 
 test "a fraction can be written in words, down to tenths" {
@@ -270,6 +155,5 @@ test "a fraction can be written in words, down to tenths" {
 test "a number that isn't understood is refused, whatever its characters" {
   number = each("1/2", "\u{bd}", "\u{2153}", "\u{ff11}/\u{ff12}", "\u{b9}\u{2044}\u{2082}")
   expect label("all, less {number}") == "\"less {number}\" isn't a date"
-  expect caption("Ada, {number}") == "\"{number}\" isn't like \"holds 1/2\" or \"died 1921\""
   expect label("all (less {number})") == "-; 1 holding; (less {number})"
 }
