@@ -19,8 +19,8 @@ pub fn cut_date(words: [Text]) -> (Period?, [Text]) {
   }
 }
 
-pub fn starts_with_year(part: Part) -> Bool {
-  part.words.first() is some(word) and word.size == 4 and Period.parse(word) is not none
+pub fn starts_with_year(words: [Text]) -> Bool {
+  words.first() is some(word) and word.size == 4 and Period.parse(word) is not none
 }
 
 // After a bare year, such a word shows that it's only part of a date, or an acreage. Parentheses

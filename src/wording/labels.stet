@@ -40,15 +40,16 @@ pub fn Terms.add_stops(edit self, stops: [Stop]) {
 pub fn read_label(label: Phrase) -> Terms {
   var terms = Terms {}
   for part in split_parts(label) {
-    is_false_year = starts_with_year(part) and leads_with_month_or_acres(part)
-    (date, words) = if is_false_year { (none, part.words[..]) } else { cut_date(part.words) }
+    all_words = part.words()
+    is_false_year = starts_with_year(all_words) and leads_with_month_or_acres(part)
+    (date, words) = if is_false_year { (none, all_words[..]) } else { cut_date(all_words) }
     if date is not none {
       if terms.date is not none { fail Mistake(label.place, "this label has two dates") }
       terms.date = date
     }
 
     aside = part.asides.join("")
-    var note = words.join(" "), written = part.text
+    var note = words.join(" "), written = part.text()
     if read_amount(words) is some(amount) {
       if terms.amount is not none { fail Mistake(label.place, "this label has two shares") }
       check_asides(part, amount.fraction, label.place)

@@ -10,33 +10,34 @@ pub data Caption { name: Text, holds: Fraction? = none, has_died: Bool = false }
 
 pub fn read_caption(phrase: Phrase) -> Caption {
   parts = split_parts(phrase)
-  var caption = Caption { name: parts[0].text }, afterthought: Text? = none
+  var caption = Caption { name: parts[0].text() }, afterthought: Text? = none
   if caption.name.is_empty() {
     fail Mistake(phrase.place, "write a name here, or ? if it's unknown")
   }
 
   for part in parts[1..] {
-    if part.text.is_empty() { continue }
-    match unicode.lower(part.words.first() else "") {
+    (text, words) = (part.text(), part.words())
+    if text.is_empty() { continue }
+    match unicode.lower(words.first() else "") {
       "holds" => {
         if caption.holds is not none { fail Mistake(phrase.place, "this says \"holds\" twice") }
-        fraction = read_holding(part.words[1..])
+        fraction = read_holding(words[1..])
           else fail Mistake(phrase.place, "\"holds\" needs a fraction of the whole, such as 1/2")
         check_asides(part, fraction, phrase.place)
         caption.holds = fraction
       }
       "died" | "died." | "deceased" | "deceased." => caption.has_died = true
       else => {
-        if part.words.any(word => has_number(word)) {
+        if words.any(word => has_number(word)) {
           fail Mistake(
             phrase.place,
-            "\"{part.text}\" isn't like \"holds 1/2\" or \"died 1921\": "
+            "\"{text}\" isn't like \"holds 1/2\" or \"died 1921\": "
               + "if it's part of the name, put it in parentheses",
           )
         }
 
-        if caption.has_died or caption.holds is not none { afterthought = part.text }
-        caption.name += ", {part.text}"
+        if caption.has_died or caption.holds is not none { afterthought = text }
+        caption.name += ", {text}"
       }
     }
   }

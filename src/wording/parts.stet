@@ -5,9 +5,18 @@ import unicode
 import ../mistake { Mistake }
 import ../page { Phrase }
 
-// `asides` are in parentheses. `pieces` has the text before each of them and after the last, and
-// `words` are those of the pieces run together.
-pub data Part { text: Text, words: List<Text>, asides: List<Text>, pieces: List<Text> }
+// `asides` are in parentheses, and `pieces` has the text before each of them and after the last.
+pub data Part { pieces: List<Text> = [""], asides: List<Text> = [] }
+
+// Returns the part as it was written.
+pub fn Part.text(self) -> Text {
+  var text = @pieces[0]
+  for at, aside in @asides { text.add("{aside}{@pieces[at + 1]}") }
+  text.trim()
+}
+
+// Returns the words that are left when what's in parentheses is taken out.
+pub fn Part.words(self) -> List<Text> { @pieces.join("").words().map(word => Text(word)) }
 
 // Returns the runs of letters outside parentheses, with `gap` in place of each pair.
 pub fn Part.outside_runs(self, gap: Str = " ") -> List<Text> {
@@ -15,32 +24,22 @@ pub fn Part.outside_runs(self, gap: Str = " ") -> List<Text> {
 }
 
 pub fn split_parts(phrase: Phrase) -> List<Part> {
-  var parts = List<Part>(), written = "", is_aside = false
-  var asides = List<Text>(), pieces: List<Text> = [""]
-  for character in "{phrase.text},".chars {
+  var parts: List<Part> = [Part {}], is_aside = false
+  for character in phrase.text.chars {
     if character == ',' and not is_aside {
-      parts.push(Part {
-        text: written.trim(),
-        words: pieces.join("").words().map(word => Text(word)),
-        asides,
-        pieces,
-      })
-
-      written = ""
-      pieces = [""]
-      asides = []
+      parts.push(Part {})
       continue
     }
 
-    written.push_char(character)
+    edit part = parts[parts.size - 1]
     if character == '(' and not is_aside {
       is_aside = true
-      asides.push("")
-      pieces.push("")
+      part.asides.push("")
+      part.pieces.push("")
     }
 
-    edit open = if is_aside { asides[asides.size - 1] } else { pieces[pieces.size - 1] }
-    open.push_char(character)
+    edit texts = if is_aside { part.asides } else { part.pieces }
+    texts[texts.size - 1].push_char(character)
     if character == ')' { is_aside = false }
   }
 

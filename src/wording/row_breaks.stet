@@ -25,11 +25,14 @@ pub fn check_row_breaks(labels: [Phrase]) {
   if labels.size < 2 { return }
   telling = labels.filter(label => not is_neutral(label))
   refuse_breaks(telling, (upper, lower) => {
-    runs_on(upper.words, lower.words) or hides_estate(upper.words, lower.words, labels)
+    (above, below) = (upper.words(), lower.words())
+    runs_on(above, below) or hides_estate(above, below, labels)
   })
 
   refuse_breaks(telling.filter(label => not is_only_marks(label)), (upper, lower) => {
-    starts_with_year(upper) and upper.outside_runs().is_empty() and leads_with_month_or_acres(lower)
+    starts_with_year(upper.words())
+      and upper.outside_runs().is_empty()
+      and leads_with_month_or_acres(lower)
   })
 }
 
@@ -53,7 +56,9 @@ fn refuse_breaks(labels: [Phrase], is_broken: fn(Part, Part) -> Bool fails Mista
 }
 
 fn is_only_marks(label: Phrase) -> Bool {
-  split_parts(label) is [part] and part.outside_runs().is_empty() and not starts_with_year(part)
+  split_parts(label) is [part]
+    and part.outside_runs().is_empty()
+    and not starts_with_year(part.words())
 }
 
 fn telling_words(written: [Text]) -> List<Text> {
@@ -61,7 +66,7 @@ fn telling_words(written: [Text]) -> List<Text> {
 }
 
 fn is_neutral(label: Phrase) -> Bool {
-  split_parts(label) is [part] and telling_words(part.words).is_empty()
+  split_parts(label) is [part] and telling_words(part.words()).is_empty()
 }
 
 // Whether the words that end one row and those that begin the next look like a single part, though

@@ -120,7 +120,7 @@ pub fn check_asides(part: Part, fraction: Fraction, place: Place) {
     if not is_repeat or not ends_at_fraction(part.pieces[..at + 1].join(""), fraction) {
       fail Mistake(
         place,
-        "\"{part.text}\" has parentheses before its last word: "
+        "\"{part.text()}\" has parentheses before its last word: "
           + "write one fraction, and put any note after it",
       )
     }
