@@ -1,12 +1,12 @@
 // What one label says: a date, a share, a reservation and any notes.
-import ../mistake { Mistake }
+import ../mistake { Mistake, Place }
 import ../page { Phrase }
 import ../period { Period }
 import ./dates { cut_date, leads_with_month_or_acres, starts_with_year }
-import ./parts { has_number, letter_runs, split_parts }
+import ./parts { Part, has_number, letter_runs, split_parts }
 import ./shares {
-  Amount, check_asides, estate_words, is_fraction_of_fraction, is_share_word, read_amount,
-  read_reservation,
+  Amount, check_asides, estate_words, is_fraction_of_fraction, is_share_word,
+  read_share_or_reservation,
 }
 
 const reserving_words: List<Text> = [
@@ -39,57 +39,67 @@ pub fn Terms.add_stops(edit self, stops: [Stop]) {
 
 pub fn read_label(label: Phrase) -> Terms {
   var terms = Terms {}
-  for part in split_parts(label) {
-    all_words = part.words()
-    is_false_year = starts_with_year(all_words) and leads_with_month_or_acres(part)
-    (date, words) = if is_false_year { (none, all_words[..]) } else { cut_date(all_words) }
-    if date is not none {
-      if terms.date is not none { fail Mistake(label.place, "this label has two dates") }
-      terms.date = date
-    }
+  for part in split_parts(label) { terms.add_part(part, label.place) }
+  terms
+}
 
-    aside = part.asides.join("")
-    var note = words.join(" "), written = part.text()
-    if read_amount(words) is some(amount) {
-      if terms.amount is not none { fail Mistake(label.place, "this label has two shares") }
-      check_asides(part, amount.fraction, label.place)
-      terms.amount = amount
-      note = ""
-      written = aside
-    } else if read_reservation(words) is some(reservation) {
-      if terms.reservation is not none {
-        fail Mistake(label.place, "this label has two reservations")
-      }
+// A part may begin with a date. The rest of it is a share, a reservation or a note.
+fn Terms.add_part(edit self, part: Part, place: Place) {
+  all_words = part.words()
 
-      check_asides(part, reservation.fraction, label.place)
-      terms.reservation = reservation
-      note = ""
-      written = aside
-    } else if has_number(note) {
-      if is_fraction_of_fraction(words) {
-        fail Mistake(label.place, "\"{note}\" is a fraction of a fraction: write one fraction")
-      }
-
-      fail Mistake(
-        label.place,
-        "\"{note}\" isn't a date such as 1921-03-04 or a share such as 1/2 of share: "
-          + "put commas between the parts of a label, and any other number in parentheses",
-      )
-    } else if part.outside_runs().any(word => is_share_word(word)) {
-      terms.add_stops([:part_of_share])
-    }
-
-    note = "{note} {aside}".trim()
-    if note.is_empty() { continue }
-    terms.notes.push(note)
-
-    // The note has had its parentheses moved to the end, which can run two words together.
-    runs = letter_runs(written)
-    if may_keep_back(runs) { terms.add_stops([:keeps_back]) }
-    if runs.any(word => estate_words.has(word)) { terms.add_stops([:about_estate]) }
+  // Read as a year and a note, "1921 June" would lose its month, and "1200 acres" would be a date.
+  if starts_with_year(all_words) and leads_with_month_or_acres(part) {
+    fail unread_number(all_words, place)
   }
 
-  terms
+  (date, words) = cut_date(all_words)
+  if date is not none {
+    if @date is not none { fail Mistake(place, "this label has two dates") }
+    @date = date
+  }
+
+  if read_share_or_reservation(words) is some((role, amount)) {
+    edit slot = if role is :share { @amount } else { @reservation }
+    if slot is not none { fail Mistake(place, "this label has two {role.name}s") }
+    check_asides(part, amount.fraction, place)
+    slot = amount
+    @add_note([], part.only_asides())
+  } else if words.any(word => has_number(word)) {
+    fail unread_number(words, place)
+  } else {
+    @add_note(words, part)
+  }
+}
+
+// The refusal of words that have a number, but aren't a date or a share.
+fn unread_number(words: [Text], place: Place) -> Mistake {
+  text = words.join(" ")
+  if is_fraction_of_fraction(words) {
+    return Mistake(place, "\"{text}\" is a fraction of a fraction: write one fraction")
+  }
+
+  Mistake(
+    place,
+    "\"{text}\" isn't a date such as 1921-03-04 or a share such as 1/2 of share: "
+      + "put commas between the parts of a label, and any other number in parentheses",
+  )
+}
+
+// `words` are those of the note that follow any date. It's printed with its parentheses last.
+fn Terms.add_note(edit self, words: [Text], note: Part) {
+  if words.is_empty() and note.asides.is_empty() { return }
+  @notes.push("{words.join(" ")} {note.asides.join("")}".trim())
+  @add_stops(stops_in(note))
+}
+
+// A note is judged as it was written, since moving its parentheses can run two words together.
+fn stops_in(note: Part) -> List<Stop> {
+  runs = letter_runs(note.text())
+  Stop.all.filter(stop => match stop {
+    :keeps_back => may_keep_back(runs)
+    :about_estate => runs.any(word => estate_words.has(word))
+    :part_of_share => note.outside_runs().any(word => is_share_word(word))
+  })
 }
 
 fn may_keep_back(words: [Text]) -> Bool {

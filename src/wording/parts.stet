@@ -18,6 +18,8 @@ pub fn Part.text(self) -> Text {
 // Returns the words that are left when what's in parentheses is taken out.
 pub fn Part.words(self) -> List<Text> { @pieces.join("").words().map(word => Text(word)) }
 
+pub fn Part.only_asides(self) -> Part { Part { pieces: @pieces.map(_ => ""), asides: @asides } }
+
 // Returns the runs of letters outside parentheses, with `gap` in place of each pair.
 pub fn Part.outside_runs(self, gap: Str = " ") -> List<Text> {
   letter_runs(@pieces.join(gap)).filter(run => not run.is_empty())

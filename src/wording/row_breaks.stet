@@ -5,7 +5,10 @@ import ../page { Phrase }
 import ./dates { cut_date, leads_with_month_or_acres, starts_with_year }
 import ./labels { read_label }
 import ./parts { Part, plainly, split_parts }
-import ./shares { counts, estate_words, possessives, read_amount, read_basis, read_reservation }
+import ./shares {
+  counts, estate_words, possessives, read_amount, read_basis, read_reservation,
+  read_share_or_reservation,
+}
 
 // These don't show whether a row runs on into the next, so it's the word beyond them that tells.
 const neutral_words: List<Text> = ["the", "said", "undivided", "a", "an", "one", "property"]
@@ -80,7 +83,7 @@ fn runs_on(upper: [Text], lower: [Text]) -> Bool {
     (joining_words.has(next) or read_basis(next) == :holding) and read_reservation(lower) is none
 
   (is_unfinished and read_amount(lower) is not none)
-    or (is_continuation and ends_in_share(upper))
+    or (is_continuation and states_amount(upper))
     or (before_a_date.has(last) and cut_date(lower).0 is not none)
 }
 
@@ -90,12 +93,9 @@ fn hides_estate(upper: [Text], lower: [Text], labels: [Phrase]) -> Bool {
   words = telling_words(lower)
   words is ["in" | "and", ..]
     and (words.size == 1 or estate_words.has(words[1]))
-    and ends_in_share(upper)
+    and states_amount(upper)
     and labels.any(label => read_label(label).amount?.estate is not none)
 }
 
-// Whether the words are a line's share or a reservation, with or without a date before it.
-fn ends_in_share(words: [Text]) -> Bool {
-  (_, rest) = cut_date(words)
-  read_amount(rest) is not none or read_reservation(rest) is not none
-}
+// Whether all of the words, after any date, are a share or a reservation.
+fn states_amount(words: [Text]) -> Bool { read_share_or_reservation(cut_date(words).1) is not none }

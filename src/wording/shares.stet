@@ -48,6 +48,14 @@ pub data Amount { fraction: Fraction, of: Basis?, estate: Estate? = none, is_eac
 
 pub fn Amount.share(self) -> Share? { Share { fraction: @fraction, of: try @of } }
 
+// What an amount on a label is for.
+pub type Role = share | reservation
+
+pub fn read_share_or_reservation(words: [Text]) -> (Role, Amount)? {
+  if read_amount(words) is some(amount) { return (:share, amount) }
+  (:reservation, try read_reservation(words))
+}
+
 pub fn read_amount(written: [Text]) -> Amount? {
   (lowered, estate) = cut_estate(plainly(written))
   var words = lowered.filter(word => not filler_words.has(word))
