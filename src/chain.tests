@@ -1,5 +1,6 @@
 import ./findings
 import ./fixtures { today }
+import ./reading
 
 // Draws deeds such as "A>B all" a year apart, below first owners A and Z, and describes the chain.
 fn chain_of(owner: Str, deeds: [Str]) -> Text {
@@ -8,7 +9,7 @@ fn chain_of(owner: Str, deeds: [Str]) -> Text {
     drawing.add("[{deed[..1]}]\n | {1900 + at}, {deed[4..]}\n[{deed[2..3]}]\n")
   }
 
-  title = findings.examine(chart.read_chart(drawing), today).titles[0]
+  title = findings.examine(reading.read_chart(drawing), today).titles[0]
   person = title.chart.people.find_where(each => each.name == owner) else panic("no such owner")
   chain = chain_behind(title, person)
   links = chain.entries.map(entry => title.steps[entry.step].act.transfers[entry.transfer].link)

@@ -1,9 +1,9 @@
-import ./chart
 import ./findings
 import ./fixtures { today }
+import ./reading
 
 fn gaps_in(rows: [Str]) -> List<Text> {
-  found = findings.examine(chart.read_chart(rows.join("\n")), today)
+  found = findings.examine(reading.read_chart(rows.join("\n")), today)
   find_gaps(found)
     .map(gap => "{gap.place} {estate.heading(gap.kind.name, gap.estate)}: {gap.detail}")
 }

@@ -6,10 +6,10 @@ import system
 import time { Date }
 import zone
 import ./acres { Tract }
-import ./chart
 import ./findings
 import ./gaps
 import ./mistake { Mistake }
+import ./reading
 import ./report
 
 // Reads a drawn history of land transfers, and lists who owns what today, any gaps, and the chain
@@ -49,7 +49,7 @@ fn run(options: Options) -> Exit {
 
   drawing = bytes.utf8() else return complain(:unreadable, "the chart isn't UTF-8 text")
   today = local_date() catch e { return complain(:unreadable, "{e}") }
-  found = findings.examine(chart.read_chart(drawing), today) catch mistake {
+  found = findings.examine(reading.read_chart(drawing), today) catch mistake {
     return complain(:unreadable, point_out(mistake, drawing))
   }
 

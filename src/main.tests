@@ -46,7 +46,7 @@ test "a damaged chart is refused or reported, and never hangs" (position: u16, n
   if new_byte is some(byte) { input[index] = byte } else { input.truncate(index) }
   drawing = input.utf8_lossy()
   _ = tasks.isolated(limits: tasks.Limits { cpu: :total(1s), memory: 1 << 28 }, () => {
-    found = findings.examine(chart.read_chart(drawing), fixtures.today) catch mistake {
+    found = findings.examine(reading.read_chart(drawing), fixtures.today) catch mistake {
       return point_out(mistake, drawing).size
     }
 

@@ -4,11 +4,12 @@ import ./fixtures { today }
 import ./joined_sketch
 import ./mistake { Place }
 import ./model { Cells, Summary, whole }
+import ./reading
 import ./sketch { Sketch }
 
 // Returns the report's sections, each as a list of its rows.
 fn report_on(drawing: Str, tract: Tract? = none) -> List<List<Text>> {
-  found = findings.examine(chart.read_chart(drawing), today)
+  found = findings.examine(reading.read_chart(drawing), today)
   var bytes = List<u8>()
   write(found, gaps.find_gaps(found), tract, piece => bytes.extend(piece))
   bytes.utf8_lossy().split_text("\n\n").map(section => section.lines().map(row => Text(row)))
@@ -72,7 +73,7 @@ test "a chart with reservations, surface and minerals is reported as the model h
 }
 
 fn refused_at(drawing: Str) -> Place? {
-  _ = chart.read_chart(drawing) catch mistake { return mistake.place }
+  _ = reading.read_chart(drawing) catch mistake { return mistake.place }
   none
 }
 

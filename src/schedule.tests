@@ -5,10 +5,11 @@ import ./fixtures { today }
 import ./fraction { Fraction }
 import ./ledger { Share }
 import ./mistake { Place }
+import ./reading
 
 // Lists each act's giver and recipients in order, and then the people whose order is in doubt.
 fn order(rows: [Str]) -> Text {
-  drawn = chart.read_chart(rows.join("\n"))
+  drawn = reading.read_chart(rows.join("\n"))
   acts = acts_in_order(drawn, drawn.transfers)
   steps = acts.map(act => {
     recipients = act.transfers.map(transfer => drawn.people[transfer.link.recipient].name)

@@ -1,10 +1,11 @@
 import ./findings
 import ./fixtures { today }
 import ./ledger { Basis }
+import ./reading
 
 // Lists the present owners, the unexplained shares, and the givers whose acts were refused.
 fn outcome(rows: [Str]) -> Text {
-  title = findings.examine(chart.read_chart(rows.join("\n")), today).titles[0]
+  title = findings.examine(reading.read_chart(rows.join("\n")), today).titles[0]
   holdings = title.holdings()
   refused = title.steps.filter(step => not step.is_applied)
   (

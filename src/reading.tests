@@ -1,4 +1,8 @@
+import ./chart { Flaw, Link, Reservation, Standing }
+import ./estate { Estate }
 import ./fixtures { in_mixed_case }
+import ./ledger { Share }
+import ./period { Period }
 
 // Describes a chart's openings, transfers and incomplete lines, or the mistake that refuses it.
 fn summary(rows: [Str]) -> Text {

@@ -1,11 +1,11 @@
 // Where copies of one person join above a share, there's one deed, though it's on a route from each
 // of them. This draws their name in where they meet, so that the deed leaves it once.
-import ./mistake { Place }
-import ./page { Phrase }
-import ./period { Period }
-import ./tracing { Drawing, Route }
-import ./wording/labels { Terms, read_label }
-import ./wording/names { read_caption }
+import ../mistake { Place }
+import ../page { Phrase }
+import ../period { Period }
+import ../tracing { Drawing, Route }
+import ../wording/labels { Terms, read_label }
+import ../wording/names { read_caption }
 
 // A person at a place, which is either a drawn name or a join.
 data Spot { place: Place, person: Size }
