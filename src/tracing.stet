@@ -3,16 +3,8 @@ import ./mistake { Mistake, Place }
 import ./page { Phrase, Row, Stroke }
 
 // One way down from a name to the next, with the labels and the joins that it passes. Routes that
-// end by the same stroke have the same `foot`. One that leaves a name which was drawn in at a join
-// has the labels from above that join as `inherited`.
-pub data Route {
-  from: Size,
-  to: Size,
-  labels: List<Size>,
-  joins: List<Place> = [],
-  foot: Size = 0,
-  inherited: List<Size> = [],
-}
+// end by the same stroke have the same `foot`.
+pub data Route { from: Size, to: Size, labels: List<Size>, joins: List<Place>, foot: Size }
 
 // Names are in reading order, so every route has `from < to`. Routes are in the order of `from`.
 pub data Drawing { names: List<Phrase>, labels: List<Phrase>, routes: List<Route> }

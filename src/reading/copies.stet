@@ -6,6 +6,7 @@ import ../period { Period }
 import ../tracing { Drawing, Route }
 import ../wording/labels { Terms, read_label }
 import ../wording/names { read_caption }
+import ./diagram { Diagram, Line }
 
 // A person at a place, which is either a drawn name or a join.
 data Spot { place: Place, person: Size }
@@ -27,7 +28,7 @@ fn Deed.new(route: Route, giver: Size, labels: [Terms]) -> Deed {
 type Meetings = Map<Spot, Set<Size>>
 
 // `people` has the person of each name. Returns none if no copies join above a share.
-pub fn redraw(drawing: Drawing, people: [Size]) -> Drawing? {
+pub fn redraw(drawing: Drawing, people: [Size]) -> Diagram? {
   if drawing.routes.all(route => route.joins.is_empty()) { return none }
   labels = drawing.labels.map(label => read_label(label))
   deeds = drawing.routes.map(route => Deed(route, people[route.from], labels))
@@ -41,39 +42,39 @@ pub fn redraw(drawing: Drawing, people: [Size]) -> Drawing? {
     renumbered.push(numbers[Spot { place: name.place, person: people[at] }])
   }
 
-  var routes = List<Route>(), carries = Set<Route>(), joined = Map<(Size, Deed), Route>()
+  var lines = List<Line>(), carries = Set<Line>(), joined = Map<(Size, Deed), Line>()
   for at, route in drawing.routes {
-    var rest = Route {
+    var rest = Line {
       from: renumbered[route.from],
       to: renumbered[route.to],
-      labels: route.labels,
+      own_labels: route.labels,
     }
 
     // Down to each meeting, the route only carries the name.
     spots = meetings_on(route, people[route.from], meetings)
     for spot in spots {
-      above = rest.labels.filter(label => drawing.labels[label].place.line < spot.place.line)
-      rest.labels.remove_range(0, above.size)
-      rest.inherited.extend(above)
+      above = rest.own_labels.filter(label => drawing.labels[label].place.line < spot.place.line)
+      rest.own_labels.remove_range(0, above.size)
+      rest.above_join.extend(above)
       name = numbers.get(spot) else continue
-      _ = carries.add(Route { from: rest.from, to: name, labels: above })
+      _ = carries.add(Line { from: rest.from, to: name, own_labels: above })
       rest.from = name
     }
 
     if spots.is_empty() {
-      routes.push(rest)
+      lines.push(rest)
     } else {
-      joined.get_or_insert((rest.from, deeds[at]), rest).inherited.extend(rest.inherited)
+      joined.get_or_insert((rest.from, deeds[at]), rest).above_join.extend(rest.above_join)
     }
   }
 
-  for _, route in joined {
-    routes.push(Route { ..route, inherited: Set.of(route.inherited).keys().sorted() })
+  for _, line in joined {
+    lines.push(Line { ..line, above_join: Set.of(line.above_join).keys().sorted() })
   }
 
-  routes.extend(carries.keys())
-  routes.sort_by(route => route.from)
-  Drawing { names: names.map(((_, name)) => name), labels: drawing.labels, routes }
+  lines.extend(carries.keys())
+  lines.sort_by(line => line.from)
+  Diagram { names: names.map(((_, name)) => name), labels: drawing.labels, lines }
 }
 
 fn find_meetings(routes: [Route], deeds: [Deed]) -> Meetings {

@@ -5,16 +5,16 @@ import ../estate { Estate }
 import ../ledger { Share }
 import ../page { Phrase }
 import ../period { Period }
-import ../tracing { Drawing, Route }
 import ../wording/labels { read_label }
 import ../wording/shares { Amount }
+import ./diagram { Diagram, Line }
 
-// Whether each route between two mentions is just one transfer or one incomplete line. A route to
+// Whether each line between two mentions is just one transfer or one incomplete line. A line to
 // the giver's own name may be neither, since it can just carry the name down.
-pub spec fn accounts_for(chart: Chart, routes: [Route], from: Size, to: Size) -> Bool {
-  drawn = routes.count(route => route.from == from and route.to == to)
+pub spec fn accounts_for(chart: Chart, lines: [Line], from: Size, to: Size) -> Bool {
+  drawn = lines.count(line => line.from == from and line.to == to)
   kept = chart.transfers.count(transfer => transfer.link.from == from and transfer.link.to == to)
-    + chart.incomplete.count(line => line.link.from == from and line.link.to == to)
+    + chart.incomplete.count(gap => gap.link.from == from and gap.link.to == to)
   if chart.person_at(from) == chart.person_at(to) { kept <= drawn } else { kept == drawn }
 }
 
@@ -58,56 +58,52 @@ spec fn says_kept_back(label: Phrase) -> Bool {
   read_label(label) returns terms and terms.stops.has(:keeps_back)
 }
 
-spec fn keeps_back(route: Route, labels: [Phrase]) -> Bool {
-  any at in route.inherited + route.labels { at < labels.size and says_kept_back(labels[at]) }
+spec fn keeps_back(line: Line, labels: [Phrase]) -> Bool {
+  any at in line.all_labels() { at < labels.size and says_kept_back(labels[at]) }
 }
 
 // Whether the lines between two mentions that are listed as keeping something back are as many as
-// the routes that have such a note. Between a giver and their own name there are none.
+// the lines that have such a note. Between a giver and their own name there are none.
 pub spec fn lists_notes_that_keep_back(
   chart: Chart,
-  routes: [Route],
+  lines: [Line],
   labels: [Phrase],
   from: Size,
   to: Size,
 ) -> Bool {
-  drawn = routes.count(route => route.from == from and route.to == to and keeps_back(route, labels))
-  listed = chart.incomplete.count(line => {
-    line.link.from == from and line.link.to == to and line.flaws.has(:note(:keeps_back))
+  drawn = lines.count(line => line.from == from and line.to == to and keeps_back(line, labels))
+  listed = chart.incomplete.count(gap => {
+    gap.link.from == from and gap.link.to == to and gap.flaws.has(:note(:keeps_back))
   })
 
   listed == if chart.person_at(from) == chart.person_at(to) { 0 } else { drawn }
 }
 
 // Whether the label is on a line to someone other than its giver.
-pub spec fn is_on_sale(chart: Chart, label: Int, routes: [Route]) -> Bool {
-  any route in routes {
-    route.labels.has(label) and chart.person_at(route.from) != chart.person_at(route.to)
+pub spec fn is_on_sale(chart: Chart, label: Int, lines: [Line]) -> Bool {
+  any line in lines {
+    line.own_labels.has(label) and chart.person_at(line.from) != chart.person_at(line.to)
   }
 }
 
-pub spec fn heeds_reservations(chart: Chart, drawing: Drawing) -> Bool {
-  every at, label in drawing.labels { not reserves(label) or is_on_sale(chart, at, drawing.routes) }
+pub spec fn heeds_reservations(chart: Chart, diagram: Diagram) -> Bool {
+  every at, label in diagram.labels { not reserves(label) or is_on_sale(chart, at, diagram.lines) }
 }
 
-pub spec fn is_written_on(transfer: Transfer, route: Route, labels: [Phrase]) -> Bool {
-  route.from == transfer.link.from
-    and route.to == transfer.link.to
-    and (any at in route.inherited + route.labels {
-      at < labels.size and gives_date(labels[at], transfer.date)
-    })
-    and (any at in route.labels { at < labels.size and gives_share(labels[at], transfer) })
+pub spec fn is_written_on(transfer: Transfer, line: Line, labels: [Phrase]) -> Bool {
+  line.from == transfer.link.from
+    and line.to == transfer.link.to
+    and (any at in line.all_labels() { at < labels.size and gives_date(labels[at], transfer.date) })
+    and (any at in line.own_labels { at < labels.size and gives_share(labels[at], transfer) })
     and (if transfer.reservation is some(reservation) {
-      any at in route.labels {
+      any at in line.own_labels {
         at < labels.size and gives_reservation(labels[at], reservation)
       }
     })
     and (transfer.link.giver == transfer.link.recipient
-      or (not keeps_back(route, labels)
-        and (every at in route.inherited + route.labels {
-          at < labels.size and allows(labels[at], transfer)
-        })
-        and every at in route.labels {
+      or (not keeps_back(line, labels)
+        and (every at in line.all_labels() { at < labels.size and allows(labels[at], transfer) })
+        and every at in line.own_labels {
           at < labels.size and (not reserves(labels[at]) or transfer.reservation is not none)
         }))
 }

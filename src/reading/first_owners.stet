@@ -2,14 +2,14 @@
 import ../chart { Chart, Opening }
 import ../fraction { Fraction }
 import ../mistake { Mistake }
-import ../tracing { Drawing }
 import ../wording/names { Caption }
+import ./diagram { Diagram }
 
-pub fn add_openings(edit chart: Chart, drawing: Drawing, captions: [Caption]) {
+pub fn add_openings(edit chart: Chart, diagram: Diagram, captions: [Caption]) {
   proved require chart.openings.is_empty()
   claim chart.has_distinct_openings()
 
-  reached = Set.of(drawing.routes.map(route => route.to))
+  reached = Set.of(diagram.lines.map(line => line.to))
   var first_owners = Set<Size>()
   for at, mention in chart.mentions {
     invariant every opening in chart.openings { first_owners.has(opening.person) }

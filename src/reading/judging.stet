@@ -3,15 +3,15 @@ import ../chart { Chart, Flaw, Incomplete, Link, Reservation, Transfer }
 import ../estate
 import ../ledger { Basis }
 import ../mistake { Mistake }
-import ../tracing { Drawing, Route }
 import ../wording/labels { Stop, Terms, read_label }
 import ../wording/shares { Amount }
+import ./diagram { Diagram, Line }
 import ./fidelity {
   accounts_for, gives_estate, heeds_reservations, is_written_on, lists_notes_that_keep_back,
 }
 import ./own_lines { check_own_lines }
 
-// What the labels along one route say between them. `amount_label` is the one with the amount, and
+// What the labels along one line say between them. `amount_label` is the one with the amount, and
 // `reservation_label` the one with the reservation.
 data Reading { link: Link, terms: Terms, amount_label: Size?, reservation_label: Size? }
 
@@ -22,13 +22,13 @@ fn Reading.reservation(self) -> Reservation? {
   Reservation { share: try amount.share(), estate: amount.estate }
 }
 
-pub fn add_lines(edit chart: Chart, drawing: Drawing) {
+pub fn add_lines(edit chart: Chart, diagram: Diagram) {
   proved require chart.transfers.is_empty() and chart.incomplete.is_empty()
   claim chart.mentions == old chart.mentions
-  claim if succeeds { heeds_reservations(chart, drawing) }
+  claim if succeeds { heeds_reservations(chart, diagram) }
   claim if succeeds {
     every from: Size {
-      every to: Size { accounts_for(chart, drawing.routes, from, to) }
+      every to: Size { accounts_for(chart, diagram.lines, from, to) }
     }
   }
 
@@ -38,43 +38,43 @@ pub fn add_lines(edit chart: Chart, drawing: Drawing) {
 
   claim if succeeds {
     every transfer in chart.transfers {
-      any route in drawing.routes { is_written_on(transfer, route, drawing.labels) }
+      any line in diagram.lines { is_written_on(transfer, line, diagram.labels) }
     }
   }
 
   claim if succeeds {
     every from: Size {
       every to: Size {
-        lists_notes_that_keep_back(chart, drawing.routes, drawing.labels, from, to)
+        lists_notes_that_keep_back(chart, diagram.lines, diagram.labels, from, to)
       }
     }
   }
 
   claim if succeeds {
     chart.declares_estates()
-      and chart.names_estate == any label in drawing.labels { gives_estate(label) }
+      and chart.names_estate == any label in diagram.labels { gives_estate(label) }
   }
 
-  labels = drawing.labels.map(label => read_label(label))
+  labels = diagram.labels.map(label => read_label(label))
   chart.names_estate = labels.any(terms => terms.names_estate())
-  check_own_lines(chart, drawing, labels)
-  readings = drawing.routes.map(route => read_route(chart, route, drawing, labels))
+  check_own_lines(chart, diagram, labels)
+  readings = diagram.lines.map(line => read_line(chart, line, diagram, labels))
   reaches = find_reaches(readings)
   for at, reading in readings {
     invariant every from: Size {
-      every to: Size { accounts_for(chart, drawing.routes[..at], from, to) }
+      every to: Size { accounts_for(chart, diagram.lines[..at], from, to) }
     }
 
     invariant every from: Size {
       every to: Size {
-        lists_notes_that_keep_back(chart, drawing.routes[..at], drawing.labels, from, to)
+        lists_notes_that_keep_back(chart, diagram.lines[..at], diagram.labels, from, to)
       }
     }
 
-    // Each transfer so far has the people, the date and the share of its own route.
+    // Each transfer so far has the people, the date and the share of its own line.
     invariant every transfer in chart.transfers {
       chart.has_right_people(transfer.link)
-        and any route in drawing.routes { is_written_on(transfer, route, drawing.labels) }
+        and any line in diagram.lines { is_written_on(transfer, line, diagram.labels) }
     }
 
     invariant chart.declares_estates()
@@ -98,7 +98,7 @@ pub fn add_lines(edit chart: Chart, drawing: Drawing) {
         notes: terms.notes,
       }
 
-      prove is_written_on(transfer, drawing.routes[at], drawing.labels)
+      prove is_written_on(transfer, diagram.lines[at], diagram.labels)
       chart.transfers.push(transfer)
     } else {
       chart.incomplete.push(Incomplete { link, flaws })
@@ -106,52 +106,49 @@ pub fn add_lines(edit chart: Chart, drawing: Drawing) {
   }
 }
 
-fn read_route(chart: Chart, route: Route, drawing: Drawing, labels: [Terms]) -> Reading {
+fn read_line(chart: Chart, line: Line, diagram: Diagram, labels: [Terms]) -> Reading {
   claim if succeeds {
-    result.link.from == route.from
-      and result.link.to == route.to
+    result.link.from == line.from
+      and result.link.to == line.to
       and chart.has_right_people(result.link)
   }
 
   claim if succeeds {
-    every at in route.inherited + route.labels { at < labels.size }
+    every at in line.all_labels() { at < labels.size }
   }
 
   claim if succeeds and result.terms.date is not none {
-    any at in route.inherited + route.labels {
-      at < labels.size and labels[at].date == result.terms.date
-    }
+    any at in line.all_labels() { at < labels.size and labels[at].date == result.terms.date }
   }
 
   claim if succeeds and result.terms.amount is not none {
-    any at in route.labels {
+    any at in line.own_labels {
       at < labels.size and labels[at].amount == result.terms.amount
     }
   }
 
   claim if succeeds {
     every stop: Stop {
-      result.terms.stops.has(stop) == any at in route.inherited + route.labels {
-        at < labels.size and labels[at].stops.has(stop)
-      }
+      result.terms.stops.has(stop)
+        == any at in line.all_labels() { at < labels.size and labels[at].stops.has(stop) }
     }
   }
 
   claim if succeeds and result.terms.reservation is not none {
-    any at in route.labels {
+    any at in line.own_labels {
       at < labels.size and labels[at].reservation == result.terms.reservation
     }
   }
 
   claim if succeeds {
-    every at in route.labels {
+    every at in line.own_labels {
       at < labels.size and (labels[at].reservation is none or result.terms.reservation is not none)
     }
   }
 
   // A label above a join of the giver's copies can still stop the deed, or date it.
   var terms = Terms {}
-  for label in route.inherited {
+  for label in line.above_join {
     terms.add_stops(labels[label].stops)
     if labels[label].date is none { continue }
     terms.date = labels[label].date
@@ -159,8 +156,8 @@ fn read_route(chart: Chart, route: Route, drawing: Drawing, labels: [Terms]) -> 
   }
 
   var amount_label: Size? = none, reservation_label: Size? = none
-  for label in route.labels {
-    place = drawing.labels[label].place
+  for label in line.own_labels {
+    place = diagram.labels[label].place
     if labels[label].date is some(date) {
       if terms.date is some(earlier) and earlier != date {
         fail Mistake(place, "this line is already dated {earlier}")
@@ -188,13 +185,13 @@ fn read_route(chart: Chart, route: Route, drawing: Drawing, labels: [Terms]) -> 
     terms.add_stops(labels[label].stops)
   }
 
-  label = amount_label else route.labels.last()
+  label = amount_label else line.own_labels.last()
   link = Link {
-    from: route.from,
-    to: route.to,
-    giver: chart.mentions[route.from].person,
-    recipient: chart.mentions[route.to].person,
-    place: label.map(at => drawing.labels[at].place) else chart.mentions[route.to].place,
+    from: line.from,
+    to: line.to,
+    giver: chart.mentions[line.from].person,
+    recipient: chart.mentions[line.to].person,
+    place: label.map(at => diagram.labels[at].place) else chart.mentions[line.to].place,
   }
 
   Reading { link, terms, amount_label, reservation_label }

@@ -1,10 +1,10 @@
 // Who is who among the drawn names.
 import ../chart { Chart, Mention, Person }
-import ../tracing { Drawing }
 import ../wording/names { Caption, name_key }
+import ./diagram { Diagram }
 
 // A name is the same person wherever it's drawn, but each ? is someone else.
-pub fn add_people(edit chart: Chart, drawing: Drawing, captions: [Caption]) {
+pub fn add_people(edit chart: Chart, diagram: Diagram, captions: [Caption]) {
   proved require chart.mentions.is_empty()
   claim every at, caption in captions {
     if caption.has_died { chart.is_no_owner(at) }
@@ -17,7 +17,7 @@ pub fn add_people(edit chart: Chart, drawing: Drawing, captions: [Caption]) {
       if captions[i].has_died { chart.is_no_owner(i) }
     }
 
-    place = drawing.names[at].place
+    place = diagram.names[at].place
     is_unnamed = caption.name.starts_with("?")
     name = if is_unnamed { "{caption.name} (at {place})" } else { caption.name }
     person = known.get_or_insert(name_key(name), chart.people.size)
@@ -36,5 +36,5 @@ pub fn add_people(edit chart: Chart, drawing: Drawing, captions: [Caption]) {
     chart.mentions.push(Mention { person, place })
   }
 
-  for route in drawing.routes { chart.mentions[route.from].leads_to.push(route.to) }
+  for line in diagram.lines { chart.mentions[line.from].leads_to.push(line.to) }
 }
