@@ -483,6 +483,13 @@ test beside_sale {
   "mineral deed", "", "all"                              => "listed for about_estate"
 }
 
+test "the first label that would be lost is refused, and as a reservation if it's both" {
+  (kept, note) = ("reserving half of share", "keeps minerals")
+  expect beside_sale("", "{note}\n | {kept}", "all") == "6:4: this note about surface or minerals"
+  expect beside_sale("", "{kept}\n | {note}", "all") == "6:4: this reservation"
+  expect beside_sale("", "{note}, {kept}", "all") == "6:4: this reservation"
+}
+
 fn two_rows(upper: Str, lower: Str) -> Text {
   summary(["[A]", " | 1921, {upper}", " | {lower}", "[B]"]).trim_prefix("A 1; A>B ").cut(',').0
 }
