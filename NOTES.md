@@ -51,6 +51,8 @@ There are no open questions about the spec.
 - A line between two transfers settles their order only if it's itself scheduled between them. One that's dated before or after both, or is incomplete, settles nothing. Two transfers whose own dates overlap are listed as uncertain unless a run of such lines joins them, even if a third transfer's date would decide it, or one moves only the surface and the other only the minerals.
 
 ### The report
+- With two estates, both tables of owners come first, then the gaps, and then each estate's chains. Their headings end in `(surface)` or `(minerals)`.
+- A chain's row for a line with a reservation ends as in `all of a holding of 1, reserving 1/2 of the whole`.
 - If the branches of one fork together give too much, all of them are flagged, since the chart doesn't say which comes first. In each estate, that gap names only the branches that move it and don't pass over it, and is at the first of those.
 - "Has a note that may keep something back" and then "has a note about surface or minerals" are the last of a line's complaints. A line with no share can get both. The other branches of its fork are applied without that line.
 - Shares merge in a holder's hands. So what an owner received is traced back through all that each giver had received since last holding nothing.
