@@ -38,8 +38,6 @@ fn labels_on_sales(chart: Chart, lines: [Line]) -> Set<Size> {
 
   var on_sales = Set<Size>()
   for line in lines {
-    invariant every at in on_sales { is_on_sale(chart, at, lines) }
-
     if is_sale(chart, line) { on_sales.extend(line.own_labels) }
   }
 

@@ -34,7 +34,9 @@ pub fn Terms.names_estate(self) -> Bool {
 }
 
 pub fn Terms.add_stops(edit self, stops: [Stop]) {
-  claim every stop: Stop { @stops.has(stop) == ((old @stops).has(stop) or stops.has(stop)) }
+  claim every stop: Stop {
+    @stops.has(stop) == ((old @stops).has(stop) or stops.has(stop))
+  }
 
   for stop in stops { _ = @stops.push_unique(stop) }
 }
